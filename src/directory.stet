@@ -1,0 +1,48 @@
+// What a coordinator believes about the other nodes. It may be out of date at any moment, which can
+// delay an answer but can't make one wrong.
+import ./planner { Offer }
+import ./span { Span }
+
+// The pieces that a node holds. Its version goes up with each change, since the network reorders.
+pub data Inventory { version: Int, pieces: List<Span> }
+
+pub type Directory {
+  nodes: List<Text>,
+  inventories: Map<Text, Inventory> = Map(),
+  slow_until: Map<Text, Duration> = Map(),
+}
+
+pub fn Directory.new(nodes: [Text]) -> Directory { Directory { nodes: copy nodes } }
+
+// Returns whether this was news.
+pub fn Directory.learn(edit self, node: Str, inventory: Inventory) -> Bool {
+  if @inventories.get(node) is some(known) and known.version >= inventory.version { return false }
+  @inventories[node] = inventory
+  true
+}
+
+pub fn Directory.mark_slow(edit self, node: Str, until: Duration) { @slow_until[node] = until }
+
+// Returns the copies that have any of the portion. `tried` names a node once for each time that it
+// left this portion unanswered, so every copy gets a turn before any gets a second. Among equals, a
+// node that was slow lately comes last, and `turn` rotates the rest to spread the load.
+pub fn Directory.offers(
+  self,
+  portion: Span,
+  tried: [Text],
+  turn: Size,
+  now: Duration,
+) -> List<Offer> {
+  var offers = List<Offer>()
+  for index in 0..@nodes.size {
+    node = @nodes[(turn + index) % @nodes.size]
+    inventory = @inventories.get(node) else continue
+    is_slow = @slow_until.get(node) is some(until) and now < until
+    cost = 2 * tried.count(name => name == node) + Int(is_slow)
+    for piece in inventory.pieces {
+      if piece.overlaps(portion) { offers.push(Offer { node, piece, cost }) }
+    }
+  }
+
+  offers
+}

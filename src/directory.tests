@@ -1,0 +1,33 @@
+import ./samples { ids }
+
+fn three_replicas() -> Directory {
+  var directory = Directory(["a", "b", "c"])
+  for node in ["a", "b", "c"] {
+    _ = directory.learn(node, Inventory { version: 1, pieces: [ids(1, 6)] })
+  }
+
+  directory
+}
+
+fn Directory.choice(self, tried: List<Text>, turn: Size, now: Duration) -> Text {
+  planner.plan(ids(1, 6), @offers(ids(1, 6), tried, turn, now))[0].offer?.node else "nobody"
+}
+
+test "an inventory that was overtaken on the network is ignored" {
+  var directory = Directory(["a"])
+  expect directory.learn("a", Inventory { version: 2, pieces: [] })
+  expect not directory.learn("a", Inventory { version: each(1, 2), pieces: [ids(1, 6)] })
+  expect directory.choice([], 0, 0s) == "nobody"
+}
+
+test "equal copies take turns" {
+  expect [0, 1, 2, 3].map(turn => three_replicas().choice([], turn, 0s)) == ["a", "b", "c", "a"]
+}
+
+test "a slow node is passed over for a while, but comes before one that was just tried" {
+  var directory = three_replicas()
+  directory.mark_slow("a", 1s)
+  expect directory.choice([], 0, 999ms) == "b"
+  expect directory.choice(["b", "c"], 0, 999ms) == "a"
+  expect directory.choice([], 0, 1s) == "a"
+}
