@@ -1,0 +1,88 @@
+// These tests play the other nodes by hand.
+import ./piece { Piece }
+import ./protocol { Timing }
+import ./samples { ids, query_for, twelve_recipes }
+
+type Bench { coordinator: Coordinator, effects: List<Effect> = [] }
+
+// An old piece has 1-8, two newer ones have the same recipes, and only `last` has 9-12.
+fn searching() -> Bench {
+  cluster = Cluster {
+    nodes: ["old", "left", "right", "last"],
+    collection: ids(1, 12),
+    timing: Timing {},
+  }
+
+  var bench = Bench { coordinator: Coordinator(cluster) }
+  bench.hear("old", 1, [ids(1, 8)], 0s)
+  bench.hear("left", 1, [ids(1, 4)], 0s)
+  bench.hear("right", 1, [ids(5, 8)], 0s)
+  bench.hear("last", 1, [ids(9, 12)], 0s)
+  bench.coordinator.start(0, query_for(["egg"], 3), 0s, edit bench.effects)
+  bench
+}
+
+fn Bench.hear(edit self, node: Str, version: Int, pieces: List<Span>, now: Duration) {
+  @coordinator.learn(node, Inventory { version, pieces }, now, edit @effects)
+}
+
+fn Bench.reply(edit self, node: Str, span: Span) {
+  matches = Piece(span, twelve_recipes()).search(span, query_for(["egg"], 3))
+  @coordinator.accept(0, Part { span, node, piece: span, matches }, edit @effects)
+}
+
+fn Bench.review(edit self, now: Duration) { @coordinator.review(0, now, edit @effects) }
+
+// What the coordinator has done since the last call.
+fn Bench.actions(edit self) -> List<Text> {
+  replace(edit @effects, []).filter_map(effect => match effect {
+    :send(to, :ask(_, span, _)) => "ask {to} {span}"
+    :send("old", :what_do_you_hold) => "inquire"
+    :finish(_, outcome) =>
+      "{outcome.answer.matches.count} matches, missing {outcome.answer.missing}"
+    else => none
+  })
+}
+
+test "a search asks a cover of the collection, and ends with the last reply" {
+  var bench = searching()
+  expect bench.actions() == ["ask old 1-8", "ask last 9-12"]
+  bench.reply("old", ids(1, 8))
+  bench.reply("old", ids(1, 8))
+  expect bench.actions().is_empty()
+  bench.reply("last", ids(9, 12))
+  expect bench.actions() == ["6 matches, missing []"]
+  bench.reply("last", ids(9, 12))
+  bench.review(1s)
+  expect bench.actions().is_empty()
+}
+
+test "only the slow portion is asked again, and the slow piece's reply still counts" {
+  var bench = searching()
+  bench.reply("last", ids(9, 12))
+  _ = bench.actions()
+  bench.review(99ms)
+  expect bench.actions().is_empty()
+  bench.review(100ms)
+  expect bench.actions() == ["ask left 1-4", "ask right 5-8", "inquire"]
+  bench.reply("left", ids(1, 4))
+  bench.reply("old", ids(1, 8))
+  expect bench.actions() == ["6 matches, missing []"]
+}
+
+test "a piece that's gone is asked for as soon as it turns up elsewhere" {
+  var bench = searching()
+  _ = bench.actions()
+  bench.hear("last", 2, [], 5ms)
+  expect bench.actions() == ["inquire"]
+  bench.hear("right", 2, [ids(5, 8), ids(9, 10)], 9ms)
+  expect bench.actions() == ["ask right 9-10"]
+}
+
+test "at the deadline, the answer names what's missing" {
+  var bench = searching()
+  bench.reply("old", ids(1, 8))
+  _ = bench.actions()
+  bench.review(1s)
+  expect bench.actions() == ["4 matches, missing [9-12]"]
+}

@@ -1,0 +1,41 @@
+// What nodes say to each other, and what they ask of the world around them. A node's rules use no
+// ports: they take an event and the time since the run began, and add effects to a list.
+import ./directory { Inventory }
+import ./ledger { Answer, Part }
+import ./piece { Query }
+import ./span { Span }
+
+// Whoever starts a search numbers it, and never uses that number again.
+pub type SearchId = Size
+
+pub type Message =
+  | ask(search: SearchId, span: Span, query: Query)
+  | found(search: SearchId, part: Part)
+  | gone(search: SearchId, span: Span, inventory: Inventory)
+  | what_do_you_hold
+  | holding(Inventory)
+
+// A timer can't be canceled, so each is harmless if it fires when there's nothing left to do.
+pub type Timer = review_search(SearchId)
+
+pub type Effect =
+  | send(to: Text, message: Message)
+  | set_timer(at: Duration, timer: Timer)
+  | overdue(search: SearchId, span: Span, node: Text)  // This is only for the trace.
+  | finish(search: SearchId, outcome: Outcome)
+
+// `silences` says who was asked about the answer's missing portions, and didn't reply.
+pub data Outcome { answer: Answer, silences: List<Silence> }
+pub data Silence { span: Span, node: Text }
+
+pub type Wait = Duration where it > 0s
+
+// A node waits `patience` for a reply before it tries again. A search may take `deadline` in all.
+pub data Timing { patience: Wait = 100ms, deadline: Wait = 1s }
+
+// What every node is told when it starts.
+pub data Cluster { nodes: List<Text>, collection: Span, timing: Timing }
+
+pub fn Cluster.broadcast(self, message: Message, edit effects: List<Effect>) {
+  for node in @nodes { effects.push(:send(node, message)) }
+}
