@@ -1,0 +1,48 @@
+// One search node. Every node both holds pieces and can coordinate a search.
+import ./coordinator { Coordinator }
+import ./piece { Query }
+import ./protocol { Cluster, Effect, Message, SearchId, Timer }
+import ./shelf { Shelf }
+
+pub type Event =
+  | search(SearchId, Query)
+  | message(from: Text, message: Message)
+  | timer(Timer)
+  | restart
+
+pub type Node { cluster: Cluster, pub readonly shelf: Shelf, coordinator: Coordinator }
+
+pub fn Node.new(cluster: Cluster, take shelf: Shelf) -> Node {
+  Node { cluster, shelf, coordinator: Coordinator(cluster) }
+}
+
+pub fn Node.handle(edit self, take event: Event, now: Duration) -> List<Effect> {
+  var effects = List<Effect>()
+  match take event {
+    :search(id, query) => @coordinator.start(id, query, now, edit effects)
+    :message(from, message) => @receive(from, message, now, edit effects)
+    :timer(:review_search(id)) => @coordinator.review(id, now, edit effects)
+    :restart => {
+      @coordinator = Coordinator(@cluster)  // Its searches and its directory were only in memory.
+      @cluster.broadcast(:what_do_you_hold, edit effects)
+    }
+  }
+
+  effects
+}
+
+fn Node.receive(
+  edit self,
+  from: Str,
+  take message: Message,
+  now: Duration,
+  edit effects: List<Effect>,
+) {
+  match take message {
+    :ask(search, span, query) => effects.push(:send(from, @shelf.reply(search, span, query)))
+    :found(search, part) => @coordinator.accept(search, part, edit effects)
+    :gone(_, _, inventory) | :holding(inventory) =>
+      @coordinator.learn(from, inventory, now, edit effects)
+    :what_do_you_hold => effects.push(:send(from, :holding(@shelf.inventory())))
+  }
+}
