@@ -1,0 +1,63 @@
+import ./samples { ids, query_for }
+
+test "a scenario is read, with recipes in any order and full-width spaces" {
+  scenario = parse("""
+    # Two nodes
+    nodes a b
+    recipe 9 | Okonomiyaki, Osaka style | 40 | ｷｬﾍﾞﾂ　卵
+    recipe 3 | 白湯 | 0 |
+
+    piece 1-5 on a b
+    piece 6-9 on b
+    latency 1ms to 3ms
+    loss 5%
+    repeats 7%
+    patience 20ms
+    deadline 2s
+    at 1.5s search via a top 3 for キャベツ Egg egg
+    at 0s cut a from b
+    """)
+  timing = Timing { patience: 20ms, deadline: 2s }
+  expect scenario.cluster == Cluster { nodes: ["a", "b"], collection: ids(3, 9), timing }
+  expect scenario.conditions
+    == Conditions { min_latency: 1ms, max_latency: 3ms, loss: 5, repeats: 7 }
+  expect scenario.recipes[1].value
+    == Recipe { id: 9, title: "Okonomiyaki, Osaka style", likes: 40, tags: ["キャベツ", "卵"] }
+  expect scenario.layout.get("b") == [ids(1, 5), ids(6, 9)]
+  expect scenario.script[0]
+    == Cue { at: 1.5s, action: :search("a", query_for(["キャベツ", "egg"], 3)) }
+  expect scenario.script[1] == Cue { at: 0s, action: :cut("a", "b") }
+}
+
+fn complaint(line: Str) -> Text {
+  _ = parse("nodes a b\nrecipe 1 | rice | 0 | rice\n{line}") catch e {
+    return if e.line == 3 { e.reason } else { "the wrong line" }
+  }
+
+  "none"
+}
+
+test complaint {
+  "nodes c a"                              => "there's already a node a"
+  "recipe 1 | again | 0 | rice"            => "there's already a recipe 1"
+  "recipe 2 | rice"                        => "expected `recipe ID | TITLE | LIKES | TAG...`"
+  "recipe 2 | rice | -1 | rice"            => "expected a count, but found `-1`"
+  "recipe 9223372036854775807 | x | 0 | x" => "expected a smaller id, but found `9223372036854775807`"
+  "piece 5-4 on a"                         => "expected the lower id first, but found `5-4`"
+  "piece 5 on a"                           => "expected ids such as 1-20, but found `5`"
+  "piece 1-5 on c"                         => "expected a node from a `nodes` line above, but found `c`"
+  "latency 2s to 1s"                       => "2s is longer than 1s"
+  "loss 101%"                              => "expected at most 100%, but found `101%`"
+  "patience 0s"                            => "expected a time above 0, but found `0s`"
+  "at -1s crash a"                         => "expected a time that isn't negative, but found `-1s`"
+  "at soon crash a"                        => "expected a time such as 250ms, but found `soon`"
+  "at 0s cut a from a"                     => "expected a different node, but found `a`"
+  "at 0s search via a top 3 for"           => "expected `search via NODE top N for TAG...`"
+}
+
+test "an unknown keyword gets a list of the known ones" {
+  expect complaint("node c").starts_with("expected one of nodes, recipe, piece,")
+  expect complaint("at 0s melt a").starts_with("expected one of search, slow,")
+}
+
+expect parse("nodes a") fails Invalid { line: none, .. }
