@@ -1,0 +1,152 @@
+// Runs a scenario's nodes on the simulated network, one event at a time. The same scenario and seed
+// always give the same run.
+import random
+import ./network { Network }
+import ./node { Event, Node }
+import ./piece { Piece, Query }
+import ./protocol { Effect, Message, Outcome, SearchId }
+import ./scenario { Action, Scenario }
+import ./shelf { Shelf }
+import ./span { Span }
+
+pub data Request { id: SearchId, at: Duration, via: Text, query: Query }
+
+// What someone watching the run would see.
+pub type Observation =
+  | acted(Action)
+  | delivered(from: Text, to: Text, message: Message)
+  | lost(from: Text, to: Text, message: Message)
+  | overdue(search: SearchId, span: Span, node: Text)
+  | answered(Request, Outcome)
+  | abandoned(Request)  // Its coordinator was down, or went down.
+
+type Happening = action(Action) | event(node: Text, event: Event)
+
+// Things that are due at the same time happen in the order in which they were scheduled.
+data Scheduled { at: Duration, order: Int, happening: Happening }
+
+fn is_sooner(a: Scheduled, b: Scheduled) -> Bool { (a.at, a.order) < (b.at, b.order) }
+
+pub type Simulation {
+  pub readonly now: Duration = 0s,
+  pub readonly nodes: Map<Text, Node>,
+  down: Set<Text> = Set(),
+  network: Network,
+  agenda: Heap<Scheduled> = Heap(),
+  next_order: Int = 0,
+  running: Map<SearchId, Request> = Map(),
+  next_search: SearchId = 1,
+  observations: List<Observation> = [],
+}
+
+// Every node starts out knowing where all the pieces are.
+pub fn Simulation.new(scenario: Scenario, seed: Int) -> Simulation {
+  var pieces = Map<Span, Frozen<Piece>>(), shelves = Map<Text, Shelf>()
+  for name, spans in scenario.layout {
+    var held = List<Frozen<Piece>>()
+    for span in spans {
+      held.push(pieces.get_or_insert_by(span, () => Frozen.of(Piece(span, scenario.recipes))))
+    }
+
+    shelves[name] = Shelf(name, held)
+  }
+
+  var nodes = Map<Text, Node>()
+  for name, shelf in shelves {
+    var node = Node(scenario.cluster, shelf)
+    for peer, theirs in shelves {
+      _ = node.handle(:message(peer, :holding(theirs.inventory())), 0s)
+    }
+
+    nodes[name] = node
+  }
+
+  var simulation = Simulation {
+    nodes,
+    network: Network(scenario.conditions, random.stream(seed, 0)),
+  }
+
+  for cue in scenario.script { simulation.schedule(cue.at, :action(cue.action)) }
+  simulation
+}
+
+// Moves on to the next event, and returns what came of it, or none if the run is over.
+pub fn Simulation.step(edit self) -> List<Observation>? {
+  next = try @agenda.pop((a, b) => is_sooner(a, b))
+  @now = next.at
+  match take next.happening {
+    :action(action) => @act(action)
+    :event(node, event) => @deliver(node, event)
+  }
+
+  replace(edit @observations, [])
+}
+
+fn Simulation.schedule(edit self, at: Duration, take happening: Happening) {
+  @agenda.push(Scheduled { at, order: @next_order, happening }, (a, b) => is_sooner(a, b))
+  @next_order += 1
+}
+
+fn Simulation.act(edit self, action: Action) {
+  @observations.push(:acted(action))
+  match action {
+    :search(via, query) => @start_search(via, query)
+    :slow(node, delay) => @network.slow(node, delay)
+    :crash(node) => @crash(node)
+    :restart(node) => {
+      @crash(node)  // It may have been up.
+      @down.swap_remove(node)
+      @deliver(node, :restart)
+    }
+    :cut(a, b) => @network.cut(a, b)
+    :mend(a, b) => @network.mend(a, b)
+  }
+}
+
+fn Simulation.start_search(edit self, via: Str, query: Query) {
+  request = Request { id: @next_search, at: @now, via, query }
+  @next_search += 1
+  if @down.has(via) { return @observations.push(:abandoned(request)) }
+  @running[request.id] = request
+  @deliver(via, :search(request.id, query))
+}
+
+fn Simulation.crash(edit self, node: Str) {
+  @down.add(node)
+  for _, request in @running {
+    if request.via == node { @observations.push(:abandoned(request)) }
+  }
+
+  @running.retain((_, request) => request.via != node)
+}
+
+// A node that's down misses its messages and its timers.
+fn Simulation.deliver(edit self, name: Str, take event: Event) {
+  is_down = @down.has(name)
+  if event is :message(from, message) {
+    @observations.push(
+      if is_down { :lost(from, name, message) } else { :delivered(from, name, message) }
+    )
+  }
+
+  if is_down { return }
+  edit node = @nodes.get(name) else panic("a scenario names only its own nodes")
+  effects = node.handle(event, @now)
+  for effect in take effects { @apply(name, effect) }
+}
+
+fn Simulation.apply(edit self, node: Str, take effect: Effect) {
+  match take effect {
+    :send(to, message) => {
+      delays = @network.delays(node, to)
+      if delays.is_empty() { @observations.push(:lost(node, to, message)) }
+      for delay in delays { @schedule(@now + delay, :event(to, :message(node, message))) }
+    }
+    :set_timer(at, timer) => @schedule(at, :event(node, :timer(timer)))
+    :overdue(search, span, late) => @observations.push(:overdue(search, span, late))
+    :finish(search, outcome) => {
+      request = @running.swap_remove(search) else panic("a search ends only once")
+      @observations.push(:answered(request, outcome))
+    }
+  }
+}

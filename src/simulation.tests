@@ -1,0 +1,70 @@
+import ./samples { twelve_recipes }
+
+// Every message takes 5ms. An old piece has 1-8, two newer ones share those, and `last` has 9-12.
+const layout = """
+  nodes front old left right last
+  latency 5ms to 5ms
+  piece 1-8 on old
+  piece 1-4 on left
+  piece 5-8 on right
+  piece 9-12 on last
+  """
+
+fn simulation_of(script: Str) -> Simulation {
+  recipes = twelve_recipes().map(r => "recipe {r.id} | {r.title} | {r.likes} | {r.tags.join(" ")}")
+  Simulation(scenario.parse("{layout}\n{recipes.join("\n")}\n{script}"), 1)
+}
+
+// Runs the script and then a search at 1s, and says when each search ended, and who answered.
+fn endings(script: Str) -> List<Text> {
+  var simulation = simulation_of("{script}\nat 1s search via front top 3 for egg")
+  var seen = List<Text>()
+  while simulation.step() is some(observations) {
+    for observation in observations {
+      if observation is :abandoned(_) { seen.push("{simulation.now}: abandoned") }
+      :answered(_, outcome) = observation else continue
+      parts = outcome.answer.parts.map(part => "{part.span} {part.node}")
+      gaps = outcome.answer.missing.map(gap => "{gap} missing")
+      seen.push("{simulation.now}: {(parts + gaps).join(", ")}")
+    }
+  }
+
+  seen
+}
+
+test "with no faults, a search takes one round trip" {
+  expect endings("") == ["1.01s: 1-8 old, 9-12 last"]
+}
+
+test "small pieces stand in for a large one that's slow, down or cut off" {
+  fault = each("slow old by 1s", "crash old", "cut old from front")
+  expect endings("at 0s {fault}") == ["1.11s: 1-4 left, 5-8 right, 9-12 last"]
+}
+
+test "a large piece stands in for just the small one that's down" {
+  expect endings("at 0s crash old\nat 0s crash right\nat 1.15s restart old")
+    == ["1.21s: 1-4 left, 5-8 old, 9-12 last"]
+}
+
+test "a slow piece with no substitute is waited for" {
+  expect endings("at 0s slow last by 700ms") == ["1.71s: 1-8 old, 9-12 last"]
+}
+
+test "a portion that nobody answers for is missing at the deadline" {
+  expect endings("at 0s crash last") == ["2s: 1-8 old, 9-12 missing"]
+  expect endings("at 0s crash old\nat 0s crash left") == ["2s: 5-8 right, 9-12 last, 1-4 missing"]
+}
+
+test "a later search avoids the node that was slow" {
+  expect endings("at 0s crash old\nat 500ms search via front top 3 for egg")
+    == ["610ms: 1-4 left, 5-8 right, 9-12 last", "1.01s: 1-4 left, 5-8 right, 9-12 last"]
+}
+
+test "a search ends with its coordinator" {
+  expect endings("at 0s crash front") == ["1s: abandoned"]
+  expect endings("at 1002ms {each("crash", "restart")} front") == ["1.002s: abandoned"]
+}
+
+test "a coordinator that has just restarted finds the pieces again" {
+  expect endings("at 1s restart front") == ["1.02s: 1-8 old, 9-12 last"]
+}
