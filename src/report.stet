@@ -1,0 +1,122 @@
+// The words in which a run is shown: each answer with its statement of coverage, and the trace.
+import unicode
+import ./ledger { Answer }
+import ./piece { Recipe }
+import ./protocol { Message, Outcome, Silence }
+import ./scenario { Action, Scenario }
+import ./simulation { Observation, Request }
+import ./span { Span }
+
+// Returns the lines to print for something that was seen at `now`.
+pub fn describe(
+  seen: Observation,
+  now: Duration,
+  scenario: Scenario,
+  is_tracing: Bool,
+) -> List<Text> {
+  match seen {
+    :answered(request, outcome) => answer_lines(request, outcome, now, scenario)
+    :abandoned(request) => [heading(request), "  NO ANSWER: {request.via} went down", ""]
+    _ if not is_tracing => []
+    :acted(action) => [stamped(now, "* {action_text(action)}")]
+    :delivered(from, to, message) => [stamped(now, "{from} -> {to}: {message_text(message)}")]
+    :lost(from, to, message) => [stamped(now, "{from} -> {to} LOST: {message_text(message)}")]
+    :overdue(search, span, node) => [stamped(now, "search {search}: {node} is late with {span}")]
+  }
+}
+
+fn heading(request: Request) -> Text {
+  tags = request.query.tags.keys().join(" ")
+  "search {request.id} at {request.at} via {request.via} for {tags}"
+}
+
+fn answer_lines(
+  request: Request,
+  outcome: Outcome,
+  now: Duration,
+  scenario: Scenario,
+) -> List<Text> {
+  answer = outcome.answer
+  var rows = List<List<Text>>()
+  for index, hit in answer.matches.best {
+    recipe = recipe_with(hit.id, scenario.recipes)
+    tags = request.query.tags.keys().filter(tag => recipe.tags.has(tag)).join(" ")
+    rows.push([
+      "{index + 1}.",
+      "#{hit.id}",
+      recipe.title,
+      hit.likes.with_noun("like", "likes"),
+      tags,
+    ])
+  }
+
+  var lines: List<Text> = [heading(request), "  {verdict(answer, now - request.at)}"]
+  lines += table_lines(rows, [:right, :right, :left, :right, :left])
+  lines.push("  coverage of recipes {scenario.cluster.collection}:")
+  lines += table_lines(coverage_rows(outcome), [:right, :left, :left])
+  lines.push("")
+  lines
+}
+
+fn verdict(answer: Answer, took: Duration) -> Text {
+  matches = answer.matches.count.with_noun("match", "matches")
+  if answer.is_complete() { return "COMPLETE after {took}: {matches}" }
+  missing = answer.missing.map(gap => "{gap}").join(", ")
+  "PARTIAL after {took}: at least {matches}, missing recipes {missing}"
+}
+
+fn coverage_rows(outcome: Outcome) -> List<List<Text>> {
+  var rows = List<(Span, List<Text>)>()
+  for part in outcome.answer.parts {
+    matches = part.matches.count.with_noun("match", "matches")
+    rows.push((part.span, ["{part.span}", matches, "from piece {part.piece} on {part.node}"]))
+  }
+
+  for gap in outcome.answer.missing {
+    rows.push((gap, ["{gap}", "MISSING", why_missing(gap, outcome.silences)]))
+  }
+
+  rows.sort_by(row => row.0.start)
+  rows.map(row => row.1)
+}
+
+fn why_missing(gap: Span, silences: [Silence]) -> Text {
+  nodes =
+    Set.of(silences.filter(silence => silence.span.overlaps(gap)).map(silence => silence.node))
+  if nodes.is_empty() { "no copy was found" } else { "no reply from {nodes.keys().join(", ")}" }
+}
+
+// Hits carry only ids, as in a real index, so titles come from the catalog.
+fn recipe_with(id: Int, recipes: [Frozen<Recipe>]) -> read Recipe {
+  recipes[recipes.partition_point(recipe => recipe.id < id)].value
+}
+
+fn table_lines(rows: [List<Text>], alignments: [unicode.Align]) -> List<Text> {
+  unicode.format_table(rows, alignments).lines().map(line => "    {line}")
+}
+
+fn stamped(now: Duration, text: Str) -> Text {
+  micros = now.micros()
+  "{"{micros / 1000}".pad_start(6)}.{(micros % 1000).zero_pad(3)}ms  {text}"
+}
+
+fn action_text(action: Action) -> Text {
+  match action {
+    :search(via, query) => "search via {via} top {query.limit} for {query.tags.keys().join(" ")}"
+    :slow(node, delay) => "slow {node} by {delay}"
+    :crash(node) => "crash {node}"
+    :restart(node) => "restart {node}"
+    :cut(a, b) => "cut {a} from {b}"
+    :mend(a, b) => "mend {a} to {b}"
+  }
+}
+
+fn message_text(message: Message) -> Text {
+  match message {
+    :ask(search, span, _) => "search {search}: look in {span}"
+    :found(search, part) => "search {search}: found {part.matches.count} in {part.span}"
+    :gone(search, span, inventory) => "search {search}: {span} is gone, I hold {inventory.pieces}"
+    :what_do_you_hold => "what do you hold?"
+    :holding(inventory) => "I hold {inventory.pieces}"
+  }
+}
