@@ -27,7 +27,11 @@ at 0s search via tokyo top 3 for 豆腐 ねぎ
 at 1s slow osaka by 400ms
 at 1s search via tokyo top 3 for 豆腐 ねぎ
 
-# Nagoya has the only copy of 9-12, and goes down.
-at 3s slow osaka by 0s
-at 3s crash nagoya
+# Recipes 9-12 leave Nagoya just as Tokyo asks for them.
+at 2990ms slow osaka by 0s
+at 2990ms move 9-12 from nagoya to sapporo
 at 3s search via tokyo top 3 for 豆腐 ねぎ
+
+# Sapporo now has the only copy of 9-12, and goes down.
+at 4s crash sapporo
+at 4s search via tokyo top 3 for 豆腐 ねぎ

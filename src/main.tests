@@ -106,3 +106,21 @@ test "bad input exits with 2" with scenarios {
     expect run_lunch("loss") == refusal("line 10: expected `loss N%`")
   })
 }
+
+test "an order that can't be carried out is reported" with scenarios {
+  script = """
+    at 2s crash osaka
+    at 2s drop 3-4 from osaka
+    at 2s copy 2-3 from tokyo to osaka
+    at 2s move 1-2 from tokyo to osaka
+    at 2s split 1-2 on tokyo at 2
+    """
+  with_tool(() => {
+    expect run_lunch(script).stdout.lines().filter(line => line.starts_with("at ")) == [
+      "at 2s, couldn't drop 3-4 from osaka: osaka is down",
+      "at 2s, couldn't copy 2-3 from tokyo to osaka: tokyo has no such piece",
+      "at 2s, couldn't split 1-2 on tokyo at 2: tokyo is already moving that piece",
+      "at 3s, tokyo gave up sending 1-2 to osaka",
+    ]
+  })
+}

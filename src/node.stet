@@ -1,12 +1,13 @@
 // One search node. Every node both holds pieces and can coordinate a search.
 import ./coordinator { Coordinator }
 import ./piece { Query }
-import ./protocol { Cluster, Effect, Message, SearchId, Timer }
+import ./protocol { Cluster, Effect, Message, Order, SearchId, Timer }
 import ./shelf { Shelf }
 
 pub type Event =
   | search(SearchId, Query)
   | message(from: Text, message: Message)
+  | order(Order)
   | timer(Timer)
   | restart
 
@@ -18,14 +19,24 @@ pub fn Node.new(cluster: Cluster, take shelf: Shelf) -> Node {
 
 pub fn Node.handle(edit self, take event: Event, now: Duration) -> List<Effect> {
   var effects = List<Effect>()
+  version = @shelf.version
   match take event {
     :search(id, query) => @coordinator.start(id, query, now, edit effects)
     :message(from, message) => @receive(from, message, now, edit effects)
     :timer(:review_search(id)) => @coordinator.review(id, now, edit effects)
+    :timer(:review_handoff(id)) => @shelf.review(id, now, edit effects)
+    :order(order) => @shelf.obey(order, now, edit effects) catch refusal {
+      effects.push(:refuse(order, refusal))
+    }
     :restart => {
       @coordinator = Coordinator(@cluster)  // Its searches and its directory were only in memory.
       @cluster.broadcast(:what_do_you_hold, edit effects)
+      @shelf.resume(now, edit effects)
     }
+  }
+
+  if @shelf.version != version {
+    @cluster.broadcast(:holding(@shelf.inventory()), edit effects)
   }
 
   effects
@@ -44,5 +55,7 @@ fn Node.receive(
     :gone(_, _, inventory) | :holding(inventory) =>
       @coordinator.learn(from, inventory, now, edit effects)
     :what_do_you_hold => effects.push(:send(from, :holding(@shelf.inventory())))
+    :transfer(handoff, piece) => effects.push(:send(from, @shelf.receive(from, handoff, piece)))
+    :received(handoff, _) => @shelf.confirm(handoff)
   }
 }

@@ -6,7 +6,10 @@ import ./samples { ids, query_for, twelve_recipes }
 // Node a, which holds 1-4 and 5-8.
 fn node_a() -> Node {
   pieces = [ids(1, 4), ids(5, 8)].map(span => Frozen.of(Piece(span, twelve_recipes())))
-  Node(Cluster { nodes: ["a", "b"], collection: ids(1, 12), timing: Timing {} }, Shelf("a", pieces))
+  Node(
+    Cluster { nodes: ["a", "b"], collection: ids(1, 12), timing: Timing {} },
+    Shelf("a", pieces, 100ms),
+  )
 }
 
 test "a node answers for a span inside one of its pieces" {
@@ -21,7 +24,7 @@ test "a node that can't answer from one piece says what it holds now" {
   span = each(ids(1, 8), ids(7, 9), ids(9, 12))
   effects = node.handle(:message("b", :ask(7, span, query_for(["egg"], 3))), 0s)
   [:send("b", :gone(7, _, inventory))] = effects else panic("expected one reply")
-  expect inventory == Inventory { version: 0, pieces: [ids(1, 4), ids(5, 8)] }
+  expect inventory == Inventory { version: 2, pieces: [ids(1, 4), ids(5, 8)] }
 }
 
 test "a restart forgets the node's searches, and keeps its pieces" {

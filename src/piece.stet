@@ -24,6 +24,8 @@ pub type Piece {
 
 // Indexes those of the recipes that are in the span. They have to be sorted by id.
 pub fn Piece.new(span: Span, source: [Frozen<Recipe>]) -> Piece {
+  claim result.span == span
+
   first = source.partition_point(recipe => recipe.id < span.start)
   end = source.partition_point(recipe => recipe.id < span.end)
   recipes = copy source[first..end]

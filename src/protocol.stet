@@ -2,7 +2,7 @@
 // ports: they take an event and the time since the run began, and add effects to a list.
 import ./directory { Inventory }
 import ./ledger { Answer, Part }
-import ./piece { Query }
+import ./piece { Piece, Query }
 import ./span { Span }
 
 // Whoever starts a search numbers it, and never uses that number again.
@@ -14,15 +14,32 @@ pub type Message =
   | gone(search: SearchId, span: Span, inventory: Inventory)
   | what_do_you_hold
   | holding(Inventory)
+  | transfer(handoff: Int, piece: Frozen<Piece>)
+  | received(handoff: Int, span: Span)
+
+// What an operator or a rebalancer can tell a node to do with its pieces.
+pub type Order =
+  | move(piece: Span, to: Text)
+  | replicate(span: Span, to: Text)  // The span may be only part of a piece.
+  | split(piece: Span, at: Int)
+  | drop(piece: Span)
+
+pub table Refusal | reason: Str {
+  not_held        | "has no such piece"
+  moving          | "is already moving that piece"
+  down            | "is down"
+}
 
 // A timer can't be canceled, so each is harmless if it fires when there's nothing left to do.
-pub type Timer = review_search(SearchId)
+pub type Timer = review_search(SearchId) | review_handoff(Int)
 
 pub type Effect =
   | send(to: Text, message: Message)
   | set_timer(at: Duration, timer: Timer)
   | overdue(search: SearchId, span: Span, node: Text)  // This is only for the trace.
   | finish(search: SearchId, outcome: Outcome)
+  | refuse(Order, Refusal)
+  | give_up(span: Span, to: Text)
 
 // `silences` says who was asked about the answer's missing portions, and didn't reply.
 pub data Outcome { answer: Answer, silences: List<Silence> }

@@ -2,7 +2,7 @@
 import unicode
 import ./ledger { Answer }
 import ./piece { Recipe }
-import ./protocol { Message, Outcome, Silence }
+import ./protocol { Message, Order, Outcome, Silence }
 import ./scenario { Action, Scenario }
 import ./simulation { Observation, Request }
 import ./span { Span }
@@ -17,6 +17,11 @@ pub fn describe(
   match seen {
     :answered(request, outcome) => answer_lines(request, outcome, now, scenario)
     :abandoned(request) => [heading(request), "  NO ANSWER: {request.via} went down", ""]
+    :refused(node, order, refusal) => [
+      "at {now}, couldn't {order_text(node, order)}: {node} {refusal.reason}",
+      "",
+    ]
+    :gave_up(node, span, to) => ["at {now}, {node} gave up sending {span} to {to}", ""]
     _ if not is_tracing => []
     :acted(action) => [stamped(now, "* {action_text(action)}")]
     :delivered(from, to, message) => [stamped(now, "{from} -> {to}: {message_text(message)}")]
@@ -103,11 +108,21 @@ fn stamped(now: Duration, text: Str) -> Text {
 fn action_text(action: Action) -> Text {
   match action {
     :search(via, query) => "search via {via} top {query.limit} for {query.tags.keys().join(" ")}"
+    :order(node, order) => order_text(node, order)
     :slow(node, delay) => "slow {node} by {delay}"
     :crash(node) => "crash {node}"
     :restart(node) => "restart {node}"
     :cut(a, b) => "cut {a} from {b}"
     :mend(a, b) => "mend {a} to {b}"
+  }
+}
+
+fn order_text(node: Str, order: Order) -> Text {
+  match order {
+    :move(piece, to) => "move {piece} from {node} to {to}"
+    :replicate(span, to) => "copy {span} from {node} to {to}"
+    :split(piece, at) => "split {piece} on {node} at {at}"
+    :drop(piece) => "drop {piece} from {node}"
   }
 }
 
@@ -118,5 +133,7 @@ fn message_text(message: Message) -> Text {
     :gone(search, span, inventory) => "search {search}: {span} is gone, I hold {inventory.pieces}"
     :what_do_you_hold => "what do you hold?"
     :holding(inventory) => "I hold {inventory.pieces}"
+    :transfer(_, piece) => "here is piece {piece.span}"
+    :received(_, span) => "I got piece {span}"
   }
 }

@@ -4,7 +4,7 @@ import time
 import unicode
 import ./network { Conditions, Delay, Percent }
 import ./piece { Query, Recipe, tag_of }
-import ./protocol { Cluster, Timing, Wait }
+import ./protocol { Cluster, Order, Timing, Wait }
 import ./ranking { RecipeId }
 import ./span { Span }
 
@@ -20,6 +20,7 @@ pub data Cue { at: Duration, action: Action }
 
 pub type Action =
   | search(via: Text, query: Query)
+  | order(node: Text, order: Order)
   | slow(node: Text, delay: Delay)
   | crash(Text)
   | restart(Text)
@@ -98,6 +99,16 @@ fn Draft.read_action(self, words: [Str]) -> Action {
       tags = Set.of(words[6..].map(tag => tag_of(tag)))
       :search(@read_node(node), Query { tags, limit: read_count(limit) })
     }
+    ["move", span, "from", node, "to", to] =>
+      :order(@read_node(node), :move(read_span(span), @read_peer(to, node)))
+    ["copy", span, "from", node, "to", to] =>
+      :order(@read_node(node), :replicate(read_span(span), @read_peer(to, node)))
+    ["split", span, "on", node, "at", id] => {
+      (piece, at) = (read_span(span), read_id(id))
+      if not (piece.start < at < piece.end) { fail expected("a later id in {piece}", id) }
+      :order(@read_node(node), :split(piece, at))
+    }
+    ["drop", span, "from", node] => :order(@read_node(node), :drop(read_span(span)))
     ["slow", node, "by", delay] => :slow(@read_node(node), read_delay(delay))
     ["crash", node] => :crash(@read_node(node))
     ["restart", node] => :restart(@read_node(node))
@@ -121,6 +132,10 @@ const line_forms: List<Text> = [
 
 const action_forms: List<Text> = [
   "search via NODE top N for TAG...",
+  "move FIRST-LAST from NODE to NODE",
+  "copy FIRST-LAST from NODE to NODE",
+  "split FIRST-LAST on NODE at ID",
+  "drop FIRST-LAST from NODE",
   "slow NODE by TIME",
   "crash NODE",
   "restart NODE",

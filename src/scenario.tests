@@ -51,13 +51,16 @@ test complaint {
   "patience 0s"                            => "expected a time above 0, but found `0s`"
   "at -1s crash a"                         => "expected a time that isn't negative, but found `-1s`"
   "at soon crash a"                        => "expected a time such as 250ms, but found `soon`"
+  "at 0s split 1-5 on a at 1"              => "expected a later id in 1-5, but found `1`"
+  "at 0s split 1-5 on a at 6"              => "expected a later id in 1-5, but found `6`"
+  "at 0s move 1-5 from a to a"             => "expected a different node, but found `a`"
   "at 0s cut a from a"                     => "expected a different node, but found `a`"
   "at 0s search via a top 3 for"           => "expected `search via NODE top N for TAG...`"
 }
 
 test "an unknown keyword gets a list of the known ones" {
   expect complaint("node c").starts_with("expected one of nodes, recipe, piece,")
-  expect complaint("at 0s melt a").starts_with("expected one of search, slow,")
+  expect complaint("at 0s melt a").starts_with("expected one of search, move,")
 }
 
 expect parse("nodes a") fails Invalid { line: none, .. }

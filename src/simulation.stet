@@ -4,7 +4,7 @@ import random
 import ./network { Network }
 import ./node { Event, Node }
 import ./piece { Piece, Query }
-import ./protocol { Effect, Message, Outcome, SearchId }
+import ./protocol { Effect, Message, Order, Outcome, Refusal, SearchId }
 import ./scenario { Action, Scenario }
 import ./shelf { Shelf }
 import ./span { Span }
@@ -17,6 +17,8 @@ pub type Observation =
   | delivered(from: Text, to: Text, message: Message)
   | lost(from: Text, to: Text, message: Message)
   | overdue(search: SearchId, span: Span, node: Text)
+  | refused(node: Text, order: Order, refusal: Refusal)
+  | gave_up(node: Text, span: Span, to: Text)
   | answered(Request, Outcome)
   | abandoned(Request)  // Its coordinator was down, or went down.
 
@@ -48,7 +50,7 @@ pub fn Simulation.new(scenario: Scenario, seed: Int) -> Simulation {
       held.push(pieces.get_or_insert_by(span, () => Frozen.of(Piece(span, scenario.recipes))))
     }
 
-    shelves[name] = Shelf(name, held)
+    shelves[name] = Shelf(name, held, scenario.cluster.timing.patience)
   }
 
   var nodes = Map<Text, Node>()
@@ -91,6 +93,8 @@ fn Simulation.act(edit self, action: Action) {
   @observations.push(:acted(action))
   match action {
     :search(via, query) => @start_search(via, query)
+    :order(node, order) if @down.has(node) => @observations.push(:refused(node, order, :down))
+    :order(node, order) => @deliver(node, :order(order))
     :slow(node, delay) => @network.slow(node, delay)
     :crash(node) => @crash(node)
     :restart(node) => {
@@ -144,6 +148,8 @@ fn Simulation.apply(edit self, node: Str, take effect: Effect) {
     }
     :set_timer(at, timer) => @schedule(at, :event(node, :timer(timer)))
     :overdue(search, span, late) => @observations.push(:overdue(search, span, late))
+    :refuse(order, refusal) => @observations.push(:refused(node, order, refusal))
+    :give_up(span, to) => @observations.push(:gave_up(node, span, to))
     :finish(search, outcome) => {
       request = @running.swap_remove(search) else panic("a search ends only once")
       @observations.push(:answered(request, outcome))

@@ -68,3 +68,78 @@ test "a search ends with its coordinator" {
 test "a coordinator that has just restarted finds the pieces again" {
   expect endings("at 1s restart front") == ["1.02s: 1-8 old, 9-12 last"]
 }
+
+test "a search follows a piece that moves away while it's being asked" {
+  expect endings("at 992ms move 9-12 from last to left") == ["1.017s: 1-8 old, 9-12 left"]
+}
+
+test "a search follows a piece that's split while it's being asked" {
+  expect endings("at 1s split 9-12 on last at 11") == ["1.015s: 1-8 old, 9-10 last, 11-12 last"]
+}
+
+test "a search finds a piece whose move it never heard of" {
+  unheard =
+    "at 0s cut front from last\nat 0s cut front from left\nat 0s move 9-12 from last to left"
+  expect endings("{unheard}\nat 500ms mend front to last\nat 500ms mend front to left")
+    == ["1.03s: 1-8 old, 9-12 left"]
+}
+
+// Runs the script to its end, and says what `left` and `last` then hold.
+fn holdings(script: Str) -> Text {
+  var simulation = simulation_of(script)
+  while simulation.step() is not none {}
+  simulation.nodes
+    .filter((name, _) => name == "left" or name == "last")
+    .map((name, node) => "{name} {node.shelf.inventory().pieces}")
+    .join(", ")
+}
+
+test holdings {
+  "at 0s move 9-12 from last to left" => "left [1-4, 9-12], last []"
+  "at 0s copy 3-6 from old to last"   => "left [1-4], last [9-12, 3-6]"
+  "at 0s drop 1-4 from left"          => "left [], last [9-12]"
+  "at 0s move 9-10 from last to left" => "left [1-4], last [9-12]"
+}
+
+test "a move outlasts a cut or a crash at either end" {
+  (fault, cure) = each(
+    ("cut last from left", "mend last to left"),
+    ("crash last", "restart last"),
+    ("crash left", "restart left"),
+  )
+  expect holdings("at 0s move 9-12 from last to left\nat 1ms {fault}\nat 450ms {cure}")
+    == "left [1-4, 9-12], last []"
+}
+
+test "a move that's never confirmed leaves the piece where it was" {
+  expect holdings("at 0s crash left\nat 0s move 9-12 from last to left")
+    == "left [1-4], last [9-12]"
+}
+
+test "a piece that comes back before its move is confirmed isn't lost" {
+  script = """
+    at 0ms slow left by 50ms
+    at 0ms move 9-12 from last to left
+    at 10ms slow left by 0s
+    at 10ms move 9-12 from left to last
+    """
+  expect holdings(script) == "left [1-4], last [9-12]"
+}
+
+test "two nodes that move the same piece to each other don't both let go" {
+  script = """
+    piece 9-12 on left
+    at 0s move 9-12 from last to left
+    at 0s move 9-12 from left to last
+    """
+  expect holdings(script) == "left [1-4, 9-12], last [9-12]"
+}
+
+test "a repeated transfer doesn't bring back a piece that has moved on" {
+  script = """
+    at 0ms slow last by 500ms
+    at 0ms move 9-12 from last to left
+    at 550ms move 9-12 from left to right
+    """
+  expect holdings(script) == "left [1-4], last []"
+}
