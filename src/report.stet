@@ -109,6 +109,7 @@ fn action_text(action: Action) -> Text {
   match action {
     :search(via, query) => "search via {via} top {query.limit} for {query.tags.keys().join(" ")}"
     :order(node, order) => order_text(node, order)
+    :rebalance(interval, until) => "rebalance every {interval} until {until}"
     :slow(node, delay) => "slow {node} by {delay}"
     :crash(node) => "crash {node}"
     :restart(node) => "restart {node}"

@@ -21,6 +21,7 @@ pub data Cue { at: Duration, action: Action }
 pub type Action =
   | search(via: Text, query: Query)
   | order(node: Text, order: Order)
+  | rebalance(interval: Wait, until: Duration)
   | slow(node: Text, delay: Delay)
   | crash(Text)
   | restart(Text)
@@ -109,6 +110,8 @@ fn Draft.read_action(self, words: [Str]) -> Action {
       :order(@read_node(node), :split(piece, at))
     }
     ["drop", span, "from", node] => :order(@read_node(node), :drop(read_span(span)))
+    ["rebalance", "every", interval, "until", until] =>
+      :rebalance(read_wait(interval), read_delay(until))
     ["slow", node, "by", delay] => :slow(@read_node(node), read_delay(delay))
     ["crash", node] => :crash(@read_node(node))
     ["restart", node] => :restart(@read_node(node))
@@ -136,6 +139,7 @@ const action_forms: List<Text> = [
   "copy FIRST-LAST from NODE to NODE",
   "split FIRST-LAST on NODE at ID",
   "drop FIRST-LAST from NODE",
+  "rebalance every TIME until TIME",
   "slow NODE by TIME",
   "crash NODE",
   "restart NODE",

@@ -39,6 +39,11 @@ pub fn Shelf.inventory(self) -> Inventory {
   Inventory { version: @version, pieces: @held.map(held => held.piece.span) }
 }
 
+// Returns the pieces that aren't being moved.
+pub fn Shelf.settled_pieces(self) -> List<Span> {
+  @held.filter(held => not @is_moving(held)).map(held => held.piece.span)
+}
+
 // A node answers for all of a span or none of it. Any piece that has it all will do, even if it
 // isn't the one that the coordinator had in mind.
 pub fn Shelf.reply(self, search: SearchId, span: Span, query: Query) -> Message {

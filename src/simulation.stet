@@ -1,10 +1,11 @@
 // Runs a scenario's nodes on the simulated network, one event at a time. The same scenario and seed
 // always give the same run.
-import random
+import random { Rng }
 import ./network { Network }
 import ./node { Event, Node }
 import ./piece { Piece, Query }
-import ./protocol { Effect, Message, Order, Outcome, Refusal, SearchId }
+import ./protocol { Cluster, Effect, Message, Order, Outcome, Refusal, SearchId, Wait }
+import ./rebalancer { Placement }
 import ./scenario { Action, Scenario }
 import ./shelf { Shelf }
 import ./span { Span }
@@ -22,7 +23,10 @@ pub type Observation =
   | answered(Request, Outcome)
   | abandoned(Request)  // Its coordinator was down, or went down.
 
-type Happening = action(Action) | event(node: Text, event: Event)
+type Happening =
+  | action(Action)
+  | event(node: Text, event: Event)
+  | rebalance(interval: Wait, until: Duration)
 
 // Things that are due at the same time happen in the order in which they were scheduled.
 data Scheduled { at: Duration, order: Int, happening: Happening }
@@ -33,7 +37,9 @@ pub type Simulation {
   pub readonly now: Duration = 0s,
   pub readonly nodes: Map<Text, Node>,
   down: Set<Text> = Set(),
+  cluster: Cluster,
   network: Network,
+  rebalancer_rng: Rng,
   agenda: Heap<Scheduled> = Heap(),
   next_order: Int = 0,
   running: Map<SearchId, Request> = Map(),
@@ -65,6 +71,8 @@ pub fn Simulation.new(scenario: Scenario, seed: Int) -> Simulation {
 
   var simulation = Simulation {
     nodes,
+    cluster: scenario.cluster,
+    rebalancer_rng: random.stream(seed, 1),
     network: Network(scenario.conditions, random.stream(seed, 0)),
   }
 
@@ -79,6 +87,7 @@ pub fn Simulation.step(edit self) -> List<Observation>? {
   match take next.happening {
     :action(action) => @act(action)
     :event(node, event) => @deliver(node, event)
+    :rebalance(interval, until) => @rebalance(interval, until)
   }
 
   replace(edit @observations, [])
@@ -95,6 +104,7 @@ fn Simulation.act(edit self, action: Action) {
     :search(via, query) => @start_search(via, query)
     :order(node, order) if @down.has(node) => @observations.push(:refused(node, order, :down))
     :order(node, order) => @deliver(node, :order(order))
+    :rebalance(interval, until) => @rebalance(interval, until)
     :slow(node, delay) => @network.slow(node, delay)
     :crash(node) => @crash(node)
     :restart(node) => {
@@ -113,6 +123,20 @@ fn Simulation.start_search(edit self, via: Str, query: Query) {
   if @down.has(via) { return @observations.push(:abandoned(request)) }
   @running[request.id] = request
   @deliver(via, :search(request.id, query))
+}
+
+fn Simulation.rebalance(edit self, interval: Wait, until: Duration) {
+  if @now >= until { return }
+  @schedule(@now + interval, :rebalance(interval, until))
+
+  var placements = List<Placement>()
+  for name, node in @nodes {
+    if @down.has(name) { continue }
+    for piece in node.shelf.settled_pieces() { placements.push(Placement { node: name, piece }) }
+  }
+
+  (name, order) = rebalancer.next_order(@cluster, placements, edit @rebalancer_rng) else return
+  @act(:order(name, order))
 }
 
 fn Simulation.crash(edit self, node: Str) {

@@ -143,3 +143,18 @@ test "a repeated transfer doesn't bring back a piece that has moved on" {
     """
   expect holdings(script) == "left [1-4], last []"
 }
+
+test "rebalancing gives orders of every kind, which can all be carried out, until its time is up" {
+  var simulation = simulation_of("at 0s rebalance every 10ms until 2s"), orders = List<Order>()
+  while simulation.step() is some(observations) {
+    for seen in observations {
+      expect seen is not :refused(_, _, _)
+      if seen is :acted(:order(_, order)) { orders.push(order) }
+    }
+  }
+
+  expect orders.size == 200
+  expect orders.any(order => order is :move(_, _))
+    and orders.any(order => order is :replicate(_, _))
+  expect orders.any(order => order is :split(_, _)) and orders.any(order => order is :drop(_))
+}

@@ -1,0 +1,19 @@
+import ./protocol { Timing }
+import ./samples { ids }
+
+fn on(node: Str, first: Int, last: Int) -> Placement { Placement { node, piece: ids(first, last) } }
+
+test "a piece is spare only if two other nodes have each of its recipes" {
+  nodes: List<Text> = ["a", "b", "c", "d"]
+  large = on("a", 1, 8)
+  expect is_spare(large, [large, on("b", 1, 8), on("c", 1, 4), on("d", 5, 12)], nodes)
+  expect not is_spare(large, [large, on("b", 1, 8), on("c", 1, 4), on("d", 6, 12)], nodes)
+  expect not is_spare(large, [large, on("b", 1, 8), on("b", 1, 12), on("a", 1, 9)], nodes)
+}
+
+test "there's nothing to do without a piece, or another node" {
+  var rng = random.new(1)
+  alone = Cluster { nodes: ["a"], collection: ids(1, 8), timing: Timing {} }
+  expect next_order(alone, [], edit rng) is none
+  expect next_order(alone, [on("a", 1, 8)], edit rng) is none
+}
