@@ -1,7 +1,7 @@
 // These tests play the other nodes by hand.
 import ./piece { Piece }
 import ./protocol { Timing }
-import ./samples { ids, query_for, twelve_recipes }
+import ./samples { SmallSpan, ids, query_for, twelve_recipes }
 
 type Bench { coordinator: Coordinator, effects: List<Effect> = [] }
 
@@ -85,4 +85,47 @@ test "at the deadline, the answer names what's missing" {
   _ = bench.actions()
   bench.review(1s)
   expect bench.actions() == ["4 matches, missing [9-12]"]
+}
+
+type Peer = old_node | left_node | right_node
+type Step = answer(u8) | wait(u8) | announce(Peer, List<SmallSpan>)
+data Sent { node: Text, span: Span, at: Duration }
+
+test "a portion is asked for again only if it's unanswered, and is late or has moved" (
+  steps: List<Step>,
+) {
+  var bench = searching(), now = 0s, sent = List<Sent>(), answered = List<Span>()
+  var moved = List<Sent>()
+  for index, step in steps {
+    for effect in replace(edit bench.effects, []) {
+      :send(node, :ask(_, span, _)) = effect else continue
+      expect not answered.any(done => done.overlaps(span))
+      if sent.last_where(earlier => earlier.span.overlaps(span)) is some(earlier) {
+        expect earlier.span.encloses(span)
+        expect now >= earlier.at + 100ms or moved.has(earlier)
+      }
+
+      sent.push(Sent { node, span, at: now })
+    }
+
+    match step {
+      :answer(choice) => {
+        request = sent[Int(choice) % sent.size]
+        bench.reply(request.node, request.span)
+        answered.push(request.span)
+      }
+      :wait(ms) => {
+        now += Int(ms) * 1ms
+        bench.review(now)
+      }
+      :announce(peer, spans) => {
+        node = peer.name.trim_suffix("_node")
+        pieces = spans.map(span => span.span())
+        bench.hear(node, index + 2, pieces, now)
+        moved += sent.filter(
+          request => request.node == node and not pieces.any(piece => piece.encloses(request.span))
+        )
+      }
+    }
+  }
 }
