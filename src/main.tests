@@ -124,3 +124,20 @@ test "an order that can't be carried out is reported" with scenarios {
     ]
   })
 }
+
+test "the trace words each action as the scenario does" with scenarios {
+  action = each(
+    "move 1-2 from tokyo to osaka",
+    "copy 1-1 from tokyo to osaka",
+    "split 1-2 on tokyo at 2",
+    "drop 3-4 from osaka",
+    "rebalance every 500ms until 2s",
+    "slow osaka by 1.5s",
+    "restart osaka",
+    "cut tokyo from osaka",
+    "mend tokyo to osaka",
+  )
+  with_tool(() => {
+    expect run_lunch("at 0s {action}", "--trace").stdout.starts_with("     0.000ms  * {action}\n")
+  })
+}

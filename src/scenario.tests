@@ -43,6 +43,8 @@ test complaint {
   "recipe 2 | rice"                        => "expected `recipe ID | TITLE | LIKES | TAG...`"
   "recipe 2 | rice | -1 | rice"            => "expected a count, but found `-1`"
   "recipe 9223372036854775807 | x | 0 | x" => "expected a smaller id, but found `9223372036854775807`"
+  "recipe x | rice | 0 | rice"             => "expected a recipe's id, but found `x`"
+  "loss 5"                                 => "expected a share such as 5%, but found `5`"
   "piece 5-4 on a"                         => "expected the lower id first, but found `5-4`"
   "piece 5 on a"                           => "expected ids such as 1-20, but found `5`"
   "piece 1-5 on c"                         => "expected a node from a `nodes` line above, but found `c`"

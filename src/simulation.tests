@@ -46,6 +46,11 @@ test "a large piece stands in for just the small one that's down" {
     == ["1.21s: 1-4 left, 5-8 old, 9-12 last"]
 }
 
+test "copies that have all been late take turns" {
+  expect endings("at 0s crash old\nat 0s crash left\nat 1.25s restart left")
+    == ["1.31s: 1-4 left, 5-8 right, 9-12 last"]
+}
+
 test "a slow piece with no substitute is waited for" {
   expect endings("at 0s slow last by 700ms") == ["1.71s: 1-8 old, 9-12 last"]
 }
