@@ -6,12 +6,14 @@ import system
 import ./report
 import ./scenario { Scenario }
 import ./simulation { Simulation }
+import ./tally { Tally }
 
 // Runs recipe searches on simulated nodes, while their index pieces move.
 data Options {
   file: cli.FileOrDash,  // the scenario, or - for standard input
   seed: Int = 1,         // choose another run of the same scenario
   trace: Bool,           // also print every action and message
+  check: Bool,           // compare each answer with a search on one machine
 }
 
 Options is cli.Cli { file as "FILE", seed as "--seed N" }
@@ -22,15 +24,18 @@ fn read_scenario(file: cli.FileOrDash) -> Scenario {
   scenario.parse(text.trim_prefix("\u{feff}"))
 }
 
-fn run(scenario: Scenario, options: Options, print: fn([u8]) fails io.Error) {
+fn run(scenario: Scenario, options: Options, edit tally: Tally, print: fn([u8]) fails io.Error) {
   var simulation = Simulation(scenario, options.seed)
   while simulation.step() is some(observations) {
     for seen in observations {
+      tally.add(seen, scenario.recipes)
       for line in report.describe(seen, simulation.now, scenario, options.trace) {
         print("{printf.replace_control_chars(line)}\n")
       }
     }
   }
+
+  print(tally.summary())
 }
 
 fn report_error(exit_code: u8, message: Str) -> u8 {
@@ -47,9 +52,10 @@ fn main() -> u8 {
     }
   }
 
-  io.with_stdout(print => run(loaded, options, print)) catch e {
+  var tally = Tally { is_checking: options.check }
+  io.with_stdout(print => run(loaded, options, edit tally, print)) catch e {
     return report_error(3, "the output is incomplete: {e}")
   }
 
-  0
+  if tally.wrong.is_empty() { 0 } else { 1 }
 }

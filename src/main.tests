@@ -33,6 +33,7 @@ test "a complete answer lists its matches and its coverage" with scenarios {
         1-2  1 match    from piece 1-2 on tokyo
         3-4  2 matches  from piece 3-4 on osaka
 
+    1 search: 1 complete, 0 partial, 0 unanswered
 
     """
   with_tool(() => {
@@ -53,6 +54,7 @@ test "a partial answer names what's missing, and why" with scenarios {
         5-6  1 match  from piece 5-6 on tokyo
         7-9  MISSING  no copy was found
 
+    1 search: 0 complete, 1 partial, 0 unanswered
 
     """
   more =
@@ -61,7 +63,13 @@ test "a partial answer names what's missing, and why" with scenarios {
 }
 
 test "a search whose coordinator is down has no answer" with scenarios {
-  stdout = "search 1 at 1s via tokyo for 卵 鶏肉\n  NO ANSWER: tokyo went down\n\n"
+  stdout = """
+    search 1 at 1s via tokyo for 卵 鶏肉
+      NO ANSWER: tokyo went down
+
+    1 search: 0 complete, 0 partial, 1 unanswered
+
+    """
   with_tool(() => {
     expect run_lunch("at 0s crash tokyo") == CommandResult { stdout }
   })
@@ -139,5 +147,16 @@ test "the trace words each action as the scenario does" with scenarios {
   )
   with_tool(() => {
     expect run_lunch("at 0s {action}", "--trace").stdout.starts_with("     0.000ms  * {action}\n")
+  })
+}
+
+const examples = embed "../examples/"
+
+test "the examples' answers agree with one machine" with scenarios {
+  with_tool(() => {
+    for (_, text) in examples {
+      run = run_command("- --check", input: text)
+      expect run.exit_code == 0 and run.stdout.contains("Every answer agrees with one machine")
+    }
   })
 }

@@ -1,0 +1,39 @@
+// Counts how a run's searches ended, and can check each answer against a search on one machine.
+import ./ledger { Answer }
+import ./one_machine
+import ./piece { Query, Recipe }
+import ./protocol { SearchId }
+import ./simulation { Observation }
+
+pub data Tally {
+  is_checking: Bool,
+  complete: Int = 0,
+  partial: Int = 0,
+  unanswered: Int = 0,
+  wrong: List<SearchId> = [],
+}
+
+pub fn Tally.add(edit self, seen: Observation, recipes: [Frozen<Recipe>]) {
+  if seen is :abandoned(_) { @unanswered += 1 }
+  :answered(request, outcome) = seen else return
+  if outcome.answer.is_complete() { @complete += 1 } else { @partial += 1 }
+  if @is_checking and not is_right(outcome.answer, request.query, recipes) {
+    @wrong.push(request.id)
+  }
+}
+
+fn is_right(answer: Answer, query: Query, recipes: [Frozen<Recipe>]) -> Bool {
+  answer.matches
+    == one_machine.search(recipes, query, id => not answer.missing.any(gap => gap.has(id)))
+}
+
+pub fn Tally.summary(self) -> Text {
+  searches = (@complete + @partial + @unanswered).with_noun("search", "searches")
+  counts = "{searches}: {@complete} complete, {@partial} partial, {@unanswered} unanswered\n"
+  if not @is_checking { return counts }
+  if @wrong.is_empty() {
+    return "{counts}Every answer agrees with one machine on the recipes that it covers.\n"
+  }
+
+  "{counts}WRONG: these searches disagree with one machine: {@wrong}\n"
+}

@@ -1,0 +1,30 @@
+import ./ledger { Ledger, Part }
+import ./piece { Piece }
+import ./protocol { Outcome }
+import ./samples { ids, query_for, twelve_recipes }
+import ./simulation { Request }
+import ./span { Span }
+
+// An answer from a node that says that it searched `claimed`, but really searched `searched`.
+fn answered(id: SearchId, claimed: Span, searched: Span) -> Observation {
+  query = query_for(["egg"], 3)
+  matches = Piece(searched, twelve_recipes()).search(searched, query)
+  var ledger = Ledger(ids(1, 12), 3)
+  _ = ledger.record(Part { span: claimed, node: "a", piece: claimed, matches })
+  :answered(
+    Request { id, at: 0s, via: "a", query },
+    Outcome { answer: ledger.answer(), silences: [] },
+  )
+}
+
+test "the check finds an answer that covers less or more than it says" {
+  var tally = Tally { is_checking: true }
+  tally.add(answered(1, ids(1, 12), ids(1, 12)), twelve_recipes())
+  tally.add(answered(2, ids(1, 12), ids(1, 11)), twelve_recipes())
+  tally.add(answered(3, ids(1, 6), ids(1, 6)), twelve_recipes())
+  tally.add(answered(4, ids(1, 6), ids(1, 8)), twelve_recipes())
+  expect tally.summary().lines() == [
+    "4 searches: 2 complete, 2 partial, 0 unanswered",
+    "WRONG: these searches disagree with one machine: [2, 4]",
+  ]
+}
