@@ -29,7 +29,8 @@ fn is_right(answer: Answer, query: Query, recipes: [Frozen<Recipe>]) -> Bool {
 
 pub fn Tally.summary(self) -> Text {
   searches = (@complete + @partial + @unanswered).with_noun("search", "searches")
-  counts = "{searches}: {@complete} complete, {@partial} partial, {@unanswered} unanswered\n"
+  answers = "{@complete.with_commas()} complete, {@partial.with_commas()} partial"
+  counts = "{searches}: {answers}, {@unanswered.with_commas()} unanswered\n"
   if not @is_checking { return counts }
   if @wrong.is_empty() {
     return "{counts}Every answer agrees with one machine on the recipes that it covers.\n"
