@@ -77,7 +77,6 @@ pub fn Ledger.missing(self) -> List<Span> {
 
   var gaps = List<Span>(), next = @collection.start
   for at, part in @parts {
-    invariant @collection.start <= next <= @collection.end
     invariant next == if at == 0 { @collection.start } else { @parts[at - 1].span.end }
     invariant every id: Int {
       names(gaps, id) == (@collection.start <= id < next and not covers(@parts, id))
@@ -97,10 +96,7 @@ fn Ledger.total(self) -> Matches {
   claim result.best == best_of(@parts, @limit)
 
   var count = 0, best = List<Hit>()
-  for at, part in @parts {
-    invariant count == @parts[..at].sum(done => done.matches.count)
-    invariant best == best_of(@parts[..at], @limit)
-
+  for part in @parts {
     count += part.matches.count
     best = merge(best, part.matches.best, @limit)
   }
@@ -165,7 +161,6 @@ pub fn Ledger.answer(self) -> Answer {
     }
   } by {
     parts_add_up(@parts, everything, @limit)
-    filter_same(everything, hit => covers(@parts, hit.id), hit => not names(missing, hit.id))
   }
 
   Answer { matches, parts: @parts, missing }

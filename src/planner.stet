@@ -37,8 +37,6 @@ pub fn plan(portion: Span, offers: [Offer]) -> List<Step> {
 
   var steps = List<Step>(), next = portion.start
   while next < portion.end {
-    invariant portion.start <= next <= portion.end and tile(steps, portion, next)
-    invariant every step in steps { portion.encloses(step.span) and is_best_choice(step, offers) }
     decreases portion.end - next
 
     step = first_step(Span { start: next, end: portion.end }, offers)

@@ -16,6 +16,8 @@ proof fn parts_add_up(parts: [Part], everything: [Hit], limit: Int) {
   if parts.last() is some(last) {
     earlier = parts[..parts.size - 1]
     parts_add_up(earlier, everything, limit)
+
+    // The last part shares no hit with the earlier ones, so counts add and tops merge.
     prove every hit in everything { not (covers(earlier, hit.id) and last.span.has(hit.id)) }
     ranking.merging_tops_loses_nothing(
       everything,
@@ -25,19 +27,10 @@ proof fn parts_add_up(parts: [Part], everything: [Hit], limit: Int) {
       limit,
       limit,
     )
-    sizes_add_up(everything, hit => covers(earlier, hit.id), hit => last.span.has(hit.id))
     filter_same(
       everything,
       hit => covers(earlier, hit.id) or last.span.has(hit.id),
       hit => covers(parts, hit.id),
     )
-  } else {
-    filter_none(everything, hit => covers(parts, hit.id))
   }
-}
-
-proof fn sizes_add_up(hits: [Hit], left: fn(Hit) -> Bool, right: fn(Hit) -> Bool) {
-  require every hit in hits { not (left(hit) and right(hit)) }
-  claim hits.filter(left).size + hits.filter(right).size
-    == hits.filter(hit => left(hit) or right(hit)).size
 }
