@@ -18,3 +18,22 @@
 4. When a piece is slow or gone, only its portion is asked for again.
 5. A search ends by its deadline, and is complete if a copy of each portion answered by then.
 6. Moving or splitting pieces never loses a recipe, whatever the network does.
+
+## Other rules that a user would notice
+- A copy that has been late with a portion gets its next turn only after every other copy has had
+  one, one `patience` apart. So with more dead copies than fit in the deadline, a live one may
+  never be asked.
+- A coordinator prefers other copies to a late node's for ten times its `patience`.
+- A partial answer is given only at the deadline, since a missing piece may still turn up.
+- A crash ends the searches that the node was coordinating, and nobody takes them over. Its pieces
+  and unfinished moves survive. Restarting a node that's up crashes it first.
+- A move or a copy is sent ten times, one `patience` apart, and then given up. The sender keeps its
+  piece, and the other node may have it too.
+- A piece that's being moved can't be moved again, split or dropped. A refused order is reported,
+  and the run goes on.
+- `drop` doesn't check for other copies, so it can lose recipes. The rebalancer drops a piece only
+  if two other nodes that are up have each of its recipes. It never joins pieces.
+- Tags ignore case and character width, but hiragana, katakana and kanji spellings are different.
+- A node's messages to itself are never lost, and are delayed only by `slow`.
+- Actions at the same time happen in the file's order. If a setting is given twice, the last counts.
+- Simulated time stops at about 36,000 years.
