@@ -19,7 +19,7 @@ That runs four searches: a quiet one, one with a slow node, one during a move, a
         9-12  MISSING    no reply from sapporo
 
 `--trace` shows every message, `--seed N` chooses another run, and `--check` compares each answer
-with a search on one machine. Here the same site loses messages and never stops rebalancing:
+with a search on one machine. Here the same site loses messages and is being rebalanced:
 
     { cat examples/dinner.txt; echo "loss 10%"; echo "at 0s rebalance every 30ms until 4s"; } |
       tmp/shardsearch - --seed 7 --check
