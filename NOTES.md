@@ -24,6 +24,7 @@
   one, one `patience` apart. So with more dead copies than fit in the deadline, a live one may
   never be asked.
 - A coordinator prefers other copies to a late node's for ten times its `patience`.
+- A reply that arrives exactly at the `deadline`, or as the `patience` runs out, is in time.
 - A partial answer is given only at the deadline, since a missing piece may still turn up.
 - A crash ends the searches that the node was coordinating, and nobody takes them over. Its pieces
   and unfinished moves survive. Restarting a node that's up crashes it first.

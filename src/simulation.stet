@@ -28,10 +28,13 @@ type Happening =
   | event(node: Text, event: Event)
   | rebalance(interval: Wait, until: Duration)
 
-// Things that are due at the same time happen in the order in which they were scheduled.
-data Scheduled { at: Duration, order: Int, happening: Happening }
+data Scheduled { at: Duration, is_timer: Bool, order: Int, happening: Happening }
 
-fn is_sooner(a: Scheduled, b: Scheduled) -> Bool { (a.at, a.order) < (b.at, b.order) }
+// Things that are due at the same time happen in the order in which they were scheduled, except
+// that timers go last. So a reply that arrives just as its time runs out is in time.
+fn is_sooner(a: Scheduled, b: Scheduled) -> Bool {
+  (a.at, a.is_timer, a.order) < (b.at, b.is_timer, b.order)
+}
 
 pub type Simulation {
   pub readonly now: Duration = 0s,
@@ -94,7 +97,8 @@ pub fn Simulation.step(edit self) -> List<Observation>? {
 }
 
 fn Simulation.schedule(edit self, at: Duration, take happening: Happening) {
-  @agenda.push(Scheduled { at, order: @next_order, happening }, (a, b) => is_sooner(a, b))
+  is_timer = happening is :event(_, :timer(_))
+  @agenda.push(Scheduled { at, is_timer, order: @next_order, happening }, (a, b) => is_sooner(a, b))
   @next_order += 1
 }
 

@@ -60,6 +60,25 @@ test "a portion that nobody answers for is missing at the deadline" {
   expect endings("at 0s crash old\nat 0s crash left") == ["2s: 5-8 right, 9-12 last, 1-4 missing"]
 }
 
+test "a reply counts if it arrives at the deadline, but not a moment later" {
+  // With 7ms or 2s, the deadline's timer is the only one that's due then.
+  patience = "patience {each("100ms", "7ms", "1s", "2s")}"
+  lone = "{patience}\nat 0s crash left\nat 0s crash right"
+  expect endings("{lone}\nlatency 500ms to 500ms") == ["2s: 1-8 old, 9-12 last"]
+  expect endings("{lone}\nat 0s slow last by 990ms") == ["2s: 1-8 old, 9-12 last"]
+  expect endings("{lone}\nat 0s slow last by 990001us") == ["2s: 1-8 old, 9-12 missing"]
+}
+
+test "a request that arrives at the deadline counts if its reply takes no time" {
+  expect endings("latency 0s to 0s\nat 0s slow front by 1s\npatience 2s")
+    == ["2s: 1-8 old, 9-12 last"]
+}
+
+test "a copy that answers in exactly the patience isn't late" {
+  script = "latency 50ms to 50ms\nat 1.5s search via front top 3 for egg"
+  expect endings(script) == ["1.1s: 1-8 old, 9-12 last", "1.6s: 1-8 old, 9-12 last"]
+}
+
 test "a later search avoids the node that was slow" {
   expect endings("at 0s crash old\nat 500ms search via front top 3 for egg")
     == ["610ms: 1-4 left, 5-8 right, 9-12 last", "1.01s: 1-4 left, 5-8 right, 9-12 last"]
