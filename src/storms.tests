@@ -2,8 +2,9 @@
 import random { Rng }
 import ./ledger { Answer }
 import ./one_machine
-import ./scenario { Scenario }
-import ./simulation { Request, Simulation }
+import ./protocol { Order }
+import ./scenario { Cue, Scenario }
+import ./simulation { Observation, Request, Simulation }
 import ./span { Span }
 
 const tags: List<Text> = ["卵", "豆腐", "ねぎ", "味噌"]
@@ -62,6 +63,53 @@ fn any_faults(edit rng: Rng) -> Text {
   text
 }
 
+// Half of these are whole multiples of a fixed latency, so that replies often arrive just as the
+// patience or the deadline runs out.
+fn any_timing(edit rng: Rng) -> Text {
+  if rng.chance(0.5) {
+    return "patience {rng.between(10, 400)}ms\ndeadline {rng.between(1, 1500)}ms\n"
+  }
+
+  latency = rng.between(10, 100)
+  (patience, deadline) = (latency * rng.between(1, 4), latency * rng.between(1, 6))
+  "latency {latency}ms to {latency}ms\npatience {patience}ms\ndeadline {deadline}ms\n"
+}
+
+// Orders for the collection's pieces, and for the pieces that earlier orders make. Some will be
+// refused, since the piece has gone, hasn't come yet or is being moved.
+fn any_orders(collection: Str, edit rng: Rng) -> Text {
+  var pieces = List<(Text, Span)>(), text = "", at = 0
+  for node, spans in scenario.parse(collection).layout {
+    for span in spans { pieces.push((node, span)) }
+  }
+
+  for _ in 0..40 {
+    at += rng.below(80)
+    (node, span) = rng.choice(pieces) else panic("a collection has a piece")
+    to = rng.choice(["n0", "n1", "n2", "n3"].filter(name => name != node)) else panic("3 are left")
+    id = rng.between(span.start, span.end - 1)
+    match rng.below(7) {
+      0 => text += "at {at}ms drop {span} from {node}\n"
+      1 | 2 => {
+        part = Span { start: id, end: rng.between(id + 1, span.end) }
+        text += "at {at}ms copy {part} from {node} to {to}\n"
+        pieces.push((to, part))
+      }
+      3 | 4 if id > span.start => {
+        text += "at {at}ms split {span} on {node} at {id}\n"
+        pieces.push((node, Span { start: span.start, end: id }))
+        pieces.push((node, Span { start: id, end: span.end }))
+      }
+      else => {
+        text += "at {at}ms move {span} from {node} to {to}\n"
+        pieces.push((to, span))
+      }
+    }
+  }
+
+  text
+}
+
 fn is_held(simulation: Simulation, id: Int) -> Bool {
   simulation.nodes.any((_, node) => node.shelf.inventory().pieces.any(piece => piece.has(id)))
 }
@@ -81,34 +129,65 @@ fn expect_true_answer(answer: Answer, request: Request, scenario: Scenario) {
   expect answer.matches == expected
 }
 
-// Runs a scenario that has 12 searches, checks every rule, and returns the answers.
-fn checked_answers(text: Str, seed: Int) -> List<Answer> {
+// Whether some node has the recipe, and isn't about to let go of it.
+fn is_settled(simulation: Simulation, id: Int) -> Bool {
+  simulation.nodes.any((_, node) => node.shelf.settled_pieces().any(piece => piece.has(id)))
+}
+
+// Returns the order, if that's what a step was, and it wasn't refused.
+fn order_obeyed(step: [Observation]) -> (Text, Order)? {
+  [:acted(:order(node, order)), ..] = step else return none
+  if step.any(seen => seen is :refused(_, _, _)) { none } else { (node, order) }
+}
+
+pub data Ending { request: Request, answer: Answer, at: Duration }
+
+// A reply that reached its coordinator, whether or not the search was still running.
+data Reply { search: Int, span: Span, at: Duration }
+
+// Rule 5: no reply that came by the deadline is wasted, and a search ends as soon as it has them
+// all.
+fn expect_timely(ending: Ending, replies: [Reply], scenario: Scenario) {
+  deadline = ending.request.at + scenario.cluster.timing.deadline
+  in_time = replies.filter(reply => reply.search == ending.request.id and reply.at <= deadline)
+  var last_needed = ending.request.at
+  for id in scenario.cluster.collection.start..scenario.cluster.collection.end {
+    first = in_time.first_where(reply => reply.span.has(id))
+    expect ending.answer.missing.any(gap => gap.has(id)) == (first is none)
+    last_needed = max(last_needed, first?.at else deadline)
+  }
+
+  expect ending.at == last_needed
+}
+
+// Runs a scenario that has 12 searches, checks every rule, and returns the answers as they came.
+pub fn checked_endings(text: Str, seed: Int) -> List<Ending> {
   parsed = scenario.parse(text)
-  var simulation = Simulation(parsed, seed), answers = List<Answer>()
-  var ended = Set<Int>(), replies = List<(Int, Span)>()
-  held_at_first = List.filled_by(42, id => id).filter(id => is_held(simulation, id))
+  var simulation = Simulation(parsed, seed), endings = List<Ending>()
+  var ended = Set<Int>(), replies = List<Reply>()
+  var must_survive = List.filled_by(70, id => id).filter(id => is_held(simulation, id))
   while simulation.step() is some(observations) {
+    at = simulation.now
+
+    // Only a scripted drop may lose a recipe, and only if it leaves no copy that's staying put.
+    if order_obeyed(observations) is some((node, :drop(piece)))
+        and parsed.script.has(Cue { at, action: :order(node, :drop(piece)) }) {
+      must_survive.retain(id => not piece.has(id) or is_settled(simulation, id))
+    }
+
     for seen in observations {
       match seen {
-        :delivered(_, _, :found(search, part)) => replies.push((search, part.span))
+        :delivered(_, _, :found(search, part)) =>
+          replies.push(Reply { search, span: part.span, at })
         // A node announces each change to its shelf, so these are the times to look for a loss.
         :delivered(from, to, :holding(_)) if from == to => {
-          expect held_at_first.all(id => is_held(simulation, id))
+          expect must_survive.all(id => is_held(simulation, id))
         }
         :abandoned(request) => { expect ended.add(request.id) }
         :answered(request, outcome) => {
-          answer = outcome.answer
           expect ended.add(request.id)
-          expect_true_answer(answer, request, parsed)
-          took = simulation.now - request.at
-          expect if answer.is_complete() { took <= 1s } else { took == 1s }
-
-          // No reply that came in time was wasted.
-          for (search, span) in replies {
-            if search == request.id { expect not answer.missing.any(gap => gap.overlaps(span)) }
-          }
-
-          answers.push(answer)
+          expect_true_answer(outcome.answer, request, parsed)
+          endings.push(Ending { request, answer: outcome.answer, at })
         }
         else => {}
       }
@@ -116,8 +195,13 @@ fn checked_answers(text: Str, seed: Int) -> List<Answer> {
   }
 
   expect ended.size == 12
-  expect held_at_first.all(id => is_held(simulation, id))
-  answers
+  expect must_survive.all(id => is_held(simulation, id))
+  for ending in endings { expect_timely(ending, replies, parsed) }
+  endings
+}
+
+fn checked_answers(text: Str, seed: Int) -> List<Answer> {
+  checked_endings(text, seed).map(ending => ending.answer)
 }
 
 const rebalancing = "at 0s rebalance every 15ms until 2s\n"
@@ -135,6 +219,42 @@ test "those storms end in both complete and partial answers" {
   answers = List.filled_by(12, seed => seed).flat_map(seed => checked_answers(storm(seed), seed))
   expect answers.count(answer => answer.is_complete() and answer.parts.size > 1) >= 20
   expect answers.count(answer => not answer.is_complete() and answer.matches.count > 0) >= 20
+}
+
+// This also has its own timing and scripted orders, and only sometimes the rebalancer.
+pub fn scripted_storm(seed: Int) -> Text {
+  var rng = random.new(seed)
+  whole = if rng.chance(0.6) { "piece 1-40 on {any_node(edit rng)}\n" } else { "" }
+  collection = any_collection(edit rng) + whole
+  script = any_orders(collection, edit rng) + any_searches(edit rng) + any_faults(edit rng)
+  collection + script + any_timing(edit rng) + if rng.chance(0.3) { rebalancing } else { "" }
+}
+
+test "every rule holds through scripted orders, with any patience and deadline" (seed: Int) {
+  _ = checked_answers(scripted_storm(seed), seed)
+}
+
+test "those storms carry out every kind of order, and complete some searches at the deadline" {
+  var orders = List<Order>(), just_in_time = 0
+  for seed in 0..24 {
+    text = scripted_storm(seed).replace(rebalancing, "")
+    parsed = scenario.parse(text)
+    just_in_time += checked_endings(text, seed).count(ending => {
+      ending.answer.is_complete()
+        and ending.at == ending.request.at + parsed.cluster.timing.deadline
+    })
+
+    var simulation = Simulation(parsed, seed)
+    while simulation.step() is some(observations) {
+      if order_obeyed(observations) is some((_, order)) { orders.push(order) }
+    }
+  }
+
+  expect just_in_time >= 2
+  expect orders.count(order => order is :move(_, _)) >= 20
+  expect orders.count(order => order is :replicate(_, _)) >= 20
+  expect orders.count(order => order is :split(_, _)) >= 20
+  expect orders.count(order => order is :drop(_)) >= 20
 }
 
 test "rebalancing alone never makes an answer partial" (seed: Int) {
