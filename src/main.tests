@@ -1,5 +1,8 @@
 // These tests run the real main on a simulated machine.
 import server/scenarios { CommandResult, run_command }
+import ./one_machine
+import ./printout { PrintedAnswer }
+import ./storms { Ending }
 
 const lunch = """
   nodes tokyo osaka
@@ -158,5 +161,58 @@ test "the examples' answers agree with one machine" with scenarios {
       run = run_command("- --check", input: text)
       expect run.exit_code == 0 and run.stdout.contains("Every answer agrees with one machine")
     }
+  })
+}
+
+// Rules 1 to 3, from what's printed alone.
+fn expect_true_printout(printed: PrintedAnswer, ending: Ending, site: Scenario) {
+  (verdict, query) = (printed.verdict, ending.request.query)
+  expected =
+    one_machine.search(site.recipes, query, id => not verdict.missing.any(gap => gap.has(id)))
+  expect verdict.count == expected.count and printed.best == expected.best.map(hit => Int(hit.id))
+
+  // The coverage runs through the whole collection, with each recipe on one line.
+  expect printed.collection == site.cluster.collection
+  var next = Int(site.recipes[0].id)
+  for row in printed.coverage {
+    expect row.span().start == next
+    next = row.span().end
+    :found(span, count, piece, _) = row else continue
+    expect piece.encloses(span)
+    expect count == one_machine.search(site.recipes, query, id => span.has(id)).count
+  }
+
+  expect next == site.recipes[site.recipes.size - 1].id + 1
+  expect verdict.missing
+    == printed.coverage.filter(row => row is :missing(_)).map(row => row.span())
+  expect verdict.is_complete == verdict.missing.is_empty()
+}
+
+test "what's printed in a storm is true, and is what the nodes answered" (seed: u32)
+    with scenarios {
+  text = storms.scripted_storm(seed)
+  site = scenario.parse(text)
+  endings = storms.checked_endings(text, seed)
+  with_tool(() => {
+    run = run_command("- --seed {seed}", input: text)
+    expect run.exit_code == 0 and run.stderr == ""
+    answers = printout.answers_in(run.stdout)
+    expect answers.size == endings.size
+    for index, printed in answers {
+      ending = endings[index]
+      expect_true_printout(printed, ending, site)
+      expect printed.search == ending.request.id
+      expect printed.verdict.took == "{ending.at - ending.request.at}"
+      expect printed.verdict.missing == ending.answer.missing
+      expect printed.coverage.filter(row => row is not :missing(_)) == ending.answer.parts.map(
+        part => printout.Row.found(part.span, part.matches.count, part.piece, part.node)
+      )
+    }
+
+    complete = answers.count(printed => printed.verdict.is_complete)
+    (partial, unanswered) = (answers.size - complete, 12 - answers.size)
+    expect run.stdout.count("NO ANSWER") == unanswered
+    expect run.stdout.lines().last()
+      == "12 searches: {complete} complete, {partial} partial, {unanswered} unanswered"
   })
 }
