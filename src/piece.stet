@@ -15,16 +15,32 @@ pub data Matches { count: Int, best: List<Hit> }
 // Japanese keyboards type the same word at full or half width, so width is ignored along with case.
 pub fn tag_of(word: Str) -> Text { unicode.name_key(unicode.nfkc(word)) }
 
+// Ids go up, so none is repeated.
+pub spec fn is_in_id_order(recipes: [Frozen<Recipe>]) -> Bool {
+  every j in 0..recipes.size {
+    every i in 0..j { recipes[i].id < recipes[j].id }
+  }
+}
+
 pub type Piece {
   pub readonly span: Span,
   recipes: List<Frozen<Recipe>>,
   // For each tag, the positions in `recipes` of those that have it, in the order of their ids.
   postings: Map<Text, List<Int>>,
 }
+  claim is_in_id_order(@recipes)
 
-// Indexes those of the recipes that are in the span. They have to be sorted by id.
+// Whether the piece has all of the catalog's recipes that are in its span, and nothing else.
+pub spec fn Piece.is_from(self, catalog: [Frozen<Recipe>]) -> Bool {
+  every recipe: Frozen<Recipe> {
+    @recipes.has(recipe) == (catalog.has(recipe) and @span.has(recipe.id))
+  }
+}
+
+// Indexes those of the recipes that are in the span.
 pub fn Piece.new(span: Span, source: [Frozen<Recipe>]) -> Piece {
-  claim result.span == span
+  proved require is_in_id_order(source)
+  claim result.span == span and result.is_from(source)
 
   first = source.partition_point(recipe => recipe.id < span.start)
   end = source.partition_point(recipe => recipe.id < span.end)
@@ -44,6 +60,10 @@ pub fn Piece.new(span: Span, source: [Frozen<Recipe>]) -> Piece {
 // Builds a smaller piece from part of this one.
 pub fn Piece.cut(self, span: Span) -> Piece {
   require @span.encloses(span)
+  claim result.span == span
+  claim every catalog: [Frozen<Recipe>] {
+    if @is_from(catalog) { result.is_from(catalog) }
+  }
 
   Piece(span, @recipes)
 }

@@ -3,18 +3,21 @@
 import time
 import unicode
 import ./network { Conditions, Delay, Percent }
-import ./piece { Query, Recipe, tag_of }
+import ./piece { Query, Recipe, is_in_id_order, tag_of }
 import ./protocol { Cluster, Order, Timing, Wait }
 import ./ranking { RecipeId }
 import ./span { Span }
 
-pub data Scenario {
-  cluster: Cluster,
-  conditions: Conditions,
-  recipes: List<Frozen<Recipe>>,  // These are sorted by id.
-  layout: Map<Text, List<Span>>,
-  script: List<Cue>,
+pub type Scenario {
+  pub readonly cluster: Cluster,
+  pub readonly conditions: Conditions,
+  pub readonly recipes: List<Frozen<Recipe>>,
+  pub readonly layout: Map<Text, List<Span>>,
+  pub readonly script: List<Cue>,
 }
+  claim is_in_id_order(@recipes)
+  // So an answer that covers the collection leaves no recipe out.
+  claim every recipe in @recipes { @cluster.collection.has(recipe.id) }
 
 pub data Cue { at: Duration, action: Action }
 
@@ -38,6 +41,7 @@ type Draft {
   timing: Timing = Timing {},
   script: List<Cue> = [],
 }
+  claim every id, recipe in @recipes { recipe.id == id }
 
 pub fn parse(text: Str) -> Scenario {
   var draft = Draft {}
