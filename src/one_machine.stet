@@ -1,18 +1,50 @@
 // A search on one machine, which is what the nodes' answers are checked against. It reads every
 // recipe, and on purpose shares no logic with the index, the ranking or the merge.
-import ./piece { Matches, Query, Recipe }
-import ./ranking { Hit }
+import ./piece { Matches, Query, Recipe, is_in_id_order }
+import ./ranking { Hit, is_ranked }
 
-// Searches the recipes whose ids pass `is_included`.
-pub fn search(recipes: [Frozen<Recipe>], query: Query, is_included: fn(Int) -> Bool) -> Matches {
+// How many of the query's tags the recipe has.
+pub spec fn tags_matched(recipe: Frozen<Recipe>, query: Query) -> Int {
+  query.tags.keys().count(tag => recipe.tags.has(tag))
+}
+
+// Whether the hit stands for one of the recipes, and that has any of the query's tags.
+pub spec fn is_match(hit: Hit, recipes: [Frozen<Recipe>], query: Query) -> Bool {
+  hit.matched > 0 and any recipe in recipes {
+    hit.id == recipe.id and hit.likes == recipe.likes and hit.matched == tags_matched(recipe, query)
+  }
+}
+
+// Whether these are all of the matches, each once, and best first.
+pub spec fn ranks_all(hits: [Hit], recipes: [Frozen<Recipe>], query: Query) -> Bool {
+  is_ranked(hits) and every hit: Hit { hits.has(hit) == is_match(hit, recipes, query) }
+}
+
+pub fn all_matches(recipes: [Frozen<Recipe>], query: Query) -> List<Hit> {
+  claim if is_in_id_order(recipes) { ranks_all(result, recipes, query) }
+
   var hits = List<Hit>()
-  for recipe in recipes {
+  for at, recipe in recipes {
+    invariant every hit: Hit { hits.has(hit) == is_match(hit, recipes[..at], query) }
+    invariant if is_in_id_order(recipes) {
+      every j in 0..hits.size {
+        every i in 0..j { hits[i].id != hits[j].id }
+      }
+    }
+
     matched = query.tags.count(tag => recipe.tags.has(tag))
-    if matched > 0 and is_included(recipe.id) {
+    prove matched == tags_matched(recipe, query)
+    if matched > 0 {
       hits.push(Hit { id: recipe.id, matched, likes: recipe.likes })
     }
   }
 
   hits.sort_by(hit => (-hit.matched, -hit.likes, hit.id))
+  hits
+}
+
+// Searches the recipes whose ids pass `is_included`.
+pub fn search(recipes: [Frozen<Recipe>], query: Query, is_included: fn(Int) -> Bool) -> Matches {
+  hits = all_matches(recipes, query).filter(hit => is_included(hit.id))
   Matches { count: hits.size, best: copy hits.first_items(query.limit) }
 }
