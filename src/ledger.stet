@@ -3,6 +3,7 @@
 import ./piece { Matches }
 import ./ranking { Hit, is_ranked, merge, top }
 import ./span { Span }
+import ./one_machine
 
 part proofs/ledger
 
@@ -109,18 +110,17 @@ spec fn best_of(parts: [Part], limit: Int) -> [Hit] {
   ranking.merged(best_of(parts[..parts.size - 1], limit), last.matches.best, limit)
 }
 
-// Whether these are the count and the best `limit` of the ranked hits.
-pub spec fn sums_up(matches: Matches, hits: [Hit], limit: Int) -> Bool {
-  matches.count == hits.size and matches.best == top(hits, limit)
-}
-
 // `everything` is all that a search on one machine finds, in order. This says that each reply is
 // right about its own span.
 pub spec fn has_true_parts(ledger: Ledger, everything: [Hit]) -> Bool {
   is_ranked(everything)
     and (every hit in everything { ledger.collection.has(hit.id) })
     and every part in ledger.parts {
-      sums_up(part.matches, everything.filter(hit => part.span.has(hit.id)), ledger.limit)
+      one_machine.sums_up(
+        part.matches,
+        everything.filter(hit => part.span.has(hit.id)),
+        ledger.limit,
+      )
     }
 }
 
@@ -146,8 +146,12 @@ pub fn Ledger.answer(self) -> Answer {
   claim every everything: [Hit] {
     if has_true_parts(self, everything) {
       // It's one machine's answer, less the recipes that it names as missing.
-      sums_up(result.matches, everything.filter(hit => not names(result.missing, hit.id)), @limit)
-        and (not result.is_complete() or sums_up(result.matches, everything, @limit))
+      one_machine.sums_up(
+        result.matches,
+        everything.filter(hit => not names(result.missing, hit.id)),
+        @limit,
+      )
+        and (not result.is_complete() or one_machine.sums_up(result.matches, everything, @limit))
         and result.matches.count <= everything.size
     }
   }
@@ -157,7 +161,7 @@ pub fn Ledger.answer(self) -> Answer {
   prove if missing.size > 0 { names(missing, missing[0].start) }
   prove every everything: [Hit] {
     if has_true_parts(self, everything) {
-      sums_up(matches, everything.filter(hit => not names(missing, hit.id)), @limit)
+      one_machine.sums_up(matches, everything.filter(hit => not names(missing, hit.id)), @limit)
     }
   } by {
     parts_add_up(@parts, everything, @limit)

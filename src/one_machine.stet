@@ -2,6 +2,7 @@
 // recipe, and on purpose shares no logic with the index, the ranking or the merge.
 import ./piece { Matches, Query, Recipe, is_in_id_order }
 import ./ranking { Hit, is_ranked }
+import ./span { Span }
 
 // How many of the query's tags the recipe has.
 pub spec fn tags_matched(recipe: Frozen<Recipe>, query: Query) -> Int {
@@ -47,4 +48,23 @@ pub fn all_matches(recipes: [Frozen<Recipe>], query: Query) -> List<Hit> {
 pub fn search(recipes: [Frozen<Recipe>], query: Query, is_included: fn(Int) -> Bool) -> Matches {
   hits = all_matches(recipes, query).filter(hit => is_included(hit.id))
   Matches { count: hits.size, best: copy hits.first_items(query.limit) }
+}
+
+// Whether these are the count and the best `limit` of the ranked hits.
+pub spec fn sums_up(matches: Matches, hits: [Hit], limit: Int) -> Bool {
+  matches.count == hits.size and matches.best == ranking.top(hits, limit)
+}
+
+// Whether these are the count and the best of what one machine finds in the span.
+pub spec fn is_right(
+  matches: Matches,
+  span: Span,
+  recipes: [Frozen<Recipe>],
+  query: Query,
+) -> Bool {
+  every everything: [Hit] {
+    if ranks_all(everything, recipes, query) {
+      sums_up(matches, everything.filter(hit => span.has(hit.id)), query.limit)
+    }
+  }
 }

@@ -1,7 +1,10 @@
 // One piece of the ingredient index: the recipes of a span, and which of them have each tag.
 import unicode
-import ./ranking { Hit, RecipeId, ranks_before }
+import ./one_machine { is_match, is_right, ranks_all, tags_matched }
+import ./ranking { Hit, RecipeId, is_ranked, ranks_before }
 import ./span { Span }
+
+part proofs/piece
 
 // Tags here and in a Query have been through `tag_of`.
 pub data Recipe { id: RecipeId, title: Text, likes: Int, tags: List<Text> }
@@ -22,13 +25,12 @@ pub spec fn is_in_id_order(recipes: [Frozen<Recipe>]) -> Bool {
   }
 }
 
-pub type Piece {
-  pub readonly span: Span,
-  recipes: List<Frozen<Recipe>>,
-  // For each tag, the positions in `recipes` of those that have it, in the order of their ids.
-  postings: Map<Text, List<Int>>,
-}
+pub type Piece { pub readonly span: Span, recipes: List<Frozen<Recipe>>, postings: Postings }
   claim is_in_id_order(@recipes)
+  claim indexes(@postings, @recipes)
+
+// For each tag, the positions of the recipes that have it, in order.
+type Postings = Map<Text, List<Int>>
 
 // Whether the piece has all of the catalog's recipes that are in its span, and nothing else.
 pub spec fn Piece.is_from(self, catalog: [Frozen<Recipe>]) -> Bool {
@@ -45,16 +47,48 @@ pub fn Piece.new(span: Span, source: [Frozen<Recipe>]) -> Piece {
   first = source.partition_point(recipe => recipe.id < span.start)
   end = source.partition_point(recipe => recipe.id < span.end)
   recipes = copy source[first..end]
+  postings = postings_of(recipes)
+  Piece { span, recipes, postings }
+}
 
-  var postings = Map<Text, List<Int>>()
+fn postings_of(recipes: [Frozen<Recipe>]) -> Postings {
+  claim indexes(result, recipes)
+
+  var postings: Postings = Map()
   for position, recipe in recipes {
-    for tag in recipe.tags {
-      edit positions = postings.get_or_insert(tag, [])
-      if positions.last() != position { positions.push(position) }
+    invariant indexes(postings, recipes[..position])
+
+    for at, tag in recipe.tags {
+      invariant every _, positions in postings { is_rising(positions) }
+      invariant every other: Text {
+        every posted: Int {
+          is_posted(postings, other, posted)
+            == (has_tag(recipes[..position], posted, other)
+              or (posted == position and recipe.tags[..at].has(other)))
+        }
+      }
+
+      post(edit postings, tag, position)
     }
   }
 
-  Piece { span, recipes, postings }
+  postings
+}
+
+// A recipe may have a tag twice, but is posted once.
+fn post(edit postings: Postings, tag: Str, position: Int) {
+  proved require every _, positions in postings { is_rising(positions) }
+  proved require every posted: Int { not is_posted(postings, tag, posted) or posted <= position }
+  claim every _, positions in postings { is_rising(positions) }
+  claim every other: Text {
+    every posted: Int {
+      is_posted(postings, other, posted)
+        == (is_posted(old postings, other, posted) or (other == tag and posted == position))
+    }
+  }
+
+  edit positions = postings.get_or_insert(tag, [])
+  if positions.last() != position { positions.push(position) }
 }
 
 // Builds a smaller piece from part of this one.
@@ -72,23 +106,95 @@ pub fn Piece.cut(self, span: Span) -> Piece {
 // recipes that other pieces answer for.
 pub fn Piece.search(self, span: Span, query: Query) -> Matches {
   require @span.encloses(span)
+  claim every catalog: [Frozen<Recipe>] {
+    if @is_from(catalog) { is_right(result, span, catalog, query) }
+  }
+
+  var hits = @hits(span, query)
+  hits.sort_with((a, b) => ranks_before(a, b))
+  prove every catalog: [Frozen<Recipe>] {
+    every everything: [Hit] {
+      if @is_from(catalog) and ranks_all(everything, catalog, query) {
+        hits == everything.filter(hit => span.has(hit.id))
+      }
+    }
+  } by {
+    ranks_as_one_machine(self, span, query, hits, catalog, everything)
+  }
+
+  Matches { count: hits.size, best: copy hits.first_items(query.limit) }
+}
+
+// Returns the span's matches, in the order of their ids.
+fn Piece.hits(self, span: Span, query: Query) -> List<Hit> {
+  claim every hit: Hit {
+    result.has(hit) == (span.has(hit.id) and is_match(hit, @recipes, query))
+  }
+
+  claim every j in 0..result.size {
+    every i in 0..j { result[i].id < result[j].id }
+  }
+
+  var found = @positions_of_tags(span, query)
+  spec unsorted = found
+  found.sort()
+  prove every position: Int { found.count_of(position) == unsorted.count_of(position) } by {
+    permutation_count_of(found, unsorted, position)
+  }
+
+  runs = found.chunks_by(position => position)
+  proof runs_count_each_position(found)
+  runs.map(run => {
+    recipe = @recipes[run[0]]
+    Hit { id: recipe.id, matched: run.size, likes: recipe.likes }
+  })
+}
+
+// Returns the position of each of the span's recipes, once for each of the query's tags that it
+// has.
+fn Piece.positions_of_tags(self, span: Span, query: Query) -> List<Int> {
+  claim every position in result { is_inside(@recipes, position, span) }
+  claim every position, recipe in @recipes {
+    if span.has(recipe.id) { result.count_of(position) == tags_matched(recipe, query) }
+  }
 
   var found = List<Int>()
-  for tag in query.tags {
-    positions = @postings.get(tag) else continue
-    first = positions.partition_point(position => @recipes[position].id < span.start)
-    end = positions.partition_point(position => @recipes[position].id < span.end)
-    found.extend(positions[first..end])
+  tags = query.tags.keys()
+  for at, tag in tags {
+    invariant every position in found { is_inside(@recipes, position, span) }
+    invariant every position, recipe in @recipes {
+      if span.has(recipe.id) {
+        found.count_of(position) == tags[..at].count(done => recipe.tags.has(done))
+      }
+    }
+
+    tagged = @positions_of_tag(tag, span)
+    prove every position: Int { tagged.count_of(position) == Int(tagged.has(position)) } by {
+      rising_has_no_repeats(tagged, position)
+    }
+
+    found.extend(tagged)
   }
 
-  // A recipe was found once for each tag that it has.
-  found.sort()
-  var hits = List<Hit>()
-  for run in found.chunks_by(position => position) {
-    recipe = @recipes[run[0]]
-    hits.push(Hit { id: recipe.id, matched: run.size, likes: recipe.likes })
+  found
+}
+
+// Returns the positions of the span's recipes that have the tag.
+fn Piece.positions_of_tag(self, tag: Str, span: Span) -> [Int] {
+  from self
+
+  claim is_rising(result)
+  claim every position: Int {
+    result.has(position)
+      == (is_inside(@recipes, position, span) and has_tag(@recipes, position, tag))
   }
 
-  hits.sort_with((a, b) => ranks_before(a, b))
-  Matches { count: hits.size, best: copy hits.first_items(query.limit) }
+  positions = @postings.get(tag) else return []
+  prove every position in positions {
+    is_posted(@postings, tag, position) and has_tag(@recipes, position, tag)
+  }
+
+  first = positions.partition_point(position => @recipes[position].id < span.start)
+  end = positions.partition_point(position => @recipes[position].id < span.end)
+  positions[first..end]
 }

@@ -1,10 +1,12 @@
 part of ledger
 
+import ../one_machine
+
 // Parts that are each right, and don't overlap, add up to what's right for all that they cover.
 proof fn parts_add_up(parts: [Part], everything: [Hit], limit: Int) {
   require is_ranked(everything), are_in_order(parts)
   require every part in parts {
-    sums_up(part.matches, everything.filter(hit => part.span.has(hit.id)), limit)
+    one_machine.sums_up(part.matches, everything.filter(hit => part.span.has(hit.id)), limit)
   }
 
   spec covered = everything.filter(hit => covers(parts, hit.id))
