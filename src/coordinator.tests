@@ -2,6 +2,7 @@
 import ./piece { Piece }
 import ./protocol { Timing }
 import ./samples { SmallSpan, ids, query_for, twelve_recipes }
+import ./span { Span }
 
 type Bench { coordinator: Coordinator, effects: List<Effect> = [] }
 
@@ -77,6 +78,15 @@ test "a piece that's gone is asked for as soon as it turns up elsewhere" {
   expect bench.actions() == ["inquire"]
   bench.hear("right", 2, [ids(5, 8), ids(9, 10)], 9ms)
   expect bench.actions() == ["ask right 9-10"]
+}
+
+test "a reply that nobody asked for can't get in the way of the ones that were" {
+  var bench = searching()
+  _ = bench.actions()
+  bench.reply("right", ids(7, 10))
+  bench.reply("old", ids(1, 8))
+  bench.reply("last", ids(9, 12))
+  expect bench.actions() == ["6 matches, missing []"]
 }
 
 test "at the deadline, the answer names what's missing" {

@@ -59,6 +59,11 @@ pub fn Ledger.record(edit self, take reply: Part) -> Bool {
     result
   }
 
+  // Nor is any other that has something new, unless it cuts across a part.
+  claim if @collection.encloses(span) and every part in old @parts { part.span.nests_with(span) } {
+    every id in span.start..span.end { covers(@parts, id) }
+  }
+
   if not @collection.encloses(reply.span) { return false }
   if @parts.any(part => part.span.overlaps(reply.span) and not can_replace(reply.span, part.span)) {
     return false

@@ -33,10 +33,25 @@ spec fn is_best_choice(step: Step, offers: [Offer]) -> Bool {
 pub fn plan(portion: Span, offers: [Offer]) -> List<Step> {
   claim tile(result, portion, portion.end)
   claim every step in result { portion.encloses(step.span) and is_best_choice(step, offers) }
+
+  // Each recipe of the portion is in just one step.
+  claim every id in portion.start..portion.end {
+    any step in result { step.span.has(id) }
+  }
+
+  claim every j in 0..result.size {
+    every i in 0..j { result[i].span.end <= result[j].span.start }
+  }
+
   claim terminates
 
   var steps = List<Step>(), next = portion.start
   while next < portion.end {
+    invariant every id in portion.start..next {
+      any step in steps { step.span.has(id) }
+    }
+
+    invariant every step in steps { step.span.end <= next }
     decreases portion.end - next
 
     step = first_step(Span { start: next, end: portion.end }, offers)

@@ -9,6 +9,11 @@ pub fn Span.encloses(self, other: Span) -> Bool { @start <= other.start and othe
 
 pub fn Span.overlaps(self, other: Span) -> Bool { @start < other.end and other.start < @end }
 
+// The two are apart, or one is inside the other.
+pub spec fn Span.nests_with(self, other: Span) -> Bool {
+  not @overlaps(other) or @encloses(other) or other.encloses(self)
+}
+
 // People read and write a span by its first and last ids.
 pub Span is Shown {
   fn text(self) -> Text { "{@start}-{@end - 1}" }

@@ -1,0 +1,164 @@
+// One running search: the replies that it has, and the portions that it's still waiting for.
+//
+// A search begins as one portion, the whole collection, and portions are only ever divided. So
+// however late a reply comes, either the ledger can use all of it or it has nothing new.
+import ./ledger { Ledger, Part, covers }
+import ./piece { Query }
+import ./planner { Offer }
+import ./protocol { Outcome, Silence }
+import ./span { Span }
+
+// A part of the collection that has no reply yet. Nobody is `asked` if no copy of it is known.
+pub data Portion { span: Span, asked: Text?, due: Duration, tried: List<Text> }
+
+// Returns the nodes that have been asked, once for each time.
+pub fn Portion.silent_nodes(self) -> List<Text> {
+  if @asked is some(node) { @tried + [node] } else { @tried }
+}
+
+pub type Search {
+  pub readonly query: Query,
+  pub readonly deadline: Duration,
+  pub readonly ledger: Ledger,
+  pub readonly waiting: List<Portion>,
+  // Every span that some node has been asked about.
+  pub readonly requests: Set<Span> = Set(),
+}
+  claim @ledger.limit == @query.limit
+  // The waiting portions are exactly what the ledger lacks, and no recipe is in two of them.
+  claim every id: Int {
+    awaits(@waiting, id) == (@ledger.collection.has(id) and not covers(@ledger.parts, id))
+  }
+  claim are_apart(@waiting)
+  // Any two requests are apart or nested, and none has just some of a waiting portion.
+  claim every a in @requests {
+    every b in @requests { a.nests_with(b) }
+  }
+  claim every request in @requests {
+    every portion in @waiting {
+      request.encloses(portion.span) or not request.overlaps(portion.span)
+    }
+  }
+  claim every request in @requests { @ledger.collection.encloses(request) }
+  claim every part in @ledger.parts { @requests.has(part.span) }
+
+pub spec fn awaits(portions: [Portion], id: Int) -> Bool {
+  any portion in portions { portion.span.has(id) }
+}
+
+spec fn are_apart(portions: [Portion]) -> Bool {
+  every j in 0..portions.size {
+    every i in 0..j { not portions[i].span.overlaps(portions[j].span) }
+  }
+}
+
+pub fn Search.new(collection: Span, query: Query, now: Duration, deadline: Duration) -> Search {
+  claim identical(result.query, query) and result.deadline == deadline
+  claim result.ledger.collection == collection and result.ledger.parts.is_empty()
+  claim result.waiting.size == 1
+
+  whole = Portion { span: collection, asked: none, due: now, tried: [] }
+  Search { query, deadline, ledger: Ledger(collection, query.limit), waiting: [whole] }
+}
+
+// Returns the waiting portions that pass the test, each with its position.
+pub fn Search.find_portions(self, test: fn(Portion) -> Bool) -> List<(Int, Portion)> {
+  var found = List<(Int, Portion)>()
+  for at, portion in @waiting {
+    if test(portion) { found.push((at, portion)) }
+  }
+
+  found
+}
+
+// Divides the portion at `at` among the best offers, and returns the new portions. The first takes
+// its place, so that the other waiting portions keep their positions.
+pub fn Search.divide(
+  edit self,
+  at: Int,
+  offers: [Offer],
+  tried: [Text],
+  due: Duration,
+) -> List<Portion> {
+  require 0 <= at < @waiting.size
+  spec divided = (old @waiting)[at].span
+  claim identical(self, Search { ..old self, waiting: @waiting, requests: @requests })
+  claim @waiting.size >= old @waiting.size
+  claim every i in 0..old @waiting.size { i == at or @waiting[i] == (old @waiting)[i] }
+  claim every request in old @requests { @requests.has(request) }
+  claim every share in result {
+    divided.encloses(share.span) and (share.asked is none or @requests.has(share.span))
+  }
+
+  shares = planner.plan(@waiting[at].span, offers).map(step => Portion {
+    span: step.span,
+    asked: step.offer.map(offer => offer.node),
+    due,
+    tried: copy tried,
+  })
+
+  prove awaits(@waiting, divided.start) and awaits(@waiting, divided.end - 1)
+  prove @ledger.collection.encloses(divided)
+  prove are_apart(shares)
+  prove every share in shares { divided.encloses(share.span) }
+  prove every id: Int { awaits(shares, id) == divided.has(id) }
+  add_requests(edit @requests, shares)
+  replace_portion(edit @waiting, at, shares)
+  shares
+}
+
+fn add_requests(edit requests: Set<Span>, portions: [Portion]) {
+  claim every span: Span {
+    requests.has(span)
+      == ((old requests).has(span)
+        or any portion in portions { portion.asked is not none and portion.span == span })
+  }
+
+  for portion in portions {
+    if portion.asked is not none { requests.add(portion.span) }
+  }
+}
+
+fn replace_portion(edit portions: List<Portion>, at: Int, shares: [Portion]) {
+  proved require 0 <= at < portions.size and shares.size > 0
+  proved require are_apart(portions) and are_apart(shares)
+  proved require every share in shares { portions[at].span.encloses(share.span) }
+  proved require every id: Int { awaits(shares, id) == portions[at].span.has(id) }
+  claim are_apart(portions)
+  claim every id: Int { awaits(portions, id) == awaits(old portions, id) }
+  claim portions == (old portions).with_item_at(at, shares[0]) + shares[1..]
+
+  portions[at] = shares[0]
+  portions.extend(shares[1..])
+}
+
+pub fn Search.accept(edit self, take reply: Part) {
+  spec span = (old reply).span
+  claim identical(self, Search { ..old self, ledger: @ledger, waiting: @waiting })
+  claim @ledger.collection == old @ledger.collection
+
+  // No reply to a request is wasted, however late it is, and what was covered stays covered.
+  claim every id: Int {
+    covers(@ledger.parts, id)
+      == (covers(old @ledger.parts, id) or (@requests.has(span) and span.has(id)))
+  }
+
+  answered = reply.span
+  if not @requests.has(answered) { return }
+  if @ledger.record(reply) {
+    @waiting.retain(portion => not answered.encloses(portion.span))
+  }
+}
+
+pub fn Search.outcome(self) -> Outcome {
+  claim result.answer.parts == @ledger.parts
+  claim result.answer.is_complete() == @waiting.is_empty()
+
+  var silences = List<Silence>()
+  for portion in @waiting {
+    for node in portion.silent_nodes() { silences.push(Silence { span: portion.span, node }) }
+  }
+
+  prove if @waiting.size > 0 { awaits(@waiting, @waiting[0].span.start) }
+  Outcome { answer: @ledger.answer(), silences }
+}
