@@ -1,9 +1,10 @@
 // The rules that a node follows for the searches that it coordinates.
 import ./directory { Directory, Inventory }
-import ./ledger { Part }
+import ./ledger { Part, covers }
 import ./piece { Query }
 import ./protocol { Cluster, Effect, SearchId }
 import ./search { Search }
+import ./span { Span }
 
 // How many times its patience a coordinator goes on avoiding a node that was slow.
 const slow_memory = 10
@@ -14,6 +15,8 @@ pub type Coordinator {
   searches: Map<SearchId, Search> = Map(),
   next_inquiry: Duration = 0s,
 }
+  // A search that has all of its replies doesn't linger.
+  claim every _, search in @searches { not search.waiting.is_empty() }
 
 pub fn Coordinator.new(cluster: Cluster) -> Coordinator {
   Coordinator { cluster, directory: Directory(cluster.nodes) }
@@ -26,6 +29,14 @@ pub fn Coordinator.start(
   now: Duration,
   edit effects: List<Effect>,
 ) {
+  claim @searches.get(id) is some(search)
+    and search.deadline == now + @cluster.timing.deadline
+    and effects.any(
+      effect => effect is :set_timer(at, :review_search(timed))
+        and at == search.deadline
+        and timed == id
+    )
+
   deadline = now + @cluster.timing.deadline
   @searches[id] = Search(@cluster.collection, query, now, deadline)
   effects.push(:set_timer(deadline, :review_search(id)))
@@ -33,16 +44,43 @@ pub fn Coordinator.start(
 }
 
 pub fn Coordinator.accept(edit self, id: SearchId, take part: Part, edit effects: List<Effect>) {
+  spec span = (old part).span
+
+  // The reply to any request counts, and only a complete answer ends a search early.
+  claim if (old @searches).get(id) is some(was) {
+    match @searches.get(id) {
+      some(search) => not was.requests.has(span)
+        or every recipe in span.start..span.end { covers(search.ledger.parts, recipe) }
+      none => effects.last() is some(:finish(ended, outcome))
+        and ended == id
+        and outcome.answer.is_complete()
+    }
+  }
+
   edit search = @searches.get(id) else return  // It has already ended.
   search.accept(part)
-  if search.waiting.is_empty() { @finish(id, edit effects) }
+  if search.waiting.is_empty() { finish(edit @searches, id, edit effects) }
 }
 
 // Ends the search at its deadline, and until then finds substitutes for its overdue portions. The
 // requests that they replace still count if they're answered.
 pub fn Coordinator.review(edit self, id: SearchId, now: Duration, edit effects: List<Effect>) {
+  claim if (old @searches).get(id) is some(search) {
+    if now < search.deadline {
+      @searches.has(id)
+    } else {
+      not @searches.has(id)
+        and effects.last() is some(:finish(ended, outcome))
+        and ended == id
+        and outcome.answer.parts == search.ledger.parts
+    }
+  }
+
+  // Only a portion that's overdue is asked for again.
+  claim before Search.divide(search, at, _, _, _) { search.waiting[at].due <= now }
+
   search = @searches.get(id) else return
-  if now >= search.deadline { return @finish(id, edit effects) }
+  if now >= search.deadline { return finish(edit @searches, id, edit effects) }
 
   overdue = search.find_portions(portion => portion.due <= now)
   for (_, portion) in overdue {
@@ -51,7 +89,11 @@ pub fn Coordinator.review(edit self, id: SearchId, now: Duration, edit effects: 
     @directory.mark_slow(node, now + @cluster.timing.patience * slow_memory)
   }
 
-  for (at, portion) in overdue { @assign(id, at, portion.silent_nodes(), now, edit effects) }
+  for done, (at, portion) in overdue {
+    invariant @searches.get(id) is some(current) and current.still_has(overdue[done..])
+
+    @assign(id, at, portion.silent_nodes(), now, edit effects)
+  }
 
   // There may be a better copy, whose announcement was lost.
   if not overdue.is_empty() { @inquire(now, edit effects) }
@@ -66,6 +108,14 @@ pub fn Coordinator.learn(
   now: Duration,
   edit effects: List<Effect>,
 ) {
+  // A portion is asked for again only if its node no longer has it, or nobody had been asked.
+  claim before Search.divide(search, at, _, _, _) {
+    if search.waiting[at].asked is some(asked) {
+      asked == node
+        and every piece in inventory.pieces { not piece.encloses(search.waiting[at].span) }
+    }
+  }
+
   if not @directory.learn(node, inventory) { return }
   for id in @searches.keys() {
     search = @searches.get(id) else panic("assigning a portion ends no search")
@@ -75,7 +125,11 @@ pub fn Coordinator.learn(
       none => inventory.pieces.any(piece => piece.overlaps(portion.span))
     })
 
-    for (at, portion) in affected { @assign(id, at, portion.tried, now, edit effects) }
+    for done, (at, portion) in affected {
+      invariant @searches.get(id) is some(current) and current.still_has(affected[done..])
+
+      @assign(id, at, portion.tried, now, edit effects)
+    }
   }
 }
 
@@ -88,11 +142,31 @@ fn Coordinator.assign(
   now: Duration,
   edit effects: List<Effect>,
 ) {
+  spec was = (old @searches)[id]
+  proved require @searches.get(id) is some(running) and 0 <= at < running.waiting.size
+
+  // It asks about nothing outside the portion, and the search will take each reply.
+  claim @searches.has(id)
+  claim every i in old effects.size..effects.size {
+    asks_only_about(effects[i], was.waiting[at].span, id, @searches[id])
+  }
+
+  // The other portions are left alone.
+  claim @searches[id].deadline == was.deadline
+  claim every other, portion in was.waiting {
+    other == at or @searches[id].waiting.get(other) == portion
+  }
+
   edit search = @searches.get(id) else panic("only a running search has portions")
   offers = @directory.offers(search.waiting[at].span, tried, id, now)
   due = now + @cluster.timing.patience
   shares = search.divide(at, offers, tried, due)
   for share in shares {
+    invariant effects.size >= old effects.size
+    invariant every i in old effects.size..effects.size {
+      asks_only_about(effects[i], was.waiting[at].span, id, search)
+    }
+
     if share.asked is some(node) {
       effects.push(:send(node, :ask(id, share.span, search.query)))
     }
@@ -102,14 +176,32 @@ fn Coordinator.assign(
   if shares.any(share => share.asked is none) { @inquire(now, edit effects) }
 }
 
+spec fn asks_only_about(effect: Effect, portion: Span, id: SearchId, search: Search) -> Bool {
+  :send(_, :ask(asker, span, query)) = effect else return true
+  asker == id
+    and identical(query, search.query)
+    and portion.encloses(span)
+    and search.requests.has(span)
+}
+
 // Asks every node what it holds, unless the replies to the last inquiry aren't due yet.
 fn Coordinator.inquire(edit self, now: Duration, edit effects: List<Effect>) {
+  claim identical(self, Coordinator { ..old self, next_inquiry: @next_inquiry })
+  claim effects.size >= old effects.size
+  claim every i, effect in effects {
+    if i < old effects.size {
+      identical(effect, (old effects)[i])
+    } else {
+      effect is :send(_, :what_do_you_hold)
+    }
+  }
+
   if now < @next_inquiry { return }
   @next_inquiry = now + @cluster.timing.patience
   @cluster.broadcast(:what_do_you_hold, edit effects)
 }
 
-fn Coordinator.finish(edit self, id: SearchId, edit effects: List<Effect>) {
-  search = @searches.swap_remove(id) else panic("a search ends only once")
+fn finish(edit searches: Map<SearchId, Search>, id: SearchId, edit effects: List<Effect>) {
+  search = searches.swap_remove(id) else panic("a search ends only once")
   effects.push(:finish(id, search.outcome()))
 }

@@ -2,7 +2,6 @@
 import ./piece { Piece }
 import ./protocol { Timing }
 import ./samples { SmallSpan, ids, query_for, twelve_recipes }
-import ./span { Span }
 
 type Bench { coordinator: Coordinator, effects: List<Effect> = [] }
 

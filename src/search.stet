@@ -63,12 +63,24 @@ pub fn Search.new(collection: Span, query: Query, now: Duration, deadline: Durat
 
 // Returns the waiting portions that pass the test, each with its position.
 pub fn Search.find_portions(self, test: fn(Portion) -> Bool) -> List<(Int, Portion)> {
+  claim @still_has(result) and every (_, portion) in result { test(portion) }
+  claim every at, portion in @waiting {
+    if test(portion) { result.has((at, portion)) }
+  }
+
   var found = List<(Int, Portion)>()
   for at, portion in @waiting {
     if test(portion) { found.push((at, portion)) }
   }
 
   found
+}
+
+// Whether each of these portions is at its position, and they're in order.
+pub spec fn Search.still_has(self, found: [(Int, Portion)]) -> Bool {
+  every j, (at, portion) in found {
+    @waiting.get(at) == portion and every i in 0..j { found[i].0 < at }
+  }
 }
 
 // Divides the portion at `at` among the best offers, and returns the new portions. The first takes
