@@ -3,7 +3,7 @@
 import ./piece { Matches }
 import ./ranking { Hit, is_ranked, merge, top }
 import ./span { Span }
-import ./one_machine
+import ./one_machine { sums_up }
 
 part proofs/ledger
 
@@ -121,11 +121,7 @@ pub spec fn has_true_parts(ledger: Ledger, everything: [Hit]) -> Bool {
   is_ranked(everything)
     and (every hit in everything { ledger.collection.has(hit.id) })
     and every part in ledger.parts {
-      one_machine.sums_up(
-        part.matches,
-        everything.filter(hit => part.span.has(hit.id)),
-        ledger.limit,
-      )
+      sums_up(part.matches, everything.filter(hit => part.span.has(hit.id)), ledger.limit)
     }
 }
 
@@ -138,6 +134,13 @@ pub type Answer {
 
 pub fn Answer.is_complete(self) -> Bool { @missing.is_empty() }
 
+// It's one machine's answer, less the recipes that it names as missing.
+pub spec fn is_one_machines(answer: Answer, everything: [Hit], limit: Int) -> Bool {
+  sums_up(answer.matches, everything.filter(hit => not names(answer.missing, hit.id)), limit)
+    and (not answer.is_complete() or sums_up(answer.matches, everything, limit))
+    and answer.matches.count <= everything.size
+}
+
 pub fn Ledger.answer(self) -> Answer {
   claim result.parts == @parts
 
@@ -149,16 +152,7 @@ pub fn Ledger.answer(self) -> Answer {
   claim result.is_complete()
     == every id in @collection.start..@collection.end { covers(@parts, id) }
   claim every everything: [Hit] {
-    if has_true_parts(self, everything) {
-      // It's one machine's answer, less the recipes that it names as missing.
-      one_machine.sums_up(
-        result.matches,
-        everything.filter(hit => not names(result.missing, hit.id)),
-        @limit,
-      )
-        and (not result.is_complete() or one_machine.sums_up(result.matches, everything, @limit))
-        and result.matches.count <= everything.size
-    }
+    if has_true_parts(self, everything) { is_one_machines(result, everything, @limit) }
   }
 
   missing = @missing()
@@ -166,7 +160,7 @@ pub fn Ledger.answer(self) -> Answer {
   prove if missing.size > 0 { names(missing, missing[0].start) }
   prove every everything: [Hit] {
     if has_true_parts(self, everything) {
-      one_machine.sums_up(matches, everything.filter(hit => not names(missing, hit.id)), @limit)
+      sums_up(matches, everything.filter(hit => not names(missing, hit.id)), @limit)
     }
   } by {
     parts_add_up(@parts, everything, @limit)

@@ -34,6 +34,8 @@ type Postings = Map<Text, List<Int>>
 
 // Whether the piece has all of the catalog's recipes that are in its span, and nothing else.
 pub spec fn Piece.is_from(self, catalog: [Frozen<Recipe>]) -> Bool {
+  opaque
+
   every recipe: Frozen<Recipe> {
     @recipes.has(recipe) == (catalog.has(recipe) and @span.has(recipe.id))
   }

@@ -2,10 +2,12 @@
 //
 // A search begins as one portion, the whole collection, and portions are only ever divided. So
 // however late a reply comes, either the ledger can use all of it or it has nothing new.
-import ./ledger { Ledger, Part, covers }
-import ./piece { Query }
+import ./ledger { Ledger, Part, covers, has_true_parts, is_one_machines }
+import ./one_machine { is_right, ranks_all }
+import ./piece { Query, Recipe, is_in_id_order }
 import ./planner { Offer }
 import ./protocol { Outcome, Silence }
+import ./ranking { Hit }
 import ./span { Span }
 
 // A part of the collection that has no reply yet. Nobody is `asked` if no copy of it is known.
@@ -50,6 +52,11 @@ spec fn are_apart(portions: [Portion]) -> Bool {
   every j in 0..portions.size {
     every i in 0..j { not portions[i].span.overlaps(portions[j].span) }
   }
+}
+
+// Whether each reply that the search has kept is what one machine finds in its span.
+pub spec fn Search.has_right_parts(self, catalog: [Frozen<Recipe>]) -> Bool {
+  every part in @ledger.parts { is_right(part.matches, part.span, catalog, @query) }
 }
 
 pub fn Search.new(collection: Span, query: Query, now: Duration, deadline: Duration) -> Search {
@@ -155,6 +162,13 @@ pub fn Search.accept(edit self, take reply: Part) {
       == (covers(old @ledger.parts, id) or (@requests.has(span) and span.has(id)))
   }
 
+  claim every catalog: [Frozen<Recipe>] {
+    if (old self).has_right_parts(catalog)
+        and is_right((old reply).matches, span, catalog, @query) {
+      @has_right_parts(catalog)
+    }
+  }
+
   answered = reply.span
   if not @requests.has(answered) { return }
   if @ledger.record(reply) {
@@ -165,6 +179,11 @@ pub fn Search.accept(edit self, take reply: Part) {
 pub fn Search.outcome(self) -> Outcome {
   claim result.answer.parts == @ledger.parts
   claim result.answer.is_complete() == @waiting.is_empty()
+  claim every everything: [Hit] {
+    if has_true_parts(@ledger, everything) {
+      is_one_machines(result.answer, everything, @query.limit)
+    }
+  }
 
   var silences = List<Silence>()
   for portion in @waiting {
@@ -173,4 +192,20 @@ pub fn Search.outcome(self) -> Outcome {
 
   prove if @waiting.size > 0 { awaits(@waiting, @waiting[0].span.start) }
   Outcome { answer: @ledger.answer(), silences }
+}
+
+// Rules 1 to 3. If each reply is right, as `Shelf.reply` proves, then the answer is one machine's
+// less the recipes that it names as missing, and a complete answer is all of one machine's.
+pub proof fn answer_is_one_machines(search: Search, catalog: [Frozen<Recipe>]) {
+  require is_in_id_order(catalog), search.has_right_parts(catalog)
+  require every recipe in catalog { search.ledger.collection.has(recipe.id) }
+
+  claim if one_machine.all_matches(catalog, search.query) returns everything
+      and search.outcome() returns outcome {
+    is_one_machines(outcome.answer, everything, search.query.limit)
+  }
+
+  prove if one_machine.all_matches(catalog, search.query) returns everything {
+    ranks_all(everything, catalog, search.query) and has_true_parts(search.ledger, everything)
+  }
 }

@@ -6,7 +6,8 @@
 // copy and it stays, since the other node may have let go of its own on the strength of it.
 import ./directory { Inventory }
 import ./ledger { Part }
-import ./piece { Piece, Query }
+import ./one_machine { is_right }
+import ./piece { Piece, Query, Recipe }
 import ./protocol { Effect, Message, Order, Refusal, SearchId, Wait }
 import ./span { Span }
 
@@ -29,7 +30,18 @@ pub type Shelf {
   received: Set<(Text, Int)> = Set(),
 }
 
+// Whether each piece that's here, or is being sent from here, has the catalog's recipes in its
+// span.
+pub spec fn Shelf.is_from(self, catalog: [Frozen<Recipe>]) -> Bool {
+  (every held in @held { held.piece.is_from(catalog) })
+    and every _, handoff in @handoffs { handoff.piece.is_from(catalog) }
+}
+
 pub fn Shelf.new(node: Str, pieces: [Frozen<Piece>], patience: Wait) -> Shelf {
+  claim every catalog: [Frozen<Recipe>] {
+    if every piece in pieces { piece.is_from(catalog) } { result.is_from(catalog) }
+  }
+
   var shelf = Shelf { node, patience }
   for piece in pieces { shelf.store(piece) }
   shelf
@@ -48,12 +60,22 @@ pub fn Shelf.settled_pieces(self) -> List<Span> {
 // isn't the one that the coordinator had in mind.
 pub fn Shelf.reply(self, search: SearchId, span: Span, query: Query) -> Message {
   claim if result is :found(_, part) { part.span == span and part.piece.encloses(span) }
+  claim (result is :found(_, _)) == any held in @held { held.piece.span.encloses(span) }
+  claim every catalog: [Frozen<Recipe>] {
+    if @is_from(catalog) and result is :found(asker, part) {
+      asker == search and is_right(part.matches, span, catalog, query)
+    }
+  }
 
   piece = @piece_enclosing(span) else return :gone(search, span, @inventory())
   :found(search, Part { span, node: @node, piece: piece.span, matches: piece.search(span, query) })
 }
 
 pub fn Shelf.obey(edit self, order: Order, now: Duration, edit effects: List<Effect>) {
+  claim every catalog: [Frozen<Recipe>] {
+    if (old self).is_from(catalog) { @is_from(catalog) }
+  }
+
   match order {
     :move(span, to) => {
       held = @settled_copy(span)
@@ -78,17 +100,29 @@ pub fn Shelf.obey(edit self, order: Order, now: Duration, edit effects: List<Eff
 
 // Stores a piece that another node sent, and returns the reply.
 pub fn Shelf.receive(edit self, from: Str, handoff: Int, piece: Frozen<Piece>) -> Message {
+  claim every catalog: [Frozen<Recipe>] {
+    if (old self).is_from(catalog) and piece.is_from(catalog) { @is_from(catalog) }
+  }
+
   if @received.add((from, handoff)) { @store(piece) }
   :received(handoff, piece.span)
 }
 
 pub fn Shelf.confirm(edit self, id: Int) {
+  claim every catalog: [Frozen<Recipe>] {
+    if (old self).is_from(catalog) { @is_from(catalog) }
+  }
+
   handoff = @handoffs.swap_remove(id) else return  // The reply is a repeat, or came too late.
   if handoff.releases is some(serial) { @release(serial) }
 }
 
 // Sends a piece, if it's still unconfirmed and a try is due.
 pub fn Shelf.review(edit self, id: Int, now: Duration, edit effects: List<Effect>) {
+  claim every catalog: [Frozen<Recipe>] {
+    if (old self).is_from(catalog) { @is_from(catalog) }
+  }
+
   edit handoff = @handoffs.get(id) else return
   if now < handoff.due { return }
   if handoff.sends == max_sends {
@@ -111,6 +145,10 @@ pub fn Shelf.resume(self, now: Duration, edit effects: List<Effect>) {
 }
 
 fn Shelf.begin(edit self, take handoff: Handoff, edit effects: List<Effect>) {
+  claim every catalog: [Frozen<Recipe>] {
+    if (old self).is_from(catalog) and (old handoff).piece.is_from(catalog) { @is_from(catalog) }
+  }
+
   (id, now) = (@next_handoff, handoff.due)
   @next_handoff += 1
   @handoffs[id] = handoff
@@ -133,6 +171,10 @@ fn Shelf.is_moving(self, held: Held) -> Bool {
 
 // The new copy takes the place of any that has the same span.
 fn Shelf.store(edit self, piece: Frozen<Piece>) {
+  claim every catalog: [Frozen<Recipe>] {
+    if (old self).is_from(catalog) and piece.is_from(catalog) { @is_from(catalog) }
+  }
+
   @held.retain(held => held.piece.span != piece.span)
   @version += 1
   @held.push(Held { serial: @version, piece })

@@ -6,7 +6,7 @@ import ../one_machine
 proof fn parts_add_up(parts: [Part], everything: [Hit], limit: Int) {
   require is_ranked(everything), are_in_order(parts)
   require every part in parts {
-    one_machine.sums_up(part.matches, everything.filter(hit => part.span.has(hit.id)), limit)
+    sums_up(part.matches, everything.filter(hit => part.span.has(hit.id)), limit)
   }
 
   spec covered = everything.filter(hit => covers(parts, hit.id))
