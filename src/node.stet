@@ -1,6 +1,6 @@
 // One search node. Every node both holds pieces and can coordinate a search.
 import ./coordinator { Coordinator }
-import ./piece { Query }
+import ./piece { Query, Recipe }
 import ./protocol { Cluster, Effect, Message, Order, SearchId, Timer }
 import ./shelf { Shelf }
 
@@ -18,6 +18,24 @@ pub fn Node.new(cluster: Cluster, take shelf: Shelf) -> Node {
 }
 
 pub fn Node.handle(edit self, take event: Event, now: Duration) -> List<Effect> {
+  // A recipe leaves a node only when its piece is dropped, or its move is confirmed.
+  claim every recipe: Int {
+    if (old @shelf).holds(recipe) and not @shelf.holds(recipe) {
+      match old event {
+        :order(:drop(piece)) => piece.has(recipe)
+        :message(_, :received(handoff, _)) => (old @shelf).is_moving_out(handoff, recipe)
+        else => false
+      }
+    }
+  }
+
+  // Its pieces stay true to the catalog, so long as those that it's sent are.
+  claim every catalog: [Frozen<Recipe>] {
+    if (old @shelf).is_from(catalog) and not @shelf.is_from(catalog) {
+      old event is :message(_, :transfer(_, piece)) and not piece.is_from(catalog)
+    }
+  }
+
   var effects = List<Effect>()
   version = @shelf.version
   match take event {

@@ -29,6 +29,47 @@ pub type Shelf {
   // Without this, a repeated transfer would bring back a piece that has since moved on.
   received: Set<(Text, Int)> = Set(),
 }
+  // Neither a serial nor a handoff's number is used twice.
+  claim every held in @held { held.serial <= @version }
+  claim every a in @held {
+    every b in @held { a.serial != b.serial or a.piece.span == b.piece.span }
+  }
+  claim every id, _ in @handoffs { id < @next_handoff }
+  // A move can release only a copy that was here when it began, and is the piece that it sends.
+  claim every _, handoff in @handoffs { can_release(handoff, @held, @version) }
+  // Nothing but an order or a confirmation takes a piece off the shelf.
+  claim every method except [obey, confirm, split, release] {
+    every held in old @held { @has_piece(held.piece.span) }
+  }
+
+spec fn can_release(handoff: Handoff, copies: [Held], version: Int) -> Bool {
+  serial = handoff.releases else return true
+  serial <= version and every held in copies {
+    held.serial != serial or held.piece.span == handoff.piece.span
+  }
+}
+
+pub spec fn Shelf.holds(self, recipe: Int) -> Bool {
+  any held in @held { held.piece.span.has(recipe) }
+}
+
+spec fn Shelf.has_piece(self, span: Span) -> Bool {
+  any held in @held { held.piece.span == span }
+}
+
+// Whether there's a copy of just this piece, which no confirmation that's on its way could release.
+spec fn Shelf.has_settled(self, span: Span) -> Bool {
+  any held in @held {
+    held.piece.span == span and every _, handoff in @handoffs { handoff.releases != held.serial }
+  }
+}
+
+// Whether the handoff is a move that's still going on, of a piece that has the recipe.
+pub spec fn Shelf.is_moving_out(self, id: Int, recipe: Int) -> Bool {
+  @handoffs.get(id) is some(handoff)
+    and handoff.releases is not none
+    and handoff.piece.span.has(recipe)
+}
 
 // Whether each piece that's here, or is being sent from here, has the catalog's recipes in its
 // span.
@@ -72,6 +113,27 @@ pub fn Shelf.reply(self, search: SearchId, span: Span, query: Query) -> Message 
 }
 
 pub fn Shelf.obey(edit self, order: Order, now: Duration, edit effects: List<Effect>) {
+  claim if fails { identical(self, old self) }
+
+  // Only a drop loses a recipe, and only one of the piece that it names.
+  claim every recipe: Int {
+    @holds(recipe) == (old self).holds(recipe)
+      or (order is :drop(piece) and piece.has(recipe) and not @holds(recipe))
+  }
+
+  // No other piece goes, even if it's inside the one that's dropped or split.
+  claim every held in old @held {
+    @has_piece(held.piece.span)
+      or (order is :drop(piece) | :split(piece, _) and piece == held.piece.span)
+  }
+
+  // Only a move sets a copy up to be released.
+  claim every id, handoff in @handoffs {
+    (old @handoffs).has(id)
+      or handoff.releases is none
+      or (order is :move(piece, to) and handoff.piece.span == piece and handoff.to == to)
+  }
+
   claim every catalog: [Frozen<Recipe>] {
     if (old self).is_from(catalog) { @is_from(catalog) }
   }
@@ -88,18 +150,25 @@ pub fn Shelf.obey(edit self, order: Order, now: Duration, edit effects: List<Eff
         edit effects,
       )
     }
-    :split(span, at) => {
-      held = @settled_copy(span)
-      @store(Frozen.of(held.piece.cut(Span { start: span.start, end: at })))
-      @store(Frozen.of(held.piece.cut(Span { start: at, end: span.end })))
-      @release(held.serial)
-    }
+    :split(span, at) => @split(@settled_copy(span), at)
     :drop(span) => @release(@settled_copy(span).serial)
   }
 }
 
 // Stores a piece that another node sent, and returns the reply.
 pub fn Shelf.receive(edit self, from: Str, handoff: Int, piece: Frozen<Piece>) -> Message {
+  // What it confirms has been stored, now or earlier, as a copy that no earlier move can release.
+  claim result is :received(confirmed, _) and confirmed == handoff
+  claim if (old @received).has((from, handoff)) {
+    identical(self, old self)
+  } else {
+    @has_settled(piece.span)
+  }
+
+  claim every other: (Text, Int) {
+    @received.has(other) == ((old @received).has(other) or other == (from, handoff))
+  }
+
   claim every catalog: [Frozen<Recipe>] {
     if (old self).is_from(catalog) and piece.is_from(catalog) { @is_from(catalog) }
   }
@@ -109,6 +178,16 @@ pub fn Shelf.receive(edit self, from: Str, handoff: Int, piece: Frozen<Piece>) -
 }
 
 pub fn Shelf.confirm(edit self, id: Int) {
+  // Just the copy that was moved goes.
+  claim every held in old @held {
+    @held.any(kept => kept.serial == held.serial)
+      == ((old @handoffs).get(id)?.releases != held.serial)
+  }
+
+  claim every recipe: Int {
+    if (old self).holds(recipe) { @holds(recipe) or (old self).is_moving_out(id, recipe) }
+  }
+
   claim every catalog: [Frozen<Recipe>] {
     if (old self).is_from(catalog) { @is_from(catalog) }
   }
@@ -119,6 +198,19 @@ pub fn Shelf.confirm(edit self, id: Int) {
 
 // Sends a piece, if it's still unconfirmed and a try is due.
 pub fn Shelf.review(edit self, id: Int, now: Duration, edit effects: List<Effect>) {
+  claim identical(self, Shelf { ..old self, handoffs: @handoffs })
+
+  // What's sent under a handoff's number is that handoff's piece.
+  claim every i in old effects.size..effects.size {
+    if effects[i] is :send(to, message) {
+      message is :transfer(sent, piece)
+        and sent == id
+        and (old @handoffs).get(id) is some(handoff)
+        and to == handoff.to
+        and identical(piece, handoff.piece)
+    }
+  }
+
   claim every catalog: [Frozen<Recipe>] {
     if (old self).is_from(catalog) { @is_from(catalog) }
   }
@@ -145,6 +237,7 @@ pub fn Shelf.resume(self, now: Duration, edit effects: List<Effect>) {
 }
 
 fn Shelf.begin(edit self, take handoff: Handoff, edit effects: List<Effect>) {
+  proved require can_release(handoff, @held, @version)
   claim every catalog: [Frozen<Recipe>] {
     if (old self).is_from(catalog) and (old handoff).piece.is_from(catalog) { @is_from(catalog) }
   }
@@ -153,6 +246,29 @@ fn Shelf.begin(edit self, take handoff: Handoff, edit effects: List<Effect>) {
   @next_handoff += 1
   @handoffs[id] = handoff
   @review(id, now, edit effects)
+}
+
+fn Shelf.split(edit self, whole: Held, at: Int) {
+  proved require any held in @held { identical(held, whole) }
+  claim identical(@handoffs, old @handoffs)
+  claim every recipe: Int { @holds(recipe) == (old self).holds(recipe) }
+  claim every held in old @held {
+    held.piece.span == whole.piece.span or @has_piece(held.piece.span)
+  }
+
+  claim every catalog: [Frozen<Recipe>] {
+    if (old self).is_from(catalog) { @is_from(catalog) }
+  }
+
+  span = whole.piece.span
+  (low, high) = (Span { start: span.start, end: at }, Span { start: at, end: span.end })
+  prove every held in @held { held.serial != whole.serial or held.piece.span == span }
+  @store(Frozen.of(whole.piece.cut(low)))
+  @store(Frozen.of(whole.piece.cut(high)))
+  prove every held in @held { held.serial != whole.serial or held.piece.span == span }
+  prove @has_piece(low) and @has_piece(high)
+  @release(whole.serial)
+  prove @has_piece(low) and @has_piece(high)
 }
 
 fn Shelf.piece_enclosing(self, span: Span) -> Frozen<Piece>? {
@@ -171,6 +287,10 @@ fn Shelf.is_moving(self, held: Held) -> Bool {
 
 // The new copy takes the place of any that has the same span.
 fn Shelf.store(edit self, piece: Frozen<Piece>) {
+  claim every recipe: Int {
+    @holds(recipe) == ((old self).holds(recipe) or piece.span.has(recipe))
+  }
+
   claim every catalog: [Frozen<Recipe>] {
     if (old self).is_from(catalog) and piece.is_from(catalog) { @is_from(catalog) }
   }
