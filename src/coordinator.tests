@@ -79,6 +79,22 @@ test "a piece that's gone is asked for as soon as it turns up elsewhere" {
   expect bench.actions() == ["ask right 9-10"]
 }
 
+test "a copy that was late still waits its turn after the portion has moved" {
+  var bench = searching()
+  bench.reply("last", ids(9, 12))
+  bench.hear("right", 2, [ids(1, 4), ids(5, 8)], 0s)
+  bench.review(100ms)
+  bench.review(200ms)
+  expect bench.actions().filter(action => action.ends_with(" 1-4"))
+    == ["ask left 1-4", "ask right 1-4"]
+
+  // All of these have been slow lately, but only `last` hasn't had a turn at 1-4.
+  bench.coordinator.directory.mark_slow("last", 1s)
+  bench.hear("last", 2, [ids(1, 4)], 210ms)
+  bench.hear("right", 3, [ids(5, 8)], 220ms)
+  expect bench.actions() == ["ask last 1-4"]
+}
+
 test "a reply that nobody asked for can't get in the way of the ones that were" {
   var bench = searching()
   _ = bench.actions()

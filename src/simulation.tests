@@ -84,6 +84,24 @@ test "a later search avoids the node that was slow" {
     == ["610ms: 1-4 left, 5-8 right, 9-12 last", "1.01s: 1-4 left, 5-8 right, 9-12 last"]
 }
 
+test "substitutes are asked when the scenario's own patience runs out" {
+  (patience, end) = each(("30ms", "1.04s"), ("250ms", "1.26s"))
+  expect endings("patience {patience}\nat 0s crash old")
+    == ["{end}: 1-4 left, 5-8 right, 9-12 last"]
+}
+
+test "a coordinator that knows of no copy asks around once in each patience" {
+  script = "patience 30ms\nat 0s cut front from last\nat 0s restart front"
+  expect endings("{script}\nat 1.04s mend front to last") == ["1.08s: 1-8 old, 9-12 last"]
+}
+
+test "a node that was slow is avoided for ten times the patience" {
+  script = "patience 30ms\nat 0s slow old by 1s\nat 800ms slow old by 0s"
+  earlier = "search via front top 3 for egg"
+  expect endings("{script}\nat 670ms {earlier}")[1] == "1.01s: 1-8 old, 9-12 last"
+  expect endings("{script}\nat 671ms {earlier}")[1] == "1.01s: 1-4 left, 5-8 right, 9-12 last"
+}
+
 test "a search ends with its coordinator" {
   expect endings("at 0s crash front") == ["1s: abandoned"]
   expect endings("at 1002ms {each("crash", "restart")} front") == ["1.002s: abandoned"]
@@ -138,6 +156,29 @@ test "a move outlasts a cut or a crash at either end" {
 test "a move that's never confirmed leaves the piece where it was" {
   expect holdings("at 0s crash left\nat 0s move 9-12 from last to left")
     == "left [1-4], last [9-12]"
+}
+
+test "a move is sent ten times, one patience apart, even if a restart sets its timer again" {
+  script =
+    "patience 30ms\nat 0s crash left\nat 0s move 9-12 from last to left\nat 40ms restart last"
+  var simulation = simulation_of(script), sent = List<Duration>(), gave_up = List<Duration>()
+  while simulation.step() is some(observations) {
+    for seen in observations {
+      if seen is :lost(_, _, :transfer(_, _)) { sent.push(simulation.now - 5ms) }
+      if seen is :gave_up(_, _, _) { gave_up.push(simulation.now) }
+    }
+  }
+
+  expect sent == List.filled_by(10, turn => turn * 30ms) and gave_up == [300ms]
+}
+
+test "the rebalancer doesn't count on a node that's down" {
+  // Only `left` and `right` are up, so no recipe is ever on two other nodes that are.
+  script = "piece 1-12 on front old last\nat 0s crash front\nat 0s crash old\nat 0s crash last"
+  var simulation = simulation_of("{script}\nat 0s rebalance every 10ms until 1s")
+  while simulation.step() is some(observations) {
+    expect not observations.any(seen => seen is :acted(:order(_, :drop(_))) | :refused(_, _, _))
+  }
 }
 
 test "a piece that comes back before its move is confirmed isn't lost" {
