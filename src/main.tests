@@ -65,6 +65,31 @@ test "a partial answer names what's missing, and why" with scenarios {
   with_tool(() => { expect run_lunch(more) == CommandResult { stdout } })
 }
 
+test "a gap names everyone who was asked about any of it, and a match all of its tags"
+    with scenarios {
+  input = """
+    nodes tokyo osaka nara kobe
+    recipe 1 | 親子丼 | 80 | 鶏肉 卵 ねぎ だし
+    recipe 3 | 卵焼き | 90 | 卵
+    piece 1-1 on tokyo
+    piece 2-2 on osaka nara
+    piece 3-3 on kobe
+    at 0s crash osaka
+    at 0s crash nara
+    at 0s crash kobe
+    at 1s search via tokyo top 3 for 卵 豆腐 鶏肉 ねぎ
+    """
+  with_tool(() => {
+    expect run_command("-", input: input).stdout.lines()[1..6] == [
+      "  PARTIAL after 1s: at least 1 match, missing recipes 2-3",
+      "    1.  #1  親子丼  80 likes  卵 鶏肉 ねぎ",
+      "  coverage of recipes 1-3:",
+      "    1-1  1 match  from piece 1-1 on tokyo",
+      "    2-3  MISSING  no reply from osaka, nara, kobe",
+    ]
+  })
+}
+
 test "a search whose coordinator is down has no answer" with scenarios {
   stdout = """
     search 1 at 1s via tokyo for 卵 鶏肉
