@@ -29,7 +29,7 @@ pub type Shelf {
   // Without this, a repeated transfer would bring back a piece that has since moved on.
   received: Set<(Text, Int)> = Set(),
 }
-  // Neither a serial nor a handoff's number is used twice.
+  // The next serial and the next handoff's number are unused, and a serial stands for one piece.
   claim every held in @held { held.serial <= @version }
   claim every a in @held {
     every b in @held { a.serial != b.serial or a.piece.span == b.piece.span }

@@ -52,10 +52,18 @@ pub type Simulation {
 
 // Every node starts out knowing where all the pieces are.
 pub fn Simulation.new(scenario: Scenario, seed: Int) -> Simulation {
+  claim every _, node in result.nodes { node.shelf.is_from(scenario.recipes) }
+
   var pieces = Map<Span, Frozen<Piece>>(), shelves = Map<Text, Shelf>()
   for name, spans in scenario.layout {
+    invariant every _, piece in pieces { piece.is_from(scenario.recipes) }
+    invariant every _, shelf in shelves { shelf.is_from(scenario.recipes) }
+
     var held = List<Frozen<Piece>>()
     for span in spans {
+      invariant every _, piece in pieces { piece.is_from(scenario.recipes) }
+      invariant every piece in held { piece.is_from(scenario.recipes) }
+
       held.push(pieces.get_or_insert_by(span, () => Frozen.of(Piece(span, scenario.recipes))))
     }
 
@@ -64,8 +72,12 @@ pub fn Simulation.new(scenario: Scenario, seed: Int) -> Simulation {
 
   var nodes = Map<Text, Node>()
   for name, shelf in shelves {
+    invariant every _, node in nodes { node.shelf.is_from(scenario.recipes) }
+
     var node = Node(scenario.cluster, shelf)
     for peer, theirs in shelves {
+      invariant node.shelf.is_from(scenario.recipes)
+
       _ = node.handle(:message(peer, :holding(theirs.inventory())), 0s)
     }
 
