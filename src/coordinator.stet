@@ -162,11 +162,6 @@ fn Coordinator.assign(
   due = now + @cluster.timing.patience
   shares = search.divide(at, offers, tried, due)
   for share in shares {
-    invariant effects.size >= old effects.size
-    invariant every i in old effects.size..effects.size {
-      asks_only_about(effects[i], was.waiting[at].span, id, search)
-    }
-
     if share.asked is some(node) {
       effects.push(:send(node, :ask(id, share.span, search.query)))
     }

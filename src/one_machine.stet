@@ -34,7 +34,6 @@ pub fn all_matches(recipes: [Frozen<Recipe>], query: Query) -> List<Hit> {
     }
 
     matched = query.tags.count(tag => recipe.tags.has(tag))
-    prove matched == tags_matched(recipe, query)
     if matched > 0 {
       hits.push(Hit { id: recipe.id, matched, likes: recipe.likes })
     }

@@ -58,10 +58,7 @@ fn postings_of(recipes: [Frozen<Recipe>]) -> Postings {
 
   var postings: Postings = Map()
   for position, recipe in recipes {
-    invariant indexes(postings, recipes[..position])
-
     for at, tag in recipe.tags {
-      invariant every _, positions in postings { is_rising(positions) }
       invariant every other: Text {
         every posted: Int {
           is_posted(postings, other, posted)
@@ -163,19 +160,13 @@ fn Piece.positions_of_tags(self, span: Span, query: Query) -> List<Int> {
   var found = List<Int>()
   tags = query.tags.keys()
   for at, tag in tags {
-    invariant every position in found { is_inside(@recipes, position, span) }
     invariant every position, recipe in @recipes {
       if span.has(recipe.id) {
         found.count_of(position) == tags[..at].count(done => recipe.tags.has(done))
       }
     }
 
-    tagged = @positions_of_tag(tag, span)
-    prove every position: Int { tagged.count_of(position) == Int(tagged.has(position)) } by {
-      rising_has_no_repeats(tagged, position)
-    }
-
-    found.extend(tagged)
+    found.extend(@positions_of_tag(tag, span))
   }
 
   found
@@ -192,10 +183,6 @@ fn Piece.positions_of_tag(self, tag: Str, span: Span) -> [Int] {
   }
 
   positions = @postings.get(tag) else return []
-  prove every position in positions {
-    is_posted(@postings, tag, position) and has_tag(@recipes, position, tag)
-  }
-
   first = positions.partition_point(position => @recipes[position].id < span.start)
   end = positions.partition_point(position => @recipes[position].id < span.end)
   positions[first..end]

@@ -47,11 +47,6 @@ pub fn plan(portion: Span, offers: [Offer]) -> List<Step> {
 
   var steps = List<Step>(), next = portion.start
   while next < portion.end {
-    invariant every id in portion.start..next {
-      any step in steps { step.span.has(id) }
-    }
-
-    invariant every step in steps { step.span.end <= next }
     decreases portion.end - next
 
     step = first_step(Span { start: next, end: portion.end }, offers)

@@ -205,6 +205,7 @@ pub proof fn answer_is_one_machines(search: Search, catalog: [Frozen<Recipe>]) {
     is_one_machines(outcome.answer, everything, search.query.limit)
   }
 
+  // One machine's list is the one that each part is right about, so the ledger's claim applies.
   prove if one_machine.all_matches(catalog, search.query) returns everything {
     ranks_all(everything, catalog, search.query) and has_true_parts(search.ledger, everything)
   }

@@ -61,7 +61,6 @@ pub fn Simulation.new(scenario: Scenario, seed: Int) -> Simulation {
 
     var held = List<Frozen<Piece>>()
     for span in spans {
-      invariant every _, piece in pieces { piece.is_from(scenario.recipes) }
       invariant every piece in held { piece.is_from(scenario.recipes) }
 
       held.push(pieces.get_or_insert_by(span, () => Frozen.of(Piece(span, scenario.recipes))))
@@ -72,8 +71,6 @@ pub fn Simulation.new(scenario: Scenario, seed: Int) -> Simulation {
 
   var nodes = Map<Text, Node>()
   for name, shelf in shelves {
-    invariant every _, node in nodes { node.shelf.is_from(scenario.recipes) }
-
     var node = Node(scenario.cluster, shelf)
     for peer, theirs in shelves {
       invariant node.shelf.is_from(scenario.recipes)

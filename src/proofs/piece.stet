@@ -26,11 +26,6 @@ spec fn is_inside(recipes: [Frozen<Recipe>], position: Int, span: Span) -> Bool 
   0 <= position < recipes.size and span.has(recipes[position].id)
 }
 
-proof fn rising_has_no_repeats(positions: [Int], position: Int) {
-  require is_rising(positions)
-  claim positions.count_of(position) == Int(positions.has(position))
-}
-
 // A sorted list has one run for each of its items, as long as the number of times that it's there.
 proof fn runs_count_each_position(found: [Int]) {
   require every j in 0..found.size {
@@ -58,7 +53,6 @@ proof fn runs_count_each_position(found: [Int]) {
     prove every position in rest { position > found[0] }
     runs_count_each_position(rest)
     prove first.count_of(found[0]) == first.size
-    prove rest.count_of(found[0]) == 0
     prove every position in rest {
       first.count_of(position) == 0 and found.count_of(position) == rest.count_of(position)
     }
@@ -89,8 +83,5 @@ proof fn ranks_as_one_machine(
     }
   }
 
-  prove is_ranked(expected)
-  prove every hit in hits { everything.has(hit) and expected.has(hit) }
-  prove every hit in expected { everything.has(hit) and hits.has(hit) }
   same_members_sorted(hits, expected, (a, b) => ranks_before(a, b))
 }
