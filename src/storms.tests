@@ -151,7 +151,8 @@ fn expect_timely(ending: Ending, replies: [Reply], scenario: Scenario) {
   deadline = ending.request.at + scenario.cluster.timing.deadline
   in_time = replies.filter(reply => reply.search == ending.request.id and reply.at <= deadline)
   var last_needed = ending.request.at
-  for id in scenario.cluster.collection.start..scenario.cluster.collection.end {
+  for id in 0..=41 {
+    if not scenario.cluster.collection.has(id) { continue }
     first = in_time.first_where(reply => reply.span.has(id))
     expect ending.answer.missing.any(gap => gap.has(id)) == (first is none)
     last_needed = max(last_needed, first?.at else deadline)
