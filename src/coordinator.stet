@@ -3,7 +3,7 @@ import ./directory { Directory, Inventory }
 import ./ledger { Part, covers }
 import ./piece { Query }
 import ./protocol { Cluster, Effect, SearchId }
-import ./search { Search }
+import ./search { Search, Tried }
 import ./span { Span }
 
 // How many times its patience a coordinator goes on avoiding a node that was slow.
@@ -40,7 +40,7 @@ pub fn Coordinator.start(
   deadline = now + @cluster.timing.deadline
   @searches[id] = Search(@cluster.collection, query, now, deadline)
   effects.push(:set_timer(deadline, :review_search(id)))
-  @assign(id, 0, [], now, edit effects)
+  @assign(id, 0, Frozen.of([]), now, edit effects)
 }
 
 pub fn Coordinator.accept(edit self, id: SearchId, take part: Part, edit effects: List<Effect>) {
@@ -138,7 +138,7 @@ fn Coordinator.assign(
   edit self,
   id: SearchId,
   at: Int,
-  tried: [Text],
+  tried: Tried,
   now: Duration,
   edit effects: List<Effect>,
 ) {
@@ -158,7 +158,7 @@ fn Coordinator.assign(
   }
 
   edit search = @searches.get(id) else panic("only a running search has portions")
-  offers = @directory.offers(search.waiting[at].span, tried, id, now)
+  offers = @directory.offers(search.waiting[at].span, tried.value, id, now)
   due = now + @cluster.timing.patience
   shares = search.divide(at, offers, tried, due)
   for share in shares {

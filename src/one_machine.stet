@@ -45,7 +45,8 @@ pub fn all_matches(recipes: [Frozen<Recipe>], query: Query) -> List<Hit> {
 
 // Searches the recipes whose ids pass `is_included`.
 pub fn search(recipes: [Frozen<Recipe>], query: Query, is_included: fn(Int) -> Bool) -> Matches {
-  hits = all_matches(recipes, query).filter(hit => is_included(hit.id))
+  var hits = all_matches(recipes, query)
+  hits.retain(hit => is_included(hit.id))
   Matches { count: hits.size, best: copy hits.first_items(query.limit) }
 }
 

@@ -10,12 +10,15 @@ import ./protocol { Outcome, Silence }
 import ./ranking { Hit }
 import ./span { Span }
 
+// The nodes that were late with a portion. It grows with each retry, so portions share it.
+pub type Tried = Frozen<List<Text>>
+
 // A part of the collection that has no reply yet. Nobody is `asked` if no copy of it is known.
-pub data Portion { span: Span, asked: Text?, due: Duration, tried: List<Text> }
+pub data Portion { span: Span, asked: Text?, due: Duration, tried: Tried }
 
 // Returns the nodes that have been asked, once for each time.
-pub fn Portion.silent_nodes(self) -> List<Text> {
-  if @asked is some(node) { @tried + [node] } else { @tried }
+pub fn Portion.silent_nodes(self) -> Tried {
+  if @asked is some(node) { Frozen.of(@tried.value + [node]) } else { @tried }
 }
 
 pub type Search {
@@ -64,7 +67,7 @@ pub fn Search.new(collection: Span, query: Query, now: Duration, deadline: Durat
   claim result.ledger.collection == collection and result.ledger.parts.is_empty()
   claim result.waiting.size == 1
 
-  whole = Portion { span: collection, asked: none, due: now, tried: [] }
+  whole = Portion { span: collection, asked: none, due: now, tried: Frozen.of([]) }
   Search { query, deadline, ledger: Ledger(collection, query.limit), waiting: [whole] }
 }
 
@@ -96,7 +99,7 @@ pub fn Search.divide(
   edit self,
   at: Int,
   offers: [Offer],
-  tried: [Text],
+  tried: Tried,
   due: Duration,
 ) -> List<Portion> {
   require 0 <= at < @waiting.size
@@ -113,7 +116,7 @@ pub fn Search.divide(
     span: step.span,
     asked: step.offer.map(offer => offer.node),
     due,
-    tried: copy tried,
+    tried,
   })
 
   prove awaits(@waiting, divided.start) and awaits(@waiting, divided.end - 1)
@@ -187,7 +190,7 @@ pub fn Search.outcome(self) -> Outcome {
 
   var silences = List<Silence>()
   for portion in @waiting {
-    for node in portion.silent_nodes() { silences.push(Silence { span: portion.span, node }) }
+    for node in portion.silent_nodes().value { silences.push(Silence { span: portion.span, node }) }
   }
 
   prove if @waiting.size > 0 { awaits(@waiting, @waiting[0].span.start) }
