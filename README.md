@@ -58,25 +58,55 @@ A search's ledger (src/ledger.stet) keeps at most one reply for each recipe. If 
 answers after some of its substitutes, its reply replaces theirs. Nodes announce what they hold when
 it changes, and a coordinator asks around when a portion is late or has no known copy.
 
-A node's rules are in src/node.stet, src/coordinator.stet and src/shelf.stet, and
+A node's rules are in src/node.stet, src/coordinator.stet, src/search.stet and src/shelf.stet, and
 src/simulation.stet drives them. Two million recipes on 100 nodes take about 10 seconds and 800 MB,
 with 200 searches and 1,000 rebalancing steps. A search's cost grows with the square of the number
 of pieces, and is about 4 seconds at 20,000.
 
 ## What's proved, and what's tested
-Proved, for any replies in any order:
+The numbers are those of the rules in NOTES.md. Each proof is about one node's rules, for any events
+in any order. No proof covers the network between the nodes.
+
+**Answers (1 to 3).** Proved:
+- A scenario's recipes are sorted by id and lie inside the collection. Each piece that a node starts
+  with has just the recipes of its range, and so does any piece that's cut from one. A node's pieces
+  stay that way, so long as the pieces that it's sent are right.
+- A node with such pieces replies with the count and the best matches that one machine finds in the
+  range. It replies with matches whenever one of its pieces has the whole range.
 - An answer uses at most one reply for each recipe. It names as missing exactly the ids that those
   replies don't cover, and is complete only if there are none.
-- If each reply is right about its own range, a complete answer has the count, the recipes and the
-  order of one ranked list of all the matches. A partial one has those of that list without the
-  missing ids. The count is never too high.
+- If its replies are right in that way, a complete answer has one machine's count, recipes and
+  order: most tags, then most likes, then lowest id. A partial one has those without the missing
+  ids. The count is never too high.
 
-Also proved: a plan divides its portion with no gap or overlap, asks each copy only about recipes
-that it's believed to have, and leaves out only those that no offered copy has.
+That requests, replies and pieces get from node to node unchanged, and to the right search, is only
+tested.
 
-Only tested, by examples and by random storms of faults that are compared with one machine:
-- That a piece finds the right matches, and that the ranking is the one described above.
-- That the coordinator asks again for only late or moved portions, uses every reply that adds
-  something, and ends by the deadline.
-- That moves, splits and rebalancing never lose a recipe.
-- Reading scenarios, the simulated network, and printing answers.
+**Substitutes and deadlines (4 and 5).** Proved:
+- A plan divides its portion with no gap or overlap, asks each copy only about recipes that it's
+  believed to have, and leaves out only those that no offered copy has.
+- A search waits for exactly the recipes that it has no reply for. It asks again for a portion only
+  if that's overdue, its node says that it no longer has it, or nobody had been asked. It then asks
+  about nothing outside that portion.
+- Any two requests of a search are apart or nested, and the reply to any of them covers its whole
+  range, however late it comes, so long as the search is still running.
+- A reply ends a search if and only if it completes the answer. A search sets a timer for its
+  deadline, and a timer ends it if and only if the deadline has come.
+
+Only tested: that substitutes really are asked, which ones, and after how long, and that timers fire
+on time and after any reply that arrives at the same moment.
+
+**Moves (6).** Proved:
+- A recipe leaves a node only when a piece that has it is dropped, or that piece's move is
+  confirmed. A split or a copy keeps every recipe, and a refused order changes nothing.
+- A confirmation releases just the copy that was sent. A node confirms a transfer only once it has
+  stored it, as a copy that none of its own earlier moves can release.
+
+It's only tested that these add up to some node always having each recipe, and that the rebalancer
+drops only spare pieces.
+
+**Also only tested:** the rest of reading a scenario, folding the case and width of tags, the
+simulated network, and printing. Random storms mix faults, scripted orders, rebalancing, and
+different patiences and deadlines. They compare each answer with one machine and with the replies
+that came by the deadline, and read the printed verdicts and coverage back from the real command.
+No test makes `--check` exit with 1, since that takes a wrong answer.
