@@ -51,6 +51,16 @@ test "copies that have all been late take turns" {
     == ["1.31s: 1-4 left, 5-8 right, 9-12 last"]
 }
 
+test "a copy that turns up in the middle of a search gets one turn, and not one for each it missed" {
+  script = """
+    at 0s cut front from last
+    at 1.45s copy 9-12 from last to left
+    at 1.48s crash left
+    at 1.49s mend front to last
+    """
+  expect endings(script) == ["1.61s: 1-8 old, 9-12 last"]
+}
+
 test "a slow piece with no substitute is waited for" {
   expect endings("at 0s slow last by 700ms") == ["1.71s: 1-8 old, 9-12 last"]
 }
