@@ -1,0 +1,118 @@
+// Plays one search against peers whose pieces keep changing, and whose messages are lost, repeated
+// and reordered. The storms check answers, and these tests check whom the coordinator asks.
+import random { Rng }
+import ./directory { Inventory }
+import ./ledger { Part }
+import ./node { Event, Node }
+import ./piece { Matches }
+import ./protocol { Cluster, Effect, Message, Timing }
+import ./samples { ids, query_for }
+import ./shelf { Shelf }
+
+const peers: List<Text> = ["a", "b", "c"]
+const last_id = 3
+
+// An event at the coordinator, what it did, and the newest inventories that it had been sent.
+data Entry { event: Event, effects: List<Effect>, known: Map<Text, Inventory> }
+
+type Letter = to_peer(Text, Message) | from_peer(Text, Message)
+
+type Stage {
+  front: Node,
+  now: Duration = 0s,
+  held: Map<Text, Inventory> = Map(),
+  known: Map<Text, Inventory> = Map(),
+  wire: List<Letter> = [],
+  transcript: List<Entry> = [],
+}
+
+fn transcript_of(seed: Int) -> List<Entry> {
+  cluster = Cluster { nodes: peers, collection: ids(1, last_id), timing: Timing {} }
+  var stage = Stage { front: Node(cluster, Shelf("front", [], 100ms)) }, rng = random.new(seed)
+  for peer in peers { stage.reshelve(peer, edit rng) }
+  stage.tell_front(:search(0, query_for(["egg"], 3)))
+  while stage.now < cluster.timing.deadline {
+    match rng.below(12) {
+      0 | 1 => {
+        stage.now += 50ms
+        stage.tell_front(:timer(:review_search(0)))
+      }
+      2 => stage.reshelve(peers[rng.below(peers.size)], edit rng)
+      else => stage.carry_a_letter(edit rng)
+    }
+  }
+
+  stage.transcript
+}
+
+fn Stage.reshelve(edit self, peer: Str, edit rng: Rng) {
+  pieces = List.filled_by(rng.below(3), _ => {
+    first = rng.between(1, last_id)
+    ids(first, rng.between(first, last_id))
+  })
+
+  inventory = Inventory { version: (@held.get(peer)?.version else 0) + 1, pieces }
+  @held[peer] = inventory
+  @wire.push(:from_peer(peer, :holding(inventory)))
+}
+
+fn Stage.carry_a_letter(edit self, edit rng: Rng) {
+  if @wire.is_empty() { return }
+  at = rng.below(@wire.size)
+  letter = if rng.chance(0.1) { copy @wire[at] } else { @wire.remove(at) }
+  match letter {
+    _ if rng.chance(0.1) => {}
+    // Most matches are lost, so that the search goes on for long.
+    :from_peer(_, :found(_, _)) if rng.chance(0.9) => {}
+    :from_peer(peer, message) => @tell_front(:message(peer, message))
+    :to_peer(peer, message) => @wire.push(:from_peer(peer, @reply(peer, message)))
+  }
+}
+
+fn Stage.reply(self, peer: Str, message: Message) -> Message {
+  inventory = @held.get(peer) else panic("every peer has an inventory")
+  :ask(search, span, _) = message else return :holding(inventory)
+  piece = inventory.pieces.first_where(piece => piece.encloses(span))
+    else return :gone(search, span, inventory)
+  :found(search, Part { span, node: peer, piece, matches: Matches { count: 0, best: [] } })
+}
+
+fn Stage.tell_front(edit self, event: Event) {
+  if event is :message(peer, :holding(inventory) | :gone(_, _, inventory))
+      and inventory.version > (@known.get(peer)?.version else 0) {
+    @known[peer] = inventory
+  }
+
+  effects = @front.handle(event, @now)
+  for effect in effects {
+    if effect is :send(peer, message) { @wire.push(:to_peer(peer, message)) }
+  }
+
+  @transcript.push(Entry { event, effects, known: @known })
+}
+
+fn Entry.known_copies(self, id: Int) -> List<Text> {
+  @known
+    .filter((_, inventory) => inventory.pieces.any(piece => piece.has(id)))
+    .map((peer, _) => peer)
+}
+
+test "a copy that was late with a recipe isn't asked again until every other has been" (seed: Int) {
+  transcript = transcript_of(seed)
+  for id in 1..=last_id {
+    // For each peer that has been late, who has been asked since the last time.
+    var asked_since = Map<Text, Set<Text>>()
+    for entry in transcript {
+      for effect in entry.effects {
+        if effect is :overdue(_, span, peer) and span.has(id) { asked_since[peer] = Set() }
+        :send(peer, :ask(_, span, _)) = effect else continue
+        if not span.has(id) { continue }
+        if asked_since.get(peer) is some(others) {
+          expect entry.known_copies(id).all(other => other == peer or others.has(other))
+        }
+
+        for late in asked_since.keys() { asked_since.get_or_insert(late, Set()).add(peer) }
+      }
+    }
+  }
+}
