@@ -1,0 +1,15 @@
+#!/bin/sh
+# A search that waits six hours for a dead node retries 216,000 times. That takes about a second,
+# so long as a retry costs no more than the one before it.
+set -eu
+
+cat > vigil <<'END'
+nodes tokyo osaka
+recipe 1 | 卵焼き | 90 | 卵
+piece 1-1 on osaka
+deadline 6h
+at 0s crash osaka
+at 0s search via tokyo top 3 for 卵
+END
+timeout 30 "$PROGRAM" vigil > out
+grep -q '^    1-1  MISSING  no reply from osaka$' out
