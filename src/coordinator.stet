@@ -40,7 +40,7 @@ pub fn Coordinator.start(
   deadline = now + @cluster.timing.deadline
   @searches[id] = Search(@cluster.collection, query, now, deadline)
   effects.push(:set_timer(deadline, :review_search(id)))
-  @assign(id, 0, Frozen.of([]), now, edit effects)
+  @assign(id, 0, [], now, edit effects)
 }
 
 pub fn Coordinator.accept(edit self, id: SearchId, take part: Part, edit effects: List<Effect>) {
@@ -92,7 +92,7 @@ pub fn Coordinator.review(edit self, id: SearchId, now: Duration, edit effects: 
   for done, (at, portion) in overdue {
     invariant @searches.get(id) is some(current) and current.still_has(overdue[done..])
 
-    @assign(id, at, portion.silent_nodes(), now, edit effects)
+    @assign(id, at, portion.tried_after_timeout(), now, edit effects)
   }
 
   // There may be a better copy, whose announcement was lost.
@@ -158,7 +158,7 @@ fn Coordinator.assign(
   }
 
   edit search = @searches.get(id) else panic("only a running search has portions")
-  offers = @directory.offers(search.waiting[at].span, tried.value, id, now)
+  offers = @directory.offers(search.waiting[at].span, tried, id, now)
   due = now + @cluster.timing.patience
   shares = search.divide(at, offers, tried, due)
   for share in shares {

@@ -23,9 +23,9 @@ pub fn Directory.learn(edit self, node: Str, inventory: Inventory) -> Bool {
 
 pub fn Directory.mark_slow(edit self, node: Str, until: Duration) { @slow_until[node] = until }
 
-// Returns the copies that have any of the portion. `tried` names a node once for each time that it
-// left this portion unanswered, so every copy gets a turn before any gets a second. Among equals, a
-// node that was slow lately comes last, and `turn` rotates the rest to spread the load.
+// Returns the copies that have any of the portion. The nodes in `tried` were late with it, and come
+// last, in that order. Of the others, a node that was slow lately comes last, and `turn` rotates
+// the rest to spread the load.
 pub fn Directory.offers(
   self,
   portion: Span,
@@ -38,7 +38,7 @@ pub fn Directory.offers(
     node = @nodes[(turn + index) % @nodes.size]
     inventory = @inventories.get(node) else continue
     is_slow = @slow_until.get(node) is some(until) and now < until
-    cost = 2 * tried.count(name => name == node) + Int(is_slow)
+    cost = if tried.find(node) is some(place) { 2 + place } else { Int(is_slow) }
     for piece in inventory.pieces {
       if piece.overlaps(portion) { offers.push(Offer { node, piece, cost }) }
     }

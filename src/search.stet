@@ -10,15 +10,16 @@ import ./protocol { Outcome, Silence }
 import ./ranking { Hit }
 import ./span { Span }
 
-// The nodes that were late with a portion. It grows with each retry, so portions share it.
-pub type Tried = Frozen<List<Text>>
+// The nodes that were late with a portion, each once, with the most recent last.
+pub type Tried = List<Text>
 
 // A part of the collection that has no reply yet. Nobody is `asked` if no copy of it is known.
 pub data Portion { span: Span, asked: Text?, due: Duration, tried: Tried }
 
-// Returns the nodes that have been asked, once for each time.
-pub fn Portion.silent_nodes(self) -> Tried {
-  if @asked is some(node) { Frozen.of(@tried.value + [node]) } else { @tried }
+// Sends the node that was asked to the back of the line.
+pub fn Portion.tried_after_timeout(self) -> Tried {
+  late = @asked else return @tried
+  @tried.filter(node => node != late) + [late]
 }
 
 pub type Search {
@@ -67,7 +68,7 @@ pub fn Search.new(collection: Span, query: Query, now: Duration, deadline: Durat
   claim result.ledger.collection == collection and result.ledger.parts.is_empty()
   claim result.waiting.size == 1
 
-  whole = Portion { span: collection, asked: none, due: now, tried: Frozen.of([]) }
+  whole = Portion { span: collection, asked: none, due: now, tried: [] }
   Search { query, deadline, ledger: Ledger(collection, query.limit), waiting: [whole] }
 }
 
@@ -190,7 +191,9 @@ pub fn Search.outcome(self) -> Outcome {
 
   var silences = List<Silence>()
   for portion in @waiting {
-    for node in portion.silent_nodes().value { silences.push(Silence { span: portion.span, node }) }
+    for node in portion.tried_after_timeout() {
+      silences.push(Silence { span: portion.span, node })
+    }
   }
 
   prove if @waiting.size > 0 { awaits(@waiting, @waiting[0].span.start) }
