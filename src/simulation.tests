@@ -129,6 +129,18 @@ test "a search follows a piece that's split while it's being asked" {
   expect endings("at 1s split 9-12 on last at 11") == ["1.015s: 1-8 old, 9-10 last, 11-12 last"]
 }
 
+test "a search asks again when it's turned away, even if the piece is already known to be back" {
+  script = """
+    piece 9-12 on front
+    patience 1s
+    at 1s slow last by 50ms
+    at 1s drop 9-12 from last
+    at 1.01s slow last by 0s
+    at 1.01s copy 9-12 from front to last
+    """
+  expect endings(script) == ["1.07s: 1-8 old, 9-12 last"]
+}
+
 test "a search finds a piece whose move it never heard of" {
   unheard =
     "at 0s cut front from last\nat 0s cut front from left\nat 0s move 9-12 from last to left"
