@@ -8,6 +8,7 @@ import ./piece { Matches }
 import ./protocol { Cluster, Effect, Message, Timing }
 import ./samples { ids, query_for }
 import ./shelf { Shelf }
+import ./span { Span }
 
 const peers: List<Text> = ["a", "b", "c"]
 const last_id = 3
@@ -113,6 +114,27 @@ test "a copy that was late with a recipe isn't asked again until every other has
 
         for late in asked_since.keys() { asked_since.get_or_insert(late, Set()).add(peer) }
       }
+    }
+  }
+}
+
+test "while a copy of a recipe is known, a search has a request out for it" (seed: Int) {
+  transcript = transcript_of(seed)
+  for id in 1..=last_id {
+    // The latest request about the recipe, unless it has been turned away.
+    var request: (Text, Span)? = none
+    for entry in transcript {
+      if entry.effects.any(effect => effect is :finish(_, _)) { break }
+      if entry.event is :message(_, :found(_, part)) and part.span.has(id) { break }
+      if entry.event is :message(peer, :gone(_, span, _)) and request == (peer, span) {
+        request = none
+      }
+
+      for effect in entry.effects {
+        if effect is :send(peer, :ask(_, span, _)) and span.has(id) { request = (peer, span) }
+      }
+
+      expect request is not none or entry.known_copies(id).is_empty()
     }
   }
 }
