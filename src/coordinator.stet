@@ -133,6 +133,27 @@ pub fn Coordinator.learn(
   }
 }
 
+// Asks again for a span that the node has turned away, if the search is still waiting for it there.
+// The reply's inventory isn't enough to go by, since a newer one may have overtaken it.
+pub fn Coordinator.hear_gone(
+  edit self,
+  id: SearchId,
+  node: Str,
+  span: Span,
+  now: Duration,
+  edit effects: List<Effect>,
+) {
+  // Only the portion that was turned away is asked for again.
+  claim before Search.divide(search, at, _, _, _) {
+    search.waiting[at].span == span and search.waiting[at].asked == node
+  }
+
+  search = @searches.get(id) else return
+  at = search.waiting.find_where(portion => portion.span == span and portion.asked == node)
+    else return
+  @assign(id, at, search.waiting[at].tried, now, edit effects)
+}
+
 // Divides a waiting portion among the best copies that are known, and asks each about its share.
 fn Coordinator.assign(
   edit self,

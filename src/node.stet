@@ -70,8 +70,11 @@ fn Node.receive(
   match take message {
     :ask(search, span, query) => effects.push(:send(from, @shelf.reply(search, span, query)))
     :found(search, part) => @coordinator.accept(search, part, edit effects)
-    :gone(_, _, inventory) | :holding(inventory) =>
+    :gone(search, span, inventory) => {
       @coordinator.learn(from, inventory, now, edit effects)
+      @coordinator.hear_gone(search, from, span, now, edit effects)
+    }
+    :holding(inventory) => @coordinator.learn(from, inventory, now, edit effects)
     :what_do_you_hold => effects.push(:send(from, :holding(@shelf.inventory())))
     :transfer(handoff, piece) => effects.push(:send(from, @shelf.receive(from, handoff, piece)))
     :received(handoff, _) => @shelf.confirm(handoff)
