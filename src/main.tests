@@ -90,6 +90,14 @@ test "a gap names everyone who was asked about any of it, and a match all of its
   })
 }
 
+test "a node that said, however late, that a piece is gone isn't blamed for it" with scenarios {
+  with_tool(() => {
+    printed = run_lunch("at 1s slow osaka by 150ms\nat 1s drop 3-4 from osaka").stdout
+    expect printed.lines().first_where(line => line.contains("MISSING"))
+      == "    3-4  MISSING  no copy was found"
+  })
+}
+
 test "a search whose coordinator is down has no answer" with scenarios {
   stdout = """
     search 1 at 1s via tokyo for 卵 鶏肉
