@@ -138,3 +138,43 @@ test "while a copy of a recipe is known, a search has a request out for it" (see
     }
   }
 }
+
+test "a gap blames those who left a request about it unanswered, and nobody else" (seed: Int) {
+  // A request is `ignored` if its peer hasn't even announced that it lacks the span.
+  var unanswered = List<(Text, Span)>(), ignored = List<(Text, Span)>()
+  for entry in transcript_of(seed) {
+    if entry.event is :message(peer, :gone(_, span, _)) {
+      unanswered.retain(request => request != (peer, span))
+    }
+
+    if entry.event is :message(peer, :holding(inventory) | :gone(_, _, inventory)) {
+      ignored.retain(
+        ((asked, span)) => asked != peer or inventory.pieces.any(piece => piece.encloses(span))
+      )
+    }
+
+    for effect in entry.effects {
+      if effect is :send(peer, :ask(_, span, _)) {
+        unanswered.push((peer, span))
+        ignored.push((peer, span))
+      }
+
+      :finish(_, outcome) = effect else continue
+      silent = outcome.silences.map(silence => (silence.node, silence.span))
+      for gap in outcome.answer.missing {
+        blamed = peers_asked_about(gap, silent)
+        expect peers_asked_about(gap, unanswered).has_all(blamed)
+        expect blamed.has_all(peers_asked_about(gap, ignored))
+
+        // With nobody to blame, it's printed as "no copy was found".
+        for id in gap.start..gap.end {
+          expect not blamed.is_empty() or entry.known_copies(id).is_empty()
+        }
+      }
+    }
+  }
+}
+
+fn peers_asked_about(gap: Span, requests: [(Text, Span)]) -> Set<Text> {
+  Set.of(requests.filter(request => request.1.overlaps(gap)).map(request => request.0))
+}
