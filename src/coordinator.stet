@@ -118,10 +118,10 @@ pub fn Coordinator.learn(
 
   if not @directory.learn(node, inventory) { return }
   for id in @searches.keys() {
-    search = @searches.get(id) else panic("assigning a portion ends no search")
+    edit search = @searches.get(id) else panic("assigning a portion ends no search")
+    search.excuse(node, span => not inventory.can_answer(span))
     affected = search.find_portions(portion => match portion.asked {
-      some(asked) =>
-        asked == node and not inventory.pieces.any(piece => piece.encloses(portion.span))
+      some(asked) => asked == node and not inventory.can_answer(portion.span)
       none => inventory.pieces.any(piece => piece.overlaps(portion.span))
     })
 
@@ -148,7 +148,8 @@ pub fn Coordinator.hear_gone(
     search.waiting[at].span == span and search.waiting[at].asked == node
   }
 
-  search = @searches.get(id) else return
+  edit search = @searches.get(id) else return
+  search.excuse(node, asked => asked == span)
   at = search.waiting.find_where(portion => portion.span == span and portion.asked == node)
     else return
   @assign(id, at, search.waiting[at].tried, now, edit effects)

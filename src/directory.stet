@@ -6,6 +6,8 @@ import ./span { Span }
 // The pieces that a node holds. Its version goes up with each change, since the network reorders.
 pub data Inventory { version: Int, pieces: List<Span> }
 
+pub fn Inventory.can_answer(self, span: Span) -> Bool { @pieces.any(piece => piece.encloses(span)) }
+
 pub type Directory {
   nodes: List<Text>,
   inventories: Map<Text, Inventory> = Map(),

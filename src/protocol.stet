@@ -41,7 +41,7 @@ pub type Effect =
   | refuse(Order, Refusal)
   | give_up(span: Span, to: Text)
 
-// `silences` says who was asked about the answer's missing portions, and didn't reply.
+// `silences` has the search's unanswered requests, which say who to blame for a missing portion.
 pub data Outcome { answer: Answer, silences: List<Silence> }
 pub data Silence { span: Span, node: Text }
 

@@ -86,8 +86,9 @@ fn coverage_rows(outcome: Outcome) -> List<List<Text>> {
 }
 
 fn why_missing(gap: Span, silences: [Silence]) -> Text {
-  nodes =
-    Set.of(silences.filter(silence => silence.span.overlaps(gap)).map(silence => silence.node))
+  var inside = silences.filter(silence => silence.span.overlaps(gap))
+  inside.sort_by(silence => silence.span.start)
+  nodes = Set.of(inside.map(silence => silence.node))
   if nodes.is_empty() { "no copy was found" } else { "no reply from {nodes.keys().join(", ")}" }
 }
 

@@ -29,6 +29,8 @@ pub type Search {
   pub readonly waiting: List<Portion>,
   // Every span that some node has been asked about.
   pub readonly requests: Set<Span> = Set(),
+  // The unanswered requests. A node that says that it lacks the span has answered.
+  silences: Set<Silence> = Set(),
 }
   claim @ledger.limit == @query.limit
   // The waiting portions are exactly what the ledger lacks, and no recipe is in two of them.
@@ -105,7 +107,13 @@ pub fn Search.divide(
 ) -> List<Portion> {
   require 0 <= at < @waiting.size
   spec divided = (old @waiting)[at].span
-  claim identical(self, Search { ..old self, waiting: @waiting, requests: @requests })
+  claim identical(self, Search {
+    ..old self,
+    waiting: @waiting,
+    requests: @requests,
+    silences: @silences,
+  })
+
   claim @waiting.size >= old @waiting.size
   claim every i in 0..old @waiting.size { i == at or @waiting[i] == (old @waiting)[i] }
   claim every request in old @requests { @requests.has(request) }
@@ -127,6 +135,7 @@ pub fn Search.divide(
   prove every id: Int { awaits(shares, id) == divided.has(id) }
   add_requests(edit @requests, shares)
   replace_portion(edit @waiting, at, shares)
+  @silences.extend(shares.filter_map(share => Silence { span: share.span, node: try share.asked }))
   shares
 }
 
@@ -155,9 +164,22 @@ fn replace_portion(edit portions: List<Portion>, at: Int, shares: [Portion]) {
   portions.extend(shares[1..])
 }
 
+// Stops blaming the node for the requests whose spans it has said that it lacks.
+pub fn Search.excuse(edit self, node: Str, lacks: fn(Span) -> Bool) {
+  claim identical(self, Search { ..old self, silences: @silences })
+
+  @silences.retain(silence => silence.node != node or not lacks(silence.span))
+}
+
 pub fn Search.accept(edit self, take reply: Part) {
   spec span = (old reply).span
-  claim identical(self, Search { ..old self, ledger: @ledger, waiting: @waiting })
+  claim identical(self, Search {
+    ..old self,
+    ledger: @ledger,
+    waiting: @waiting,
+    silences: @silences,
+  })
+
   claim @ledger.collection == old @ledger.collection
 
   // No reply to a request is wasted, however late it is, and what was covered stays covered.
@@ -177,6 +199,7 @@ pub fn Search.accept(edit self, take reply: Part) {
   if not @requests.has(answered) { return }
   if @ledger.record(reply) {
     @waiting.retain(portion => not answered.encloses(portion.span))
+    @silences.retain(silence => not answered.encloses(silence.span))
   }
 }
 
@@ -189,15 +212,8 @@ pub fn Search.outcome(self) -> Outcome {
     }
   }
 
-  var silences = List<Silence>()
-  for portion in @waiting {
-    for node in portion.tried_after_timeout() {
-      silences.push(Silence { span: portion.span, node })
-    }
-  }
-
   prove if @waiting.size > 0 { awaits(@waiting, @waiting[0].span.start) }
-  Outcome { answer: @ledger.answer(), silences }
+  Outcome { answer: @ledger.answer(), silences: @silences.keys() }
 }
 
 // Rules 1 to 3. If each reply is right, as `Shelf.reply` proves, then the answer is one machine's
