@@ -29,6 +29,11 @@ pub fn Coordinator.start(
   now: Duration,
   edit effects: List<Effect>,
 ) {
+  // It searches the whole collection, for what was asked.
+  claim @searches.get(id) is some(search)
+    and search.ledger.collection == @cluster.collection
+    and identical(search.query, query)
+
   claim @searches.get(id) is some(search)
     and search.deadline == now + @cluster.timing.deadline
     and effects.any(
@@ -175,6 +180,7 @@ fn Coordinator.assign(
 
   // The other portions are left alone.
   claim @searches[id].deadline == was.deadline
+  claim identical(@searches[id].query, was.query) and identical(@searches[id].ledger, was.ledger)
   claim every other, portion in was.waiting {
     other == at or @searches[id].waiting.get(other) == portion
   }
