@@ -8,7 +8,17 @@
   about a recipe. Edits would need versions on the pieces.
 - **What is a portion?** A range of recipe ids. The collection is the range from the lowest id to
   the highest. A coordinator can't see into a range that nobody answered for, so that answer is
-  partial even if the range happens to hold no match.
+  partial even if the range happens to hold no match. So pieces `1-4` and `100-100` always give a
+  partial answer, even if no recipe has an id from 5 to 99. Should nodes be told of unused ids?
+- **Should a search ask several copies at once?** It asks one for each `patience`. So with more dead
+  copies than fit in the deadline, a live one may never be asked, even the coordinator's own.
+  Asking more would send more requests.
+- **Should `drop` refuse to lose recipes?** It doesn't check for other copies. A copy that's being
+  moved doesn't count as one: if its new copy is dropped before the move is confirmed, both go.
+- **Should rebalancing keep the number of copies up?** It may move a piece to a node that already
+  has it, so a recipe that starts on three nodes can end up on one.
+- **Should a comment be allowed after a statement?** We assume not, since a tag may begin with `#`.
+  So `for rice # no egg` also searches for `#`, `no` and `egg`.
 
 ## Rules that must always hold
 1. A complete answer has the same recipes, in the same order, as a search on one machine.
@@ -20,9 +30,11 @@
 6. Moving or splitting pieces never loses a recipe, whatever the network does.
 
 ## Other rules that a user would notice
-- A copy that has been late with a portion gets its next turn only after every other copy has had
-  one, one `patience` apart. So with more dead copies than fit in the deadline, a live one may
-  never be asked.
+- A copy that has been late with a portion gets its next turn only after every other known copy has
+  had one since, one `patience` apart.
+- A missing range says `no reply from` each node that left a request about any of it unanswered,
+  even if the rest of the range has no copy. A node that says that it lacks what it was asked for
+  has answered. With nobody to name, it says `no copy was found`.
 - A coordinator prefers other copies to a late node's for ten times its `patience`.
 - A reply that arrives exactly at the `deadline`, or as the `patience` runs out, is in time.
 - A partial answer is given only at the deadline, since a missing piece may still turn up.
@@ -32,8 +44,8 @@
   piece, and the other node may have it too.
 - A piece that's being moved can't be moved again, split or dropped. A refused order is reported,
   and the run goes on.
-- `drop` doesn't check for other copies, so it can lose recipes. The rebalancer drops a piece only
-  if two other nodes that are up have each of its recipes. It never joins pieces.
+- The rebalancer drops a piece only if two other nodes that are up have each of its recipes. It
+  never joins pieces.
 - Tags ignore case and character width, but hiragana, katakana and kanji spellings are different.
 - A node's messages to itself are never lost, and are delayed only by `slow`.
 - Actions at the same time happen in the file's order. If a setting is given twice, the last counts.

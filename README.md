@@ -61,11 +61,13 @@ it changes, and a coordinator asks around when a portion is late or has no known
 A node's rules are in src/node.stet, src/coordinator.stet, src/search.stet and src/shelf.stet, and
 src/simulation.stet drives them. Two million recipes on 100 nodes take about 10 seconds and 800 MB,
 with 200 searches and 1,000 rebalancing steps. A search's cost grows with the square of the number
-of pieces, and is about 4 seconds at 20,000.
+of pieces, and is 2 to 7 seconds at 20,000, or over 20 if it lists a million matches. Memory grows
+with the square of the number of nodes, and is about 1 GB at 2,000.
 
 ## What's proved, and what's tested
-The numbers are those of the rules in NOTES.md. Each proof is about one node's rules, for any events
-in any order. No proof covers the network between the nodes.
+The numbers are those of the rules in NOTES.md. Each proof is about one of a node's rules, for any
+events in any order. No proof covers the network between the nodes. It's also only tested that a
+node hands each message, order and timer to the right rule, and sends on what that rule says.
 
 **Answers (1 to 3).** Proved:
 - A scenario's recipes are sorted by id and lie inside the collection. Each piece that a node starts
@@ -73,6 +75,7 @@ in any order. No proof covers the network between the nodes.
   stay that way, so long as the pieces that it's sent are right.
 - A node with such pieces replies with the count and the best matches that one machine finds in the
   range. It replies with matches whenever one of its pieces has the whole range.
+- A search is for the whole collection, and for the tags and the number of matches that were asked.
 - An answer uses at most one reply for each recipe. It names as missing exactly the ids that those
   replies don't cover, and is complete only if there are none.
 - If its replies are right in that way, a complete answer has one machine's count, recipes and
@@ -93,20 +96,23 @@ tested.
 - A reply ends a search if and only if it completes the answer. A search sets a timer for its
   deadline, and a timer ends it if and only if the deadline has come.
 
-Only tested: that substitutes really are asked, which ones, and after how long, and that timers fire
-on time and after any reply that arrives at the same moment.
+Only tested: that substitutes really are asked, which ones, and after how long, whom a missing
+portion is blamed on, and that timers fire on time and after any reply that arrives at the same
+moment.
 
 **Moves (6).** Proved:
 - A recipe leaves a node only when a piece that has it is dropped, or that piece's move is
   confirmed. A split or a copy keeps every recipe, and a refused order changes nothing.
 - A confirmation releases just the copy that was sent. A node confirms a transfer only once it has
-  stored it, as a copy that none of its own earlier moves can release.
+  stored it, as a copy that none of its own earlier moves can release. It confirms a repeat too,
+  even if that copy has since been moved on or dropped.
 
-It's only tested that these add up to some node always having each recipe, and that the rebalancer
-drops only spare pieces.
+It's only tested that these add up to some node always having each recipe, that an order is carried
+out at all, and that the rebalancer drops only spare pieces.
 
 **Also only tested:** the rest of reading a scenario, folding the case and width of tags, the
 simulated network, and printing. Random storms mix faults, scripted orders, rebalancing, and
 different patiences and deadlines. They compare each answer with one machine and with the replies
 that came by the deadline, and read the printed verdicts and coverage back from the real command.
+Other random runs check each request of one search against peers whose pieces keep changing.
 No test makes `--check` exit with 1, since that takes a wrong answer.
