@@ -1,4 +1,4 @@
-import ./samples { twelve_recipes }
+import ./samples { ids, twelve_recipes }
 
 // Every message takes 5ms. An old piece has 1-8, two newer ones share those, and `last` has 9-12.
 const layout = """
@@ -244,4 +244,26 @@ test "rebalancing gives orders of every kind, which can all be carried out, unti
   expect orders.any(order => order is :move(_, _))
     and orders.any(order => order is :replicate(_, _))
   expect orders.any(order => order is :split(_, _)) and orders.any(order => order is :drop(_))
+}
+
+// Runs the scenario, and returns the fewest nodes that ever had the recipe.
+fn fewest_copies(text: Str, id: Int) -> Int {
+  var simulation = Simulation(scenario.parse(text), 1), fewest = simulation.nodes.size
+  while simulation.step() is not none {
+    copies = simulation.nodes.count((_, node) => node.shelf.inventory().can_answer(ids(id, id)))
+    fewest = min(fewest, copies)
+  }
+
+  fewest
+}
+
+test "rebalancing keeps a recipe on the three nodes that it started with" {
+  recipes = List.filled_by(120, index => "recipe {index + 1} | dish | 0 | rice\n").join("")
+  site = """
+    nodes a b c d e f
+    piece 1-60 on a b c
+    piece 61-120 on d e f
+    at 0s rebalance every 30ms until 10s
+    """
+  expect fewest_copies(recipes + site, each(1, 60, 120)) == 3
 }
