@@ -291,3 +291,69 @@ test "a lone piece survives being moved back and forth on a bad network" (seed: 
 
   _ = checked_answers(text + any_searches(edit rng) + any_faults(edit rng), seed)
 }
+
+// For each id up to 70, how many nodes have it, whether they're up or down.
+fn copies(simulation: Simulation) -> List<Int> {
+  held = simulation.nodes.map((_, node) => node.shelf.inventory().pieces)
+  List.filled_by(70, id => held.count(pieces => pieces.any(piece => piece.has(id))))
+}
+
+// Rule 7. Whenever a recipe loses a node, either it still has as many as it started with, or that
+// was a scripted order or the end of a scripted move. Returns the rebalancer's orders.
+fn checked_rebalancing(text: Str, seed: Int) -> List<Order> {
+  parsed = scenario.parse(text)
+  var simulation = Simulation(parsed, seed), orders = List<Order>()
+  at_start = copies(simulation)
+  var before = at_start, changes = 0
+
+  // A node numbers its moves and copies from 0. This says which of them were scripted.
+  var handoffs = Map<Text, List<Bool>>()
+  while simulation.step() is some(observations) {
+    var is_scripted = false
+    if order_obeyed(observations) is some((node, order)) {
+      is_scripted = parsed.script.has(Cue { at: simulation.now, action: :order(node, order) })
+      if not is_scripted { orders.push(order) }
+      if order is :move(_, _) | :replicate(_, _) {
+        handoffs.get_or_insert(node, []).push(is_scripted)
+      }
+    }
+
+    for seen in observations {
+      if seen is :delivered(_, to, :received(handoff, _)) {
+        is_scripted = handoffs.get_or_insert(to, [])[handoff]
+      }
+    }
+
+    versions = simulation.nodes.map((_, node) => node.shelf.version).sum()
+    if replace(edit changes, versions) == versions { continue }
+    after = copies(simulation)
+    for id, count in after { expect is_scripted or count >= min(before[id], at_start[id]) }
+    before = after
+  }
+
+  orders
+}
+
+// A few small pieces, each on several nodes, so that moves often overlap.
+fn crowded_collection(edit rng: Rng) -> Text {
+  var text = "nodes n0 n1 n2 n3\nrecipe 1 | dish | 0 | 卵\nrecipe 4 | dish | 0 | 卵\n"
+  for _ in 0..rng.between(1, 3) {
+    (first, (a, b)) = (rng.between(1, 4), any_two_nodes(edit rng))
+    text += "piece {first}-{rng.between(first, 4)} on {a} {b} {any_node(edit rng)}\n"
+  }
+
+  text
+}
+
+test "rebalancing alone leaves no recipe on fewer nodes than it started on" (seed: Int) {
+  var rng = random.new(seed)
+  collection = if rng.chance(0.5) { any_collection(edit rng) } else { crowded_collection(edit rng) }
+  _ = checked_rebalancing(collection + any_faults(edit rng) + rebalancing, seed)
+}
+
+test "only scripted orders leave a recipe short, even among the rebalancer's moves" (seed: Int) {
+  var rng = random.new(seed)
+  collection = crowded_collection(edit rng)
+  script = any_orders(collection, edit rng) + any_faults(edit rng)
+  _ = checked_rebalancing(collection + script + rebalancing, seed)
+}
