@@ -15,8 +15,6 @@
   Asking more would send more requests.
 - **Should `drop` refuse to lose recipes?** It doesn't check for other copies. A copy that's being
   moved doesn't count as one: if its new copy is dropped before the move is confirmed, both go.
-- **Should rebalancing keep the number of copies up?** It may move a piece to a node that already
-  has it, so a recipe that starts on three nodes can end up on one.
 - **Should a comment be allowed after a statement?** We assume not, since a tag may begin with `#`.
   So `for rice # no egg` also searches for `#`, `no` and `egg`.
 
@@ -28,6 +26,9 @@
 4. When a piece is slow or gone, only its portion is asked for again.
 5. A search ends by its deadline, and is complete if a copy of each portion answered by then.
 6. Moving or splitting pieces never loses a recipe, whatever the network does.
+7. Rebalancing alone never leaves a recipe on fewer nodes than it started on. A node counts once,
+   even if it's down or has the recipe in two pieces. If scripted orders leave a recipe short,
+   rebalancing takes away no more.
 
 ## Other rules that a user would notice
 - A copy that has been late with a portion gets its next turn only after every other known copy has
@@ -46,6 +47,9 @@
   and the run goes on.
 - The rebalancer drops a piece only if two other nodes that are up have each of its recipes. It
   never joins pieces.
+- The rebalancer copies a piece where moving it would leave a recipe short. It counts again when a
+  move is confirmed, and if there are too few copies then, the sender keeps its piece, and `--trace`
+  says so. A copy that's being moved isn't counted.
 - Tags ignore case and character width, but hiragana, katakana and kanji spellings are different.
 - A node's messages to itself are never lost, and are delayed only by `slow`.
 - Actions at the same time happen in the file's order. If a setting is given twice, the last counts.

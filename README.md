@@ -46,7 +46,7 @@ A scenario has one statement on each line. Lines that begin with `#` are comment
 | `copy 1-4 from tokyo to osaka` | Makes a new piece from all or part of one, which stays |
 | `split 1-8 on tokyo at 5` | Replaces the piece with 1-4 and 5-8 |
 | `drop 1-8 from tokyo` | Deletes that copy |
-| `rebalance every 30ms until 5s` | Keeps doing those four at random |
+| `rebalance every 30ms until 5s` | Keeps doing those four at random, and leaves no recipe on fewer nodes than it started on |
 | `slow osaka by 400ms` | Delays all that it sends, until `slow osaka by 0s` |
 | `crash osaka`, `restart osaka` | Takes a node down, and brings it back |
 | `cut tokyo from osaka`, `mend tokyo to osaka` | Breaks a link both ways, and restores it |
@@ -107,8 +107,18 @@ moment.
   stored it, as a copy that none of its own earlier moves can release. It confirms a repeat too,
   even if that copy has since been moved on or dropped.
 
-It's only tested that these add up to some node always having each recipe, that an order is carried
-out at all, and that the rebalancer drops only spare pieces.
+It's only tested that these add up to some node always having each recipe, and that an order is
+carried out at all.
+
+**Rebalancing (7).** Proved:
+- The rebalancer's check passes if and only if the pieces that it's shown have each id of a range on
+  as many different nodes as it started on.
+- It orders a drop only if the other pieces would pass that check, and a move only if they would
+  together with the new copy.
+
+Only tested: that it's shown the real pieces, less those being moved, that it checks again when a
+move is confirmed, that it keeps giving all four kinds of order, and that a dropped piece is also on
+two nodes that are up. Storms count each recipe's nodes after every step.
 
 **Also only tested:** the rest of reading a scenario, folding the case and width of tags, the
 simulated network, and printing. Random storms mix faults, scripted orders, rebalancing, and

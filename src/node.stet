@@ -8,6 +8,7 @@ pub type Event =
   | search(SearchId, Query)
   | message(from: Text, message: Message)
   | order(Order)
+  | keep(handoff: Int)  // Whoever ordered that move now wants the piece to stay here too.
   | timer(Timer)
   | restart
 
@@ -46,6 +47,7 @@ pub fn Node.handle(edit self, take event: Event, now: Duration) -> List<Effect> 
     :order(order) => @shelf.obey(order, now, edit effects) catch refusal {
       effects.push(:refuse(order, refusal))
     }
+    :keep(handoff) => @shelf.keep(handoff)
     :restart => {
       @coordinator = Coordinator(@cluster)  // Its searches and its directory were only in memory.
       @cluster.broadcast(:what_do_you_hold, edit effects)

@@ -5,23 +5,55 @@ import ./planner { Offer }
 import ./protocol { Cluster, Order }
 import ./span { Span }
 
+part proofs/rebalancer
+
 // Pieces aren't halved once they're this many times smaller than a node's even share.
 const pieces_per_share = 4
 
-// A piece on a node that's up. One that's being moved mustn't be listed: its node is about to let
-// go of it, so it's no reason to drop another.
+// A piece on a node. One that's being moved mustn't be listed: its node is about to let go of it,
+// so it's no reason to let go of another.
 pub data Placement { node: Text, piece: Span }
 
 // Picks a piece at random, and returns an order for its node, or none if there's nothing to do.
-pub fn next_order(cluster: Cluster, placements: [Placement], edit rng: Rng) -> (Text, Order)? {
-  chosen = try rng.choice(placements)
-  (node, piece) = (chosen.node, chosen.piece)
-  if is_spare(chosen, placements, cluster.nodes) { return (node, :drop(piece)) }
+// It's given the pieces on the nodes that are `up` and `down`, and where they were when the run
+// began.
+pub fn next_order(
+  cluster: Cluster,
+  up: [Placement],
+  down: [Placement],
+  at_start: [Placement],
+  edit rng: Rng,
+) -> (Text, Order)? {
+  // Without the piece that goes, and with the one that a move makes, none of its recipes is short.
+  claim if result is some((node, :drop(piece))) {
+    is_enough(piece, up.filter(other => other != Placement { node, piece }) + down, at_start)
+  }
 
+  claim if result is some((node, :move(piece, to))) {
+    left = up.filter(other => other != Placement { node, piece }) + down
+    is_enough(piece, left + [Placement { node: to, piece }], at_start)
+  }
+
+  chosen = try rng.choice(up)
+  (node, piece) = (chosen.node, chosen.piece)
+  others_up = overlapping(up, piece).filter(other => other != chosen)
+  others = others_up + overlapping(down, piece)
+  spec rest = up.filter(other => other != chosen) + down
+  proof more_is_enough(piece, others, rest, at_start)
+  if is_spare(chosen, others_up, cluster.nodes) and has_enough_copies(piece, others, at_start) {
+    return (node, :drop(piece))
+  }
+
+  // A move to a node that already has some of the piece would cost a copy.
   to = try rng.choice(cluster.nodes.filter(name => name != node))
+  moved = Placement { node: to, piece }
+  proof more_is_enough(piece, others + [moved], rest + [moved], at_start)
+  can_move = has_enough_copies(piece, others + [moved], at_start)
+  handover: Order = if can_move { :move(piece, to) } else { :replicate(piece, to) }
+
   small = width(cluster.collection) / cluster.nodes.size / pieces_per_share
   if width(piece) <= max(small, 1) {
-    return (node, if rng.below(4) == 0 { :replicate(piece, to) } else { :move(piece, to) })
+    return (node, if rng.below(4) == 0 { :replicate(piece, to) } else { handover })
   }
 
   middle = piece.start + width(piece) / 2
@@ -29,13 +61,83 @@ pub fn next_order(cluster: Cluster, placements: [Placement], edit rng: Rng) -> (
     0 => :split(piece, middle)
     1 => :replicate(Span { start: piece.start, end: middle }, to)
     2 => :replicate(Span { start: middle, end: piece.end }, to)
-    else => :move(piece, to)
+    else => handover
   }
 
   (node, order)
 }
 
 fn width(span: Span) -> Int { span.end - span.start }
+
+fn overlapping(placements: [Placement], span: Span) -> List<Placement> {
+  placements.filter(placement => placement.piece.overlaps(span))
+}
+
+// How many different nodes have the recipe.
+fn copies(placements: [Placement], id: Int) -> Int {
+  claim result == holders(placements, id).size
+
+  var nodes = Set<Text>()
+  for at, placement in placements {
+    invariant nodes.keys() == holders(placements[..at], id)
+
+    if placement.piece.has(id) { nodes.add(placement.node) }
+  }
+
+  nodes.size
+}
+
+// Whether the placements have each of the span's recipes on as many nodes as it started on.
+pub fn has_enough_copies(span: Span, placements: [Placement], at_start: [Placement]) -> Bool {
+  claim result == is_enough(span, placements, at_start)
+
+  started = overlapping(at_start, span)
+  prove every id in span.start..span.end {
+    holders(started, id).size == holders(at_start, id).size
+  } by {
+    no_fewer_holders(started, id, at_start, id)
+    no_fewer_holders(at_start, id, started, id)
+  }
+
+  var next = span.start
+  while next < span.end {
+    invariant span.start <= next
+    invariant every id in span.start..next {
+      holders(placements, id).size >= holders(started, id).size
+    }
+
+    if copies(placements, next) < copies(started, next) { return false }
+
+    // The counts stay the same up to the next edge.
+    end = min(next_edge(placements, next), next_edge(started, next))
+    prove every id in next..end { holders(placements, id).size >= holders(started, id).size } by {
+      no_fewer_holders(placements, next, placements, id)
+      no_fewer_holders(started, id, started, next)
+    }
+
+    next = end
+  }
+
+  true
+}
+
+// Returns the first id after this one at which a piece begins or ends.
+fn next_edge(placements: [Placement], id: Int) -> Int {
+  claim result >= id
+  claim every placement in placements {
+    not id < placement.piece.start < result and not id < placement.piece.end < result
+  }
+
+  var edge = Int.max_value()
+  for placement in placements {
+    piece = placement.piece
+    if id < piece.end {
+      edge = min(edge, if id < piece.start { piece.start } else { piece.end })
+    }
+  }
+
+  edge
+}
 
 // Whether each of the piece's recipes is on at least two other nodes.
 fn is_spare(chosen: Placement, placements: [Placement], nodes: [Text]) -> Bool {

@@ -27,6 +27,7 @@ pub fn describe(
     :delivered(from, to, message) => [stamped(now, "{from} -> {to}: {message_text(message)}")]
     :lost(from, to, message) => [stamped(now, "{from} -> {to} LOST: {message_text(message)}")]
     :overdue(search, span, node) => [stamped(now, "search {search}: {node} is late with {span}")]
+    :kept(node, piece) => [stamped(now, "{node} keeps piece {piece}, as there are too few copies")]
   }
 }
 

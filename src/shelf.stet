@@ -25,7 +25,7 @@ pub type Shelf {
   held: List<Held> = [],
   pub readonly version: Int = 0,
   handoffs: Map<Int, Handoff> = Map(),
-  next_handoff: Int = 0,
+  pub readonly next_handoff: Int = 0,
   // Without this, a repeated transfer would bring back a piece that has since moved on.
   received: Set<(Text, Int)> = Set(),
 }
@@ -94,7 +94,7 @@ pub fn Shelf.inventory(self) -> Inventory {
 
 // Returns the pieces that aren't being moved.
 pub fn Shelf.settled_pieces(self) -> List<Span> {
-  @held.filter(held => not @is_moving(held)).map(held => held.piece.span)
+  @held.filter_map(held => if @is_moving(held) { none } else { held.piece.span })
 }
 
 // A node answers for all of a span or none of it. Any piece that has it all will do, even if it
@@ -195,6 +195,20 @@ pub fn Shelf.confirm(edit self, id: Int) {
   handoff = @handoffs.swap_remove(id) else return  // The reply is a repeat, or came too late.
   if handoff.releases is some(serial) { @release(serial) }
 }
+
+// Turns a move into a copy, so that the piece stays when it's confirmed.
+pub fn Shelf.keep(edit self, id: Int) {
+  claim identical(self, Shelf { ..old self, handoffs: @handoffs })
+  claim @handoffs.get(id)?.releases is none
+  claim every catalog: [Frozen<Recipe>] {
+    if (old self).is_from(catalog) { @is_from(catalog) }
+  }
+
+  if edit @handoffs.get(id) is some(handoff) { handoff.releases = none }
+}
+
+// Whether the handoff has been neither confirmed nor given up.
+pub fn Shelf.is_sending(self, id: Int) -> Bool { @handoffs.has(id) }
 
 // Sends a piece, if it's still unconfirmed and a try is due.
 pub fn Shelf.review(edit self, id: Int, now: Duration, edit effects: List<Effect>) {

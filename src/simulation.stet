@@ -20,6 +20,7 @@ pub type Observation =
   | overdue(search: SearchId, span: Span, node: Text)
   | refused(node: Text, order: Order, refusal: Refusal)
   | gave_up(node: Text, span: Span, to: Text)
+  | kept(node: Text, piece: Span)  // The rebalancer turned its move into a copy.
   | answered(Request, Outcome)
   | abandoned(Request)  // Its coordinator was down, or went down.
 
@@ -43,6 +44,9 @@ pub type Simulation {
   cluster: Cluster,
   network: Network,
   rebalancer_rng: Rng,
+  at_start: List<Placement>,
+  // The rebalancer's unconfirmed moves, each as its sender and its handoff's number.
+  rebalancer_moves: Set<(Text, Int)> = Set(),
   agenda: Heap<Scheduled> = Heap(),
   next_order: Int = 0,
   running: Map<SearchId, Request> = Map(),
@@ -81,10 +85,16 @@ pub fn Simulation.new(scenario: Scenario, seed: Int) -> Simulation {
     nodes[name] = node
   }
 
+  var at_start = List<Placement>()
+  for node, spans in scenario.layout {
+    for piece in spans { at_start.push(Placement { node, piece }) }
+  }
+
   var simulation = Simulation {
     nodes,
     cluster: scenario.cluster,
     rebalancer_rng: random.stream(seed, 1),
+    at_start,
     network: Network(scenario.conditions, random.stream(seed, 0)),
   }
 
@@ -142,14 +152,41 @@ fn Simulation.rebalance(edit self, interval: Wait, until: Duration) {
   if @now >= until { return }
   @schedule(@now + interval, :rebalance(interval, until))
 
-  var placements = List<Placement>()
+  var up = List<Placement>(), down = List<Placement>()
   for name, node in @nodes {
-    if @down.has(name) { continue }
+    edit placements = if @down.has(name) { down } else { up }
     for piece in node.shelf.settled_pieces() { placements.push(Placement { node: name, piece }) }
   }
 
-  (name, order) = rebalancer.next_order(@cluster, placements, edit @rebalancer_rng) else return
+  (name, order) =
+    rebalancer.next_order(@cluster, up, down, @at_start, edit @rebalancer_rng) else return
+  if order is :move(_, _) {
+    @rebalancer_moves.add((name, @node(name).shelf.next_handoff))
+  }
+
   @act(:order(name, order))
+}
+
+// Scripted orders may have taken copies away since the rebalancer began a move. So it counts them
+// again, just before the sender would let go.
+fn Simulation.review_move(edit self, name: Str, handoff: Int, piece: Span) {
+  if not @rebalancer_moves.swap_remove((name, handoff)) { return }
+  if not @node(name).shelf.is_sending(handoff) { return }
+
+  var staying = List<Placement>()
+  for holder, node in @nodes {
+    for other in node.shelf.settled_pieces() {
+      if other.overlaps(piece) { staying.push(Placement { node: holder, piece: other }) }
+    }
+  }
+
+  if rebalancer.has_enough_copies(piece, staying, @at_start) { return }
+  @observations.push(:kept(name, piece))
+  @deliver(name, :keep(handoff))
+}
+
+fn Simulation.node(self, name: Str) -> edit Node {
+  @nodes.get(name) else panic("a scenario names only its own nodes")
 }
 
 fn Simulation.crash(edit self, node: Str) {
@@ -171,8 +208,8 @@ fn Simulation.deliver(edit self, name: Str, take event: Event) {
   }
 
   if is_down { return }
-  edit node = @nodes.get(name) else panic("a scenario names only its own nodes")
-  effects = node.handle(event, @now)
+  if event is :message(_, :received(handoff, piece)) { @review_move(name, handoff, piece) }
+  effects = @node(name).handle(event, @now)
   for effect in take effects { @apply(name, effect) }
 }
 

@@ -247,8 +247,8 @@ test "rebalancing gives orders of every kind, which can all be carried out, unti
 }
 
 // Runs the scenario, and returns the fewest nodes that ever had the recipe.
-fn fewest_copies(text: Str, id: Int) -> Int {
-  var simulation = Simulation(scenario.parse(text), 1), fewest = simulation.nodes.size
+fn fewest_copies(text: Str, id: Int, seed: Int = 1) -> Int {
+  var simulation = Simulation(scenario.parse(text), seed), fewest = simulation.nodes.size
   while simulation.step() is not none {
     copies = simulation.nodes.count((_, node) => node.shelf.inventory().can_answer(ids(id, id)))
     fewest = min(fewest, copies)
@@ -266,4 +266,24 @@ test "rebalancing keeps a recipe on the three nodes that it started with" {
     at 0s rebalance every 30ms until 10s
     """
   expect fewest_copies(recipes + site, each(1, 60, 120)) == 3
+}
+
+const two_copies = """
+  nodes a b c
+  recipe 1 | dish | 0 | rice
+  piece 1-1 on a b
+  latency 5ms to 5ms
+  """
+
+test "the rebalancer keeps a piece whose move a script has made unsafe" {
+  // It gives one order, which with some seeds is a move to c.
+  script = each("at 7ms drop 1-1 from c", "at 1ms move 1-1 from {each("a", "b")} to c")
+  for seed in 1..=20 {
+    expect fewest_copies("{two_copies}\nat 0s rebalance every 1s until 1s\n{script}", 1, seed) == 2
+  }
+}
+
+test "a scripted order is obeyed even if it costs a copy, and rebalancing takes no more" {
+  script = each("drop 1-1 from a", "move 1-1 from a to b")
+  expect fewest_copies("{two_copies}\nat 0s {script}\nat 1s rebalance every 1ms until 2s", 1) == 1
 }

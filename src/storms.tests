@@ -134,9 +134,9 @@ fn is_settled(simulation: Simulation, id: Int) -> Bool {
   simulation.nodes.any((_, node) => node.shelf.settled_pieces().any(piece => piece.has(id)))
 }
 
-// Returns the order, if that's what a step was, and it wasn't refused.
+// Returns the order that a step gave, if it wasn't refused.
 fn order_obeyed(step: [Observation]) -> (Text, Order)? {
-  [:acted(:order(node, order)), ..] = step else return none
+  some(:acted(:order(node, order))) = step.last_where(seen => seen is :acted(_)) else return none
   if step.any(seen => seen is :refused(_, _, _)) { none } else { (node, order) }
 }
 
@@ -356,4 +356,23 @@ test "only scripted orders leave a recipe short, even among the rebalancer's mov
   collection = crowded_collection(edit rng)
   script = any_orders(collection, edit rng) + any_faults(edit rng)
   _ = checked_rebalancing(collection + script + rebalancing, seed)
+}
+
+test "with three copies to keep, pieces still move, and spare ones are still dropped" (seed: Int) {
+  site = """
+    nodes a b c d e f
+    recipe 1 | dish | 0 | 卵
+    recipe 60 | dish | 0 | 卵
+    piece 1-30 on a b c
+    piece 31-60 on d e f
+    at 0s rebalance every 30ms until 10s
+    """
+
+  // These are from the second half, when any slack that there was at first is used up.
+  orders = checked_rebalancing(site, seed)
+  expect orders.any(order => order is :split(_, _))
+  late = orders[orders.size / 2..]
+  expect late.count(order => order is :move(_, _)) >= 5
+  expect late.count(order => order is :replicate(_, _)) >= 5
+  expect late.count(order => order is :drop(_)) >= 5
 }
