@@ -186,6 +186,141 @@ test "the trace words each action as the scenario does" with scenarios {
   })
 }
 
+test "a coordinator with a copy doesn't wait for dead nodes" with scenarios {
+  input = """
+    nodes a b c
+    recipe 1 | Miso soup | 50 | tofu leek
+    recipe 2 | Omelette | 40 | egg
+    recipe 3 | Mapo tofu | 70 | tofu pork
+    recipe 4 | Egg rice | 30 | egg rice
+    piece 1-4 on a b c
+    latency 5ms to 5ms
+    patience 500ms
+    at 0s crash b
+    at 0s crash c
+    at 1s search via a top 3 for tofu
+    """
+  stdout = """
+    search 1 at 1s via a for tofu
+      COMPLETE after 0s: 2 matches
+        1.  #3  Mapo tofu  70 likes  tofu
+        2.  #1  Miso soup  50 likes  tofu
+      coverage of recipes 1-4:
+        1-4  2 matches  from piece 1-4 on a
+
+    1 search: 1 complete, 0 partial, 0 unanswered
+
+    """
+  with_tool(() => {
+    expect run_command("-", input: input) == CommandResult { stdout }
+  })
+}
+
+test "a coordinator's own piece comes before a larger one, for as long as it's there"
+    with scenarios {
+  input = """
+    nodes a b
+    recipe 1 | Miso soup | 50 | tofu leek
+    recipe 2 | Omelette | 40 | egg
+    recipe 3 | Mapo tofu | 70 | tofu pork
+    recipe 4 | Egg rice | 30 | egg rice
+    piece 1-2 on a
+    piece 1-4 on b
+    latency 5ms to 5ms
+    at 0s search via a top 3 for tofu
+    at 1s move 1-2 from a to b
+    at 2s search via a top 3 for tofu
+    """
+  stdout = """
+    search 1 at 0s via a for tofu
+      COMPLETE after 10ms: 2 matches
+        1.  #3  Mapo tofu  70 likes  tofu
+        2.  #1  Miso soup  50 likes  tofu
+      coverage of recipes 1-4:
+        1-2  1 match  from piece 1-2 on a
+        3-4  1 match  from piece 1-4 on b
+
+    search 2 at 2s via a for tofu
+      COMPLETE after 10ms: 2 matches
+        1.  #3  Mapo tofu  70 likes  tofu
+        2.  #1  Miso soup  50 likes  tofu
+      coverage of recipes 1-4:
+        1-4  2 matches  from piece 1-4 on b
+
+    2 searches: 2 complete, 0 partial, 0 unanswered
+
+    """
+  with_tool(() => {
+    expect run_command("-", input: input) == CommandResult { stdout }
+  })
+}
+
+test "a coordinator whose own copy is late asks another" with scenarios {
+  input = """
+    nodes a b
+    recipe 1 | Miso soup | 50 | tofu leek
+    recipe 2 | Omelette | 40 | egg
+    recipe 3 | Mapo tofu | 70 | tofu pork
+    recipe 4 | Egg rice | 30 | egg rice
+    piece 1-4 on a b
+    latency 5ms to 5ms
+    at 0s slow a by 400ms
+    at 0s search via a top 3 for tofu
+    """
+  stdout = """
+    search 1 at 0s via a for tofu
+      COMPLETE after 510ms: 2 matches
+        1.  #3  Mapo tofu  70 likes  tofu
+        2.  #1  Miso soup  50 likes  tofu
+      coverage of recipes 1-4:
+        1-4  2 matches  from piece 1-4 on b
+
+    1 search: 1 complete, 0 partial, 0 unanswered
+
+    """
+  with_tool(() => {
+    expect run_command("-", input: input) == CommandResult { stdout }
+  })
+}
+
+test "each node answers from its own copy, which rebalancing has left it" with scenarios {
+  input = """
+    nodes a b c
+    recipe 1 | Miso soup | 50 | tofu leek
+    piece 1-1 on a b c
+    latency 5ms to 5ms
+    at 0s rebalance every 30ms until 10s
+    at 11s search via a top 1 for tofu
+    at 12s search via b top 1 for tofu
+    at 13s search via c top 1 for tofu
+    """
+  stdout = """
+    search 1 at 11s via a for tofu
+      COMPLETE after 0s: 1 match
+        1.  #1  Miso soup  50 likes  tofu
+      coverage of recipes 1-1:
+        1-1  1 match  from piece 1-1 on a
+
+    search 2 at 12s via b for tofu
+      COMPLETE after 0s: 1 match
+        1.  #1  Miso soup  50 likes  tofu
+      coverage of recipes 1-1:
+        1-1  1 match  from piece 1-1 on b
+
+    search 3 at 13s via c for tofu
+      COMPLETE after 0s: 1 match
+        1.  #1  Miso soup  50 likes  tofu
+      coverage of recipes 1-1:
+        1-1  1 match  from piece 1-1 on c
+
+    3 searches: 3 complete, 0 partial, 0 unanswered
+
+    """
+  with_tool(() => {
+    expect run_command("-", input: input) == CommandResult { stdout }
+  })
+}
+
 const examples = embed "../examples/"
 
 test "the examples' answers agree with one machine" with scenarios {

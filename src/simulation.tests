@@ -112,6 +112,13 @@ test "a node that was slow is avoided for ten times the patience" {
   expect endings("{script}\nat 671ms {earlier}")[1] == "1.01s: 1-4 left, 5-8 right, 9-12 last"
 }
 
+test "a coordinator knows what it holds before its own announcement arrives" {
+  expect endings("at 0s slow front by 20ms\nat 990ms copy 9-12 from last to front")
+    == ["1.04s: 1-8 old, 9-12 front"]
+  expect endings("piece 9-12 on front\nlatency 0s to 0s\nat 1s restart front")
+    == ["1s: 1-8 old, 9-12 front"]
+}
+
 test "a search ends with its coordinator" {
   expect endings("at 0s crash front") == ["1s: abandoned"]
   expect endings("at 1002ms {each("crash", "restart")} front") == ["1.002s: abandoned"]
