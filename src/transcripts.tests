@@ -1,19 +1,21 @@
 // Plays one search against peers whose pieces keep changing, and whose messages are lost, repeated
-// and reordered. The storms check answers, and these tests check whom the coordinator asks.
+// and reordered. The storms check answers, and these tests check whom the coordinator asks. It's
+// called `front`, and is one of the peers itself.
 import random { Rng }
 import ./directory { Inventory }
 import ./ledger { Part }
 import ./node { Event, Node }
-import ./piece { Matches }
+import ./piece { Matches, Piece }
 import ./protocol { Cluster, Effect, Message, Timing }
 import ./samples { ids, query_for }
 import ./shelf { Shelf }
 import ./span { Span }
 
-const peers: List<Text> = ["a", "b", "c"]
+const peers: List<Text> = ["a", "b", "c", "front"]
 const last_id = 3
 
-// An event at the coordinator, what it did, and the newest inventories that it had been sent.
+// An event at the coordinator, what it did, and the newest inventories that it had been sent, along
+// with what it really held.
 data Entry { event: Event, effects: List<Effect>, known: Map<Text, Inventory> }
 
 type Letter = to_peer(Text, Message) | from_peer(Text, Message)
@@ -52,9 +54,17 @@ fn Stage.reshelve(edit self, peer: Str, edit rng: Rng) {
     ids(first, rng.between(first, last_id))
   })
 
+  if peer == "front" { return @reshelve_front(pieces) }
   inventory = Inventory { version: (@held.get(peer)?.version else 0) + 1, pieces }
   @held[peer] = inventory
   @wire.push(:from_peer(peer, :holding(inventory)))
+}
+
+fn Stage.reshelve_front(edit self, pieces: [Span]) {
+  for piece in @front.shelf.inventory().pieces { @tell_front(:order(:drop(piece))) }
+  for piece in pieces {
+    @tell_front(:message("a", :transfer(@transcript.size, Frozen.of(Piece(piece, [])))))
+  }
 }
 
 fn Stage.carry_a_letter(edit self, edit rng: Rng) {
@@ -71,7 +81,7 @@ fn Stage.carry_a_letter(edit self, edit rng: Rng) {
 }
 
 fn Stage.reply(self, peer: Str, message: Message) -> Message {
-  inventory = @held.get(peer) else panic("every peer has an inventory")
+  inventory = @held.get(peer) else @front.shelf.inventory()
   :ask(search, span, _) = message else return :holding(inventory)
   piece = inventory.pieces.first_where(piece => piece.encloses(span))
     else return :gone(search, span, inventory)
@@ -85,8 +95,11 @@ fn Stage.tell_front(edit self, event: Event) {
   }
 
   effects = @front.handle(event, @now)
+  @known["front"] = @front.shelf.inventory()
   for effect in effects {
-    if effect is :send(peer, message) { @wire.push(:to_peer(peer, message)) }
+    :send(peer, message) = effect else continue
+    if message is :ask(_, _, _) | :what_do_you_hold { @wire.push(:to_peer(peer, message)) }
+    if message is :holding(_) and peer == "front" { @wire.push(:from_peer(peer, message)) }
   }
 
   @transcript.push(Entry { event, effects, known: @known })
@@ -113,6 +126,31 @@ test "a copy that was late with a recipe isn't asked again until every other has
         }
 
         for late in asked_since.keys() { asked_since.get_or_insert(late, Set()).add(peer) }
+      }
+    }
+  }
+}
+
+test "of the copies that lateness ranks best, the coordinator asks its own" (seed: Int) {
+  transcript = transcript_of(seed)
+  for id in 1..=last_id {
+    // A peer that was late with the recipe ranks by when that was, behind one that was only late
+    // with something else. The search is too short for either to be forgotten.
+    var ranks = Map<Text, Int>(), next_rank = 2
+    for entry in transcript {
+      for effect in entry.effects {
+        if effect is :overdue(_, span, peer) {
+          ranks[peer] = if span.has(id) { next_rank } else { ranks.get(peer) else 1 }
+          next_rank += 1
+        }
+
+        :send(peer, :ask(_, span, _)) = effect else continue
+        if not span.has(id) { continue }
+        copies = entry.known_copies(id)
+        best = copies.filter(
+          node => copies.all(other => (ranks.get(node) else 0) <= (ranks.get(other) else 0))
+        )
+        expect best.has(peer) and best.has("front") == (peer == "front")
       }
     }
   }
@@ -152,6 +190,11 @@ test "a gap blames those who left a request about it unanswered, and nobody else
         ((asked, span)) => asked != peer or inventory.pieces.any(piece => piece.encloses(span))
       )
     }
+
+    ignored.retain(
+      ((asked, span)) => asked != "front"
+        or entry.known.get(asked) is some(own) and own.can_answer(span)
+    )
 
     for effect in entry.effects {
       if effect is :send(peer, :ask(_, span, _)) {
