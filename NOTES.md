@@ -11,7 +11,7 @@
   partial even if the range happens to hold no match. So pieces `1-4` and `100-100` always give a
   partial answer, even if no recipe has an id from 5 to 99. Should nodes be told of unused ids?
 - **Should a search ask several copies at once?** It asks one for each `patience`. So with more dead
-  copies than fit in the deadline, a live one may never be asked, even the coordinator's own.
+  copies than fit in the deadline, a live one may never be asked.
   Asking more would send more requests.
 - **Should `drop` refuse to lose recipes?** It doesn't check for other copies. A copy that's being
   moved doesn't count as one: if its new copy is dropped before the move is confirmed, both go.
@@ -37,6 +37,10 @@
   even if the rest of the range has no copy. A node that says that it lacks what it was asked for
   has answered. With nobody to name, it says `no copy was found`.
 - A coordinator prefers other copies to a late node's for ten times its `patience`.
+- A coordinator asks its own copy first for whatever recipes it holds, even if another node has a
+  larger piece. The rules about late copies outrank this, and apply to its own as to any other.
+  Among copies that they rank equally, its own comes first.
+- A coordinator always knows what its own node holds, even if that's slow or has just restarted.
 - A reply that arrives exactly at the `deadline`, or as the `patience` runs out, is in time.
 - A partial answer is given only at the deadline, since a missing piece may still turn up.
 - A crash ends the searches that the node was coordinating, and nobody takes them over. Its pieces

@@ -56,7 +56,8 @@ A request names a range of ids, and a node answers for just that range from any 
 of it. So an old, large piece can stand in for a small one, and several small ones for a large one.
 A search's ledger (src/ledger.stet) keeps at most one reply for each recipe. If a slow, large piece
 answers after some of its substitutes, its reply replaces theirs. Nodes announce what they hold when
-it changes, and a coordinator asks around when a portion is late or has no known copy.
+it changes, and a coordinator asks around when a portion is late or has no known copy. It asks its
+own copy first, unless that has been late.
 
 A node's rules are in src/node.stet, src/coordinator.stet, src/search.stet and src/shelf.stet, and
 src/simulation.stet drives them. Two million recipes on 100 nodes take about 10 seconds and 800 MB,
@@ -96,9 +97,9 @@ tested.
 - A reply ends a search if and only if it completes the answer. A search sets a timer for its
   deadline, and a timer ends it if and only if the deadline has come.
 
-Only tested: that substitutes really are asked, which ones, and after how long, whom a missing
-portion is blamed on, and that timers fire on time and after any reply that arrives at the same
-moment.
+Only tested: that a coordinator's own copy comes first, that substitutes really are asked, which
+ones, and after how long, whom a missing portion is blamed on, and that timers fire on time and
+after any reply that arrives at the same moment.
 
 **Moves (6).** Proved:
 - A recipe leaves a node only when a piece that has it is dropped, or that piece's move is

@@ -18,8 +18,11 @@ pub type Coordinator {
   // A search that has all of its replies doesn't linger.
   claim every _, search in @searches { not search.waiting.is_empty() }
 
-pub fn Coordinator.new(cluster: Cluster) -> Coordinator {
-  Coordinator { cluster, directory: Directory(cluster.nodes) }
+// At first it knows only what its own node holds.
+pub fn Coordinator.new(cluster: Cluster, home: Str, inventory: Inventory) -> Coordinator {
+  var directory = Directory(cluster.nodes, home)
+  _ = directory.learn(home, inventory)
+  Coordinator { cluster, directory }
 }
 
 pub fn Coordinator.start(

@@ -13,7 +13,10 @@ fn searching() -> Bench {
     timing: Timing {},
   }
 
-  var bench = Bench { coordinator: Coordinator(cluster) }
+  var bench = Bench {
+    coordinator: Coordinator(cluster, "front", Inventory { version: 0, pieces: [] }),
+  }
+
   bench.hear("old", 1, [ids(1, 8)], 0s)
   bench.hear("left", 1, [ids(1, 4)], 0s)
   bench.hear("right", 1, [ids(5, 8)], 0s)

@@ -10,11 +10,14 @@ pub fn Inventory.can_answer(self, span: Span) -> Bool { @pieces.any(piece => pie
 
 pub type Directory {
   nodes: List<Text>,
+  home: Text,  // The coordinator's own node.
   inventories: Map<Text, Inventory> = Map(),
   slow_until: Map<Text, Duration> = Map(),
 }
 
-pub fn Directory.new(nodes: [Text]) -> Directory { Directory { nodes: copy nodes } }
+pub fn Directory.new(nodes: [Text], home: Str) -> Directory {
+  Directory { nodes: copy nodes, home }
+}
 
 // Returns whether this was news.
 pub fn Directory.learn(edit self, node: Str, inventory: Inventory) -> Bool {
@@ -26,8 +29,8 @@ pub fn Directory.learn(edit self, node: Str, inventory: Inventory) -> Bool {
 pub fn Directory.mark_slow(edit self, node: Str, until: Duration) { @slow_until[node] = until }
 
 // Returns the copies that have any of the portion. The nodes in `tried` were late with it, and come
-// last, in that order. Of the others, a node that was slow lately comes last, and `turn` rotates
-// the rest to spread the load.
+// last, in that order. Of the others, a node that was slow lately comes last. Among equals the
+// coordinator's own node is first, and `turn` rotates the rest to spread the load.
 pub fn Directory.offers(
   self,
   portion: Span,
@@ -40,7 +43,8 @@ pub fn Directory.offers(
     node = @nodes[(turn + index) % @nodes.size]
     inventory = @inventories.get(node) else continue
     is_slow = @slow_until.get(node) is some(until) and now < until
-    cost = if tried.find(node) is some(place) { 2 + place } else { Int(is_slow) }
+    lateness = if tried.find(node) is some(place) { 2 + place } else { Int(is_slow) }
+    cost = 2 * lateness + Int(node != @home)
     for piece in inventory.pieces {
       if piece.overlaps(portion) { offers.push(Offer { node, piece, cost }) }
     }

@@ -15,7 +15,8 @@ pub type Event =
 pub type Node { cluster: Cluster, pub readonly shelf: Shelf, coordinator: Coordinator }
 
 pub fn Node.new(cluster: Cluster, take shelf: Shelf) -> Node {
-  Node { cluster, shelf, coordinator: Coordinator(cluster) }
+  coordinator = Coordinator(cluster, shelf.node, shelf.inventory())
+  Node { cluster, shelf, coordinator }
 }
 
 pub fn Node.handle(edit self, take event: Event, now: Duration) -> List<Effect> {
@@ -49,14 +50,19 @@ pub fn Node.handle(edit self, take event: Event, now: Duration) -> List<Effect> 
     }
     :keep(handoff) => @shelf.keep(handoff)
     :restart => {
-      @coordinator = Coordinator(@cluster)  // Its searches and its directory were only in memory.
+      // Its searches and its directory were only in memory.
+      @coordinator = Coordinator(@cluster, @shelf.node, @shelf.inventory())
       @cluster.broadcast(:what_do_you_hold, edit effects)
       @shelf.resume(now, edit effects)
     }
   }
 
   if @shelf.version != version {
-    @cluster.broadcast(:holding(@shelf.inventory()), edit effects)
+    inventory = @shelf.inventory()
+    @cluster.broadcast(:holding(inventory), edit effects)
+
+    // Its own copy comes first, so it can't wait for its announcement, which may be slow.
+    @coordinator.learn(@shelf.node, inventory, now, edit effects)
   }
 
   effects

@@ -20,7 +20,7 @@ data Held { serial: Int, piece: Frozen<Piece> }
 data Handoff { to: Text, piece: Frozen<Piece>, releases: Int?, sends: Int = 0, due: Duration }
 
 pub type Shelf {
-  node: Text,
+  pub readonly node: Text,
   patience: Wait,
   held: List<Held> = [],
   pub readonly version: Int = 0,

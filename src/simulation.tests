@@ -138,12 +138,13 @@ test "a search follows a piece that's split while it's being asked" {
 
 test "a search asks again when it's turned away, even if the piece is already known to be back" {
   script = """
-    piece 9-12 on front
+    nodes spare
+    piece 9-12 on spare
     patience 1s
     at 1s slow last by 50ms
     at 1s drop 9-12 from last
     at 1.01s slow last by 0s
-    at 1.01s copy 9-12 from front to last
+    at 1.01s copy 9-12 from spare to last
     """
   expect endings(script) == ["1.07s: 1-8 old, 9-12 last"]
 }

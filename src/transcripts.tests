@@ -33,6 +33,7 @@ fn transcript_of(seed: Int) -> List<Entry> {
   cluster = Cluster { nodes: peers, collection: ids(1, last_id), timing: Timing {} }
   var stage = Stage { front: Node(cluster, Shelf("front", [], 100ms)) }, rng = random.new(seed)
   for peer in peers { stage.reshelve(peer, edit rng) }
+  stage.transcript.clear()  // It begins with the search.
   stage.tell_front(:search(0, query_for(["egg"], 3)))
   while stage.now < cluster.timing.deadline {
     match rng.below(12) {
