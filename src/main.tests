@@ -321,6 +321,77 @@ test "each node answers from its own copy, which rebalancing has left it" with s
   })
 }
 
+test "ids between pieces that have no recipe get a row of their own, and aren't missing"
+    with scenarios {
+  input = """
+    nodes a b
+    recipe 1 | Miso soup | 50 | tofu leek
+    recipe 2 | Omelette | 40 | egg
+    recipe 10 | Mapo tofu | 70 | tofu pork
+    piece 1-2 on a
+    piece 10-10 on b
+    latency 5ms to 5ms
+    at 0s search via a top 3 for tofu
+    at 1s crash b
+    at 1s search via a top 3 for tofu
+    """
+  stdout = """
+    search 1 at 0s via a for tofu
+      COMPLETE after 10ms: 2 matches
+        1.  #10  Mapo tofu  70 likes  tofu
+        2.   #1  Miso soup  50 likes  tofu
+      coverage of recipes 1-10:
+          1-2  1 match    from piece 1-2 on a
+          3-9  0 matches  no recipe has these ids
+        10-10  1 match    from piece 10-10 on b
+
+    search 2 at 1s via a for tofu
+      PARTIAL after 1s: at least 1 match, missing recipes 10-10
+        1.  #1  Miso soup  50 likes  tofu
+      coverage of recipes 1-10:
+          1-2  1 match    from piece 1-2 on a
+          3-9  0 matches  no recipe has these ids
+        10-10  MISSING    no reply from b
+
+    2 searches: 1 complete, 1 partial, 0 unanswered
+    Every answer agrees with one machine on the recipes that it covers.
+
+    """
+  with_tool(() => {
+    expect run_command("- --check", input: input) == CommandResult { stdout }
+  })
+}
+
+test "a stretch between pieces that has even one recipe is missing as a whole" with scenarios {
+  input = """
+    nodes a b
+    recipe 1 | Miso soup | 50 | tofu leek
+    recipe 2 | Omelette | 40 | egg
+    recipe 10 | Mapo tofu | 70 | tofu pork
+    recipe 5 | Egg rice | 30 | egg rice
+    piece 1-2 on a
+    piece 10-10 on b
+    latency 5ms to 5ms
+    at 0s search via a top 3 for tofu
+    """
+  stdout = """
+    search 1 at 0s via a for tofu
+      PARTIAL after 1s: at least 2 matches, missing recipes 3-9
+        1.  #10  Mapo tofu  70 likes  tofu
+        2.   #1  Miso soup  50 likes  tofu
+      coverage of recipes 1-10:
+          1-2  1 match  from piece 1-2 on a
+          3-9  MISSING  no copy was found
+        10-10  1 match  from piece 10-10 on b
+
+    1 search: 0 complete, 1 partial, 0 unanswered
+
+    """
+  with_tool(() => {
+    expect run_command("-", input: input) == CommandResult { stdout }
+  })
+}
+
 const examples = embed "../examples/"
 
 test "the examples' answers agree with one machine" with scenarios {
