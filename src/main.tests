@@ -415,6 +415,7 @@ fn expect_true_printout(printed: PrintedAnswer, ending: Ending, site: Scenario) 
   var next = Int(site.recipes[0].id)
   for row in printed.coverage {
     expect row.span().start == next
+    for id in next..row.span().end { expect storms.is_unused(id, site) == (row is :unused(_)) }
     next = row.span().end
     :found(span, count, piece, _) = row else continue
     expect piece.encloses(span)
@@ -429,7 +430,7 @@ fn expect_true_printout(printed: PrintedAnswer, ending: Ending, site: Scenario) 
 
 test "what's printed in a storm is true, and is what the nodes answered" (seed: u32)
     with scenarios {
-  text = storms.scripted_storm(seed)
+  text = each(storms.scripted_storm(seed), storms.sparse_storm(seed))
   site = scenario.parse(text)
   endings = storms.checked_endings(text, seed)
   with_tool(() => {
@@ -443,7 +444,7 @@ test "what's printed in a storm is true, and is what the nodes answered" (seed: 
       expect printed.search == ending.request.id
       expect printed.verdict.took == "{ending.at - ending.request.at}"
       expect printed.verdict.missing == ending.answer.missing
-      expect printed.coverage.filter(row => row is not :missing(_)) == ending.answer.parts.map(
+      expect printed.coverage.filter(row => row is :found(_, _, _, _)) == ending.answer.parts.map(
         part => printout.Row.found(part.span, part.matches.count, part.piece, part.node)
       )
     }

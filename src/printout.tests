@@ -2,11 +2,11 @@
 import ./span { Span }
 
 // A line of the statement of coverage.
-pub type Row = found(span: Span, count: Int, piece: Span, node: Text) | missing(Span)
+pub type Row = found(span: Span, count: Int, piece: Span, node: Text) | missing(Span) | unused(Span)
 
 pub fn Row.span(self) -> Span {
   match self {
-    :found(span, _, _, _) | :missing(span) => span
+    :found(span, _, _, _) | :missing(span) | :unused(span) => span
   }
 }
 
@@ -58,6 +58,8 @@ fn PrintedAnswer.read_line(edit self, words: [Str]) {
   match words {
     ["coverage", "of", "recipes", span] => @collection = span_in(span)
     [span, "MISSING", ..] => @coverage.push(:missing(span_in(span)))
+    [span, "0", "matches", "no", "recipe", "has", "these", "ids"] =>
+      @coverage.push(:unused(span_in(span)))
     [span, count, _, "from", "piece", piece, "on", node] =>
       @coverage.push(:found(span_in(span), number_in(count), span_in(piece), node))
     [rank, id, ..] if rank == "{@best.size + 1}." => @best.push(number_in(id))

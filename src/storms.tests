@@ -114,11 +114,25 @@ fn is_held(simulation: Simulation, id: Int) -> Bool {
   simulation.nodes.any((_, node) => node.shelf.inventory().pieces.any(piece => piece.has(id)))
 }
 
+// Whether the id has no recipe, and nor has any on the way to the nearest starting piece on each
+// side.
+pub fn is_unused(id: Int, scenario: Scenario) -> Bool {
+  pieces = scenario.layout.values().flat_map(spans => spans)
+  if pieces.any(piece => piece.has(id)) { return false }
+  first = pieces.map(piece => piece.end).filter(end => end <= id).max() else return false
+  end = pieces.map(piece => piece.start).filter(start => start > id).min() else return false
+  not scenario.recipes.any(recipe => first <= recipe.id < end)
+}
+
+fn needs_reply(id: Int, scenario: Scenario) -> Bool {
+  scenario.cluster.collection.has(id) and not is_unused(id, scenario)
+}
+
 fn expect_true_answer(answer: Answer, request: Request, scenario: Scenario) {
   for id in 0..=41 {
     mentions =
       answer.parts.count(part => part.span.has(id)) + answer.missing.count(gap => gap.has(id))
-    expect mentions == Int(scenario.cluster.collection.has(id))
+    expect mentions == Int(needs_reply(id, scenario))
   }
 
   expected = one_machine.search(
@@ -152,7 +166,7 @@ fn expect_timely(ending: Ending, replies: [Reply], scenario: Scenario) {
   in_time = replies.filter(reply => reply.search == ending.request.id and reply.at <= deadline)
   var last_needed = ending.request.at
   for id in 0..=41 {
-    if not scenario.cluster.collection.has(id) { continue }
+    if not needs_reply(id, scenario) { continue }
     first = in_time.first_where(reply => reply.span.has(id))
     expect ending.answer.missing.any(gap => gap.has(id)) == (first is none)
     last_needed = max(last_needed, first?.at else deadline)
@@ -166,6 +180,7 @@ pub fn checked_endings(text: Str, seed: Int) -> List<Ending> {
   parsed = scenario.parse(text)
   var simulation = Simulation(parsed, seed), endings = List<Ending>()
   var ended = Set<Int>(), replies = List<Reply>()
+  unused = List.filled_by(70, id => id).filter(id => is_unused(id, parsed))
   var must_survive = List.filled_by(70, id => id).filter(id => is_held(simulation, id))
   while simulation.step() is some(observations) {
     at = simulation.now
@@ -180,6 +195,9 @@ pub fn checked_endings(text: Str, seed: Int) -> List<Ending> {
       match seen {
         :delivered(_, _, :found(search, part)) =>
           replies.push(Reply { search, span: part.span, at })
+        :delivered(_, _, :ask(_, span, _)) | :lost(_, _, :ask(_, span, _)) => {
+          expect not unused.any(id => span.has(id))
+        }
         // A node announces each change to its shelf, so these are the times to look for a loss.
         :delivered(from, to, :holding(_)) if from == to => {
           expect must_survive.all(id => is_held(simulation, id))
@@ -256,6 +274,29 @@ test "those storms carry out every kind of order, and complete some searches at 
   expect orders.count(order => order is :replicate(_, _)) >= 20
   expect orders.count(order => order is :split(_, _)) >= 20
   expect orders.count(order => order is :drop(_)) >= 20
+}
+
+// A few recipes, and short pieces that overlap, touch or leave stretches between them.
+pub fn sparse_storm(seed: Int) -> Text {
+  var rng = random.new(seed), collection = "nodes n0 n1 n2 n3\n"
+  for id in Set.of(List.filled_by(rng.between(1, 6), _ => rng.between(1, 40))) {
+    collection += "recipe {id} | dish | {rng.below(3)} | {any_tags(edit rng)}\n"
+    if rng.chance(0.8) {
+      collection += "piece {id}-{id + rng.below(3)} on {any_node(edit rng)}\n"
+    }
+  }
+
+  for _ in 0..rng.between(1, 6) {
+    first = rng.below(45)
+    collection += "piece {first}-{first + rng.below(8)} on {any_node(edit rng)}\n"
+  }
+
+  script = any_orders(collection, edit rng) + any_searches(edit rng) + any_faults(edit rng)
+  collection + script + any_timing(edit rng) + if rng.chance(0.3) { rebalancing } else { "" }
+}
+
+test "every rule holds with unused ids between the pieces" (seed: Int) {
+  _ = checked_answers(sparse_storm(seed), seed)
 }
 
 test "rebalancing alone never makes an answer partial" (seed: Int) {
