@@ -8,8 +8,7 @@
   about a recipe. Edits would need versions on the pieces.
 - **What is a portion?** A range of recipe ids. The collection is the range from the lowest id to
   the highest. A coordinator can't see into a range that nobody answered for, so that answer is
-  partial even if the range happens to hold no match. So pieces `1-4` and `100-100` always give a
-  partial answer, even if no recipe has an id from 5 to 99. Should nodes be told of unused ids?
+  partial even if the range happens to hold no match.
 - **Should a search ask several copies at once?** It asks one for each `patience`. So with more dead
   copies than fit in the deadline, a live one may never be asked.
   Asking more would send more requests.
@@ -19,7 +18,8 @@
   So `for rice # no egg` also searches for `#`, `no` and `egg`.
 
 ## Rules that must always hold
-1. A complete answer has the same recipes, in the same order, as a search on one machine.
+1. A complete answer has the same recipes, in the same order, as a search on one machine. So no id
+   that has a recipe is ever passed over as unused.
 2. No recipe is counted or listed twice, however pieces overlap and replies repeat or come late.
 3. An answer that lacks any portion is marked partial, names exactly what it lacks, and is right
    about all the rest.
@@ -42,6 +42,9 @@
   Among copies that they rank equally, its own comes first.
 - A coordinator always knows what its own node holds, even if that's slow or has just restarted.
 - A reply that arrives exactly at the `deadline`, or as the `patience` runs out, is in time.
+- A stretch of ids between starting pieces, in none of them and with no recipe, is unused: it's
+  never asked for, waited for or named as missing. A stretch that holds even one recipe is missing
+  as a whole. An id inside a piece needs a reply, whether or not a recipe has it.
 - A partial answer is given only at the deadline, since a missing piece may still turn up.
 - A crash ends the searches that the node was coordinating, and nobody takes them over. Its pieces
   and unfinished moves survive. Restarting a node that's up crashes it first.

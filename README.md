@@ -59,6 +59,9 @@ answers after some of its substitutes, its reply replaces theirs. Nodes announce
 it changes, and a coordinator asks around when a portion is late or has no known copy. It asks its
 own copy first, unless that has been late.
 
+Every node is told which stretches of ids lie between the starting pieces and have no recipe. Nobody
+is asked about those, and each has a row such as `3-9  0 matches  no recipe has these ids`.
+
 A node's rules are in src/node.stet, src/coordinator.stet, src/search.stet and src/shelf.stet, and
 src/simulation.stet drives them. Two million recipes on 100 nodes take about 10 seconds and 800 MB,
 with 200 searches and 1,000 rebalancing steps. A search's cost grows with the square of the number
@@ -71,20 +74,22 @@ events in any order. No proof covers the network between the nodes. It's also on
 node hands each message, order and timer to the right rule, and sends on what that rule says.
 
 **Answers (1 to 3).** Proved:
-- A scenario's recipes are sorted by id and lie inside the collection. Each piece that a node starts
-  with has just the recipes of its range, and so does any piece that's cut from one. A node's pieces
-  stay that way, so long as the pieces that it's sent are right.
+- A scenario's recipes are sorted by id and lie inside the collection, and none has an id that's
+  called unused.
+- Each piece that a node starts with has just the recipes of its range, and so does any piece that's
+  cut from one. A node's pieces stay that way, so long as the pieces that it's sent are right.
 - A node with such pieces replies with the count and the best matches that one machine finds in the
   range. It replies with matches whenever one of its pieces has the whole range.
-- A search is for the whole collection, and for the tags and the number of matches that were asked.
+- A search is for the whole collection less its unused ids, which it never asks about, and for the
+  tags and the number of matches that were asked.
 - An answer uses at most one reply for each recipe. It names as missing exactly the ids that those
-  replies don't cover, and is complete only if there are none.
+  replies don't cover and that aren't unused, and is complete only if there are none.
 - If its replies are right in that way, a complete answer has one machine's count, recipes and
   order: most tags, then most likes, then lowest id. A partial one has those without the missing
   ids. The count is never too high.
 
 That requests, replies and pieces get from node to node unchanged, and to the right search, is only
-tested.
+tested. So is that every unused stretch is found, and that nodes are told the scenario's own.
 
 **Substitutes and deadlines (4 and 5).** Proved:
 - A plan divides its portion with no gap or overlap, asks each copy only about recipes that it's

@@ -35,6 +35,7 @@ pub fn Coordinator.start(
   // It searches the whole collection, for what was asked.
   claim @searches.get(id) is some(search)
     and search.ledger.collection == @cluster.collection
+    and search.ledger.unused == @cluster.unused
     and identical(search.query, query)
 
   claim @searches.get(id) is some(search)
@@ -46,9 +47,11 @@ pub fn Coordinator.start(
     )
 
   deadline = now + @cluster.timing.deadline
-  @searches[id] = Search(@cluster.collection, query, now, deadline)
+  started = Search(@cluster.collection, @cluster.unused, query, now, deadline)
+  portions = started.waiting.size
+  @searches[id] = started
   effects.push(:set_timer(deadline, :review_search(id)))
-  @assign(id, 0, [], now, edit effects)
+  for at in 0..portions { @assign(id, at, [], now, edit effects) }
 }
 
 pub fn Coordinator.accept(edit self, id: SearchId, take part: Part, edit effects: List<Effect>) {

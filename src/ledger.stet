@@ -2,7 +2,7 @@
 // repeat or overlap, this module keeps at most one for each recipe and works out what's missing.
 import ./piece { Matches }
 import ./ranking { Hit, is_ranked, merge, top }
-import ./span { Span }
+import ./span { Span, names }
 import ./one_machine { sums_up }
 
 part proofs/ledger
@@ -12,6 +12,7 @@ pub data Part { span: Span, node: Text, piece: Span, matches: Matches }
 
 pub type Ledger {
   pub readonly collection: Span,
+  pub readonly unused: List<Span>,
   pub readonly limit: Size,
   pub readonly parts: List<Part> = [],
 }
@@ -29,14 +30,14 @@ pub spec fn covers(parts: [Part], id: Int) -> Bool {
   any part in parts { part.span.has(id) }
 }
 
-pub spec fn names(gaps: [Span], id: Int) -> Bool {
-  any gap in gaps { gap.has(id) }
-}
+// Whether an answer is partial without a reply for this id.
+pub spec fn Ledger.needs(self, id: Int) -> Bool { @collection.has(id) and not names(@unused, id) }
 
-pub fn Ledger.new(collection: Span, limit: Size) -> Ledger {
+pub fn Ledger.new(collection: Span, limit: Size, unused: [Span] = []) -> Ledger {
   claim result.parts.is_empty() and result.collection == collection and result.limit == limit
+  claim result.unused == unused
 
-  Ledger { collection, limit }
+  Ledger { collection, unused: copy unused, limit }
 }
 
 // A count can't be taken apart, so a reply is of use only if it can replace the whole of each part
@@ -46,7 +47,7 @@ fn can_replace(span: Span, kept: Span) -> Bool { span.encloses(kept) and span !=
 // Returns whether the reply was kept.
 pub fn Ledger.record(edit self, take reply: Part) -> Bool {
   spec span = (old reply).span
-  claim @collection == old @collection and @limit == old @limit
+  claim @collection == old @collection and @unused == old @unused and @limit == old @limit
   claim every part in @parts { (old @parts).has(part) or part == old reply }
 
   // What was covered stays covered.
@@ -75,25 +76,15 @@ pub fn Ledger.record(edit self, take reply: Part) -> Bool {
   true
 }
 
-// Returns the portions of the collection that no part covers, in order.
+// Returns the portions of the collection that need a reply and have none, in order.
 pub fn Ledger.missing(self) -> List<Span> {
-  claim every id: Int {
-    names(result, id) == (@collection.has(id) and not covers(@parts, id))
+  claim every id: Int { names(result, id) == (@needs(id) and not covers(@parts, id)) }
+
+  claim every j in 0..result.size {
+    every i in 0..j { result[i].end < result[j].start }
   }
 
-  var gaps = List<Span>(), next = @collection.start
-  for at, part in @parts {
-    invariant next == if at == 0 { @collection.start } else { @parts[at - 1].span.end }
-    invariant every id: Int {
-      names(gaps, id) == (@collection.start <= id < next and not covers(@parts, id))
-    }
-
-    if next < part.span.start { gaps.push(Span { start: next, end: part.span.start }) }
-    next = part.span.end
-  }
-
-  if next < @collection.end { gaps.push(Span { start: next, end: @collection.end }) }
-  gaps
+  @collection.without(@parts.map(part => part.span) + @unused)
 }
 
 // Adds up the parts' counts, and merges their best hits.
@@ -119,7 +110,7 @@ spec fn best_of(parts: [Part], limit: Int) -> [Hit] {
 // right about its own span.
 pub spec fn has_true_parts(ledger: Ledger, everything: [Hit]) -> Bool {
   is_ranked(everything)
-    and (every hit in everything { ledger.collection.has(hit.id) })
+    and (every hit in everything { ledger.needs(hit.id) })
     and every part in ledger.parts {
       sums_up(part.matches, everything.filter(hit => part.span.has(hit.id)), ledger.limit)
     }
@@ -146,11 +137,11 @@ pub fn Ledger.answer(self) -> Answer {
 
   // It names exactly the recipes that no reply covers, and is partial if there are any.
   claim every id: Int {
-    names(result.missing, id) == (@collection.has(id) and not covers(@parts, id))
+    names(result.missing, id) == (@needs(id) and not covers(@parts, id))
   }
 
   claim result.is_complete()
-    == every id in @collection.start..@collection.end { covers(@parts, id) }
+    == every id in @collection.start..@collection.end { covers(@parts, id) or names(@unused, id) }
   claim every everything: [Hit] {
     if has_true_parts(self, everything) { is_one_machines(result, everything, @limit) }
   }

@@ -50,8 +50,10 @@ pub type Wait = Duration where it > 0s
 // A node waits `patience` for a reply before it tries again. A search may take `deadline` in all.
 pub data Timing { patience: Wait = 100ms, deadline: Wait = 1s }
 
-// What every node is told when it starts.
-pub data Cluster { nodes: List<Text>, collection: Span, timing: Timing }
+// What every node is told when it starts. `unused` has the stretches of the collection that are
+// between pieces and have no recipe.
+pub data Cluster { nodes: List<Text>, collection: Span, unused: List<Span> = [], timing: Timing }
+  where every stretch in unused { collection.start < stretch.start }
 
 pub fn Cluster.broadcast(self, message: Message, edit effects: List<Effect>) {
   for node in @nodes { effects.push(:send(node, message)) }

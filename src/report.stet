@@ -59,7 +59,7 @@ fn answer_lines(
   var lines: List<Text> = [heading(request), "  {verdict(answer, now - request.at)}"]
   lines += table_lines(rows, [:right, :right, :left, :right, :left])
   lines.push("  coverage of recipes {scenario.cluster.collection}:")
-  lines += table_lines(coverage_rows(outcome), [:right, :left, :left])
+  lines += table_lines(coverage_rows(outcome, scenario.cluster.unused), [:right, :left, :left])
   lines.push("")
   lines
 }
@@ -71,7 +71,7 @@ fn verdict(answer: Answer, took: Duration) -> Text {
   "PARTIAL after {took}: at least {matches}, missing recipes {missing}"
 }
 
-fn coverage_rows(outcome: Outcome) -> List<List<Text>> {
+fn coverage_rows(outcome: Outcome, unused: [Span]) -> List<List<Text>> {
   var rows = List<(Span, List<Text>)>()
   for part in outcome.answer.parts {
     matches = part.matches.count.with_noun("match", "matches")
@@ -80,6 +80,10 @@ fn coverage_rows(outcome: Outcome) -> List<List<Text>> {
 
   for gap in outcome.answer.missing {
     rows.push((gap, ["{gap}", "MISSING", why_missing(gap, outcome.silences)]))
+  }
+
+  for stretch in unused {
+    rows.push((stretch, ["{stretch}", "0 matches", "no recipe has these ids"]))
   }
 
   rows.sort_by(row => row.0.start)

@@ -1,14 +1,15 @@
 // One running search: the replies that it has, and the portions that it's still waiting for.
 //
-// A search begins as one portion, the whole collection, and portions are only ever divided. So
-// however late a reply comes, either the ledger can use all of it or it has nothing new.
+// A search's first portions are the collection less its unused ids, and portions are only ever
+// divided. So however late a reply comes, either the ledger can use all of it or it has nothing
+// new.
 import ./ledger { Ledger, Part, covers, has_true_parts, is_one_machines }
 import ./one_machine { is_right, ranks_all }
 import ./piece { Query, Recipe, is_in_id_order }
 import ./planner { Offer }
 import ./protocol { Outcome, Silence }
 import ./ranking { Hit }
-import ./span { Span }
+import ./span { Span, names }
 
 // The nodes that were late with a portion, each once, with the most recent last.
 pub type Tried = List<Text>
@@ -35,7 +36,7 @@ pub type Search {
   claim @ledger.limit == @query.limit
   // The waiting portions are exactly what the ledger lacks, and no recipe is in two of them.
   claim every id: Int {
-    awaits(@waiting, id) == (@ledger.collection.has(id) and not covers(@ledger.parts, id))
+    awaits(@waiting, id) == (@ledger.needs(id) and not covers(@ledger.parts, id))
   }
   claim are_apart(@waiting)
   // Any two requests are apart or nested, and none has just some of a waiting portion.
@@ -48,6 +49,10 @@ pub type Search {
     }
   }
   claim every request in @requests { @ledger.collection.encloses(request) }
+  // Nobody is asked about an unused id.
+  claim every request in @requests {
+    every id in request.start..request.end { not names(@ledger.unused, id) }
+  }
   claim every part in @ledger.parts { @requests.has(part.span) }
 
 pub spec fn awaits(portions: [Portion], id: Int) -> Bool {
@@ -65,13 +70,21 @@ pub spec fn Search.has_right_parts(self, catalog: [Frozen<Recipe>]) -> Bool {
   every part in @ledger.parts { is_right(part.matches, part.span, catalog, @query) }
 }
 
-pub fn Search.new(collection: Span, query: Query, now: Duration, deadline: Duration) -> Search {
+pub fn Search.new(
+  collection: Span,
+  unused: [Span],
+  query: Query,
+  now: Duration,
+  deadline: Duration,
+) -> Search {
   claim identical(result.query, query) and result.deadline == deadline
   claim result.ledger.collection == collection and result.ledger.parts.is_empty()
-  claim result.waiting.size == 1
+  claim result.ledger.unused == unused
+  claim names(unused, collection.start) or not result.waiting.is_empty()
 
-  whole = Portion { span: collection, asked: none, due: now, tried: [] }
-  Search { query, deadline, ledger: Ledger(collection, query.limit), waiting: [whole] }
+  ledger = Ledger(collection, query.limit, unused)
+  waiting = ledger.missing().map(span => Portion { span, asked: none, due: now, tried: [] })
+  Search { query, deadline, ledger, waiting }
 }
 
 // Returns the waiting portions that pass the test, each with its position.
@@ -180,7 +193,7 @@ pub fn Search.accept(edit self, take reply: Part) {
     silences: @silences,
   })
 
-  claim @ledger.collection == old @ledger.collection
+  claim @ledger.collection == old @ledger.collection and @ledger.unused == old @ledger.unused
 
   // No reply to a request is wasted, however late it is, and what was covered stays covered.
   claim every id: Int {
@@ -220,7 +233,7 @@ pub fn Search.outcome(self) -> Outcome {
 // less the recipes that it names as missing, and a complete answer is all of one machine's.
 pub proof fn answer_is_one_machines(search: Search, catalog: [Frozen<Recipe>]) {
   require is_in_id_order(catalog), search.has_right_parts(catalog)
-  require every recipe in catalog { search.ledger.collection.has(recipe.id) }
+  require every recipe in catalog { search.ledger.needs(recipe.id) }
 
   claim if one_machine.all_matches(catalog, search.query) returns everything
       and search.outcome() returns outcome {

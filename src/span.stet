@@ -14,6 +14,36 @@ pub spec fn Span.nests_with(self, other: Span) -> Bool {
   not @overlaps(other) or @encloses(other) or other.encloses(self)
 }
 
+pub spec fn names(spans: [Span], id: Int) -> Bool {
+  any span in spans { span.has(id) }
+}
+
+// Returns the stretches of this span that are in none of the others, in order.
+pub fn Span.without(self, others: [Span]) -> List<Span> {
+  claim every id: Int { names(result, id) == (@has(id) and not names(others, id)) }
+
+  // Each is as long as it can be, so no two even touch.
+  claim every j in 0..result.size {
+    every i in 0..j { result[i].end < result[j].start }
+  }
+
+  sorted = others.sorted_by(other => other.start)
+  var rest = List<Span>(), next = @start
+  for at, other in sorted {
+    invariant next >= @start and every i in 0..at { sorted[i].end <= next }
+    invariant every id: Int {
+      names(rest, id) == (@has(id) and id < next and not names(others, id))
+    }
+
+    end = min(other.start, @end)
+    if next < end { rest.push(Span { start: next, end }) }
+    next = max(next, other.end)
+  }
+
+  if next < @end { rest.push(Span { start: next, end: @end }) }
+  rest
+}
+
 // People read and write a span by its first and last ids.
 pub Span is Shown {
   fn text(self) -> Text { "{@start}-{@end - 1}" }
