@@ -151,6 +151,13 @@ test "bad input exits with 2" with scenarios {
   })
 }
 
+test "a search whose only tag is in a comment is refused" with scenarios {
+  with_tool(() => {
+    expect run_lunch("at 0s search via tokyo top 3 for # tofu")
+      == refusal("line 10: expected `search via NODE top N for TAG...`")
+  })
+}
+
 test "an order that can't be carried out is reported" with scenarios {
   script = """
     at 2s crash osaka
@@ -385,6 +392,40 @@ test "a stretch between pieces that has even one recipe is missing as a whole" w
         10-10  1 match  from piece 10-10 on b
 
     1 search: 0 complete, 1 partial, 0 unanswered
+
+    """
+  with_tool(() => {
+    expect run_command("-", input: input) == CommandResult { stdout }
+  })
+}
+
+test "a comment after a statement changes nothing, and a title or a tag may still have a #"
+    with scenarios {
+  input = """
+    nodes a b # two of them
+    recipe 1 | Soup # 2 | 50 | tofu # egg | or not
+    recipe 2 | Omelette | 40 | egg
+    recipe 3 | Salad | 20 | #vegan
+    piece 1-3 on b #
+    latency 5ms to 5ms # fixed
+    at 0s search via a top 3 for tofu #vegan # no egg
+    at 1s search via a top 3 for egg
+    """
+  stdout = """
+    search 1 at 0s via a for tofu #vegan
+      COMPLETE after 10ms: 2 matches
+        1.  #1  Soup # 2  50 likes  tofu
+        2.  #3  Salad     20 likes  #vegan
+      coverage of recipes 1-3:
+        1-3  2 matches  from piece 1-3 on b
+
+    search 2 at 1s via a for egg
+      COMPLETE after 10ms: 1 match
+        1.  #2  Omelette  40 likes  egg
+      coverage of recipes 1-3:
+        1-3  1 match  from piece 1-3 on b
+
+    2 searches: 2 complete, 0 partial, 0 unanswered
 
     """
   with_tool(() => {
