@@ -84,3 +84,66 @@ test unused_with {
   "5-5 7-18"            => "[6-6]"
   ""                    => "[]"
 }
+
+// What comes of a scenario that ends with this line.
+fn reading(line: Str) -> Text {
+  read = parse("nodes a b\nrecipe 1 | rice | 0 | rice\n{line}") catch e { return e.reason }
+  recipes = read.recipes.map(recipe => recipe.value)
+  "{read.cluster} {read.conditions} {recipes} {read.layout} {read.script}"
+}
+
+const statements: List<Text> = [
+  "nodes c #d",
+  "recipe 2 | Soup # 2 | 50 | tofu #vegan",
+  "piece 1-5 on a b",
+  "latency 1ms to 3ms",
+  "loss 5%",
+  "repeats 7%",
+  "patience 20ms",
+  "deadline 2s",
+  "at 1s search via a top 3 for tofu #vegan c# ＃ | egg",
+  "at 1s move 1-5 from a to b",
+  "at 1s copy 1-5 from a to b",
+  "at 1s split 1-5 on a at 3",
+  "at 1s drop 1-5 from a",
+  "at 1s rebalance every 1s until 2s",
+  "at 1s slow a by 1s",
+  "at 1s crash a",
+  "at 1s restart a",
+  "at 1s cut a from b",
+  "at 1s mend a to b",
+]
+
+test "with a comment after any word outside a title, a line is read as if it ended there" {
+  words = each(statements).words().list()
+  for size in 0..=words.size {
+    line = words[..size].join(" ")
+    if line.starts_with("recipe") and line.count("|") == 1 { continue }
+    for comment in [" #", " # a", "\t#\tegg | 5 | leek # b", "　#　卵"] {
+      expect reading(line + comment) == reading(line)
+    }
+  }
+}
+
+// The title and the tags of a recipe, or why it's refused.
+fn title_and_tags(line: Str) -> Text {
+  recipe = (parse(line) catch e { return e.reason }).recipes[0]
+  "{recipe.title}: {recipe.tags.join(" ")}"
+}
+
+test title_and_tags {
+  "recipe 1 | # | 0 | egg"                    => "#: egg"
+  "recipe 1 | Soup # 2 # | 0 | egg # leek"    => "Soup # 2 #: egg"
+  "recipe 1 | Soup | 0 | #vegan c# ## ＃ egg" => "Soup: #vegan c# ## # egg"
+  "recipe 1|Soup|0|# egg"                     => "Soup: "
+  "recipe 1|Soup|0|egg #|leek"                => "Soup: egg"
+  "recipe 1 # | Soup | 0 | egg"               => "expected `recipe ID | TITLE | LIKES | TAG...`"
+  "recipe 1 | Soup | 0 # | egg"               => "expected `recipe ID | TITLE | LIKES | TAG...`"
+  "recipe 1 | Soup | 0 | egg | # leek"        => "expected `recipe ID | TITLE | LIKES | TAG...`"
+}
+
+test "only an ASCII # that stands alone begins a comment, unless it begins the line" {
+  expect reading("#nodes c") == reading("") and reading("  #nodes c") == reading("")
+  scenario = parse("nodes a #b c# ## ＃ d #|e\nrecipe 1 | rice | 0 | rice")
+  expect scenario.cluster.nodes == ["a", "#b", "c#", "##", "＃", "d", "#|e"]
+}
