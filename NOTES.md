@@ -14,8 +14,6 @@
   Asking more would send more requests.
 - **Should `drop` refuse to lose recipes?** It doesn't check for other copies. A copy that's being
   moved doesn't count as one: if its new copy is dropped before the move is confirmed, both go.
-- **Should a comment be allowed after a statement?** We assume not, since a tag may begin with `#`.
-  So `for rice # no egg` also searches for `#`, `no` and `egg`.
 
 ## Rules that must always hold
 1. A complete answer has the same recipes, in the same order, as a search on one machine. So no id
@@ -57,6 +55,8 @@
 - The rebalancer copies a piece where moving it would leave a recipe short. It counts again when a
   move is confirmed, and if there are too few copies then, the sender keeps its piece, and `--trace`
   says so. A copy that's being moved isn't counted.
+- In a recipe, `|` ends a word as a space does, so `0 |# none` has a comment and no tags. A
+  full-width `＃` never begins a comment.
 - Tags ignore case and character width, but hiragana, katakana and kanji spellings are different.
 - A node's messages to itself are never lost, and are delayed only by `slow`.
 - Actions at the same time happen in the file's order. If a setting is given twice, the last counts.

@@ -28,7 +28,8 @@ It exits with 0 even if answers are partial, 1 if `--check` finds a wrong one, 2
 if output was lost.
 
 ## Scenarios
-A scenario has one statement on each line. Lines that begin with `#` are comments.
+A scenario has one statement on each line. Lines that begin with `#` are comments. So is the rest of
+a line after a `#` that stands alone as a word, except in a recipe's title. `#vegan` is still a tag.
 
 | Statement | Meaning |
 |-|-|

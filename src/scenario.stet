@@ -79,7 +79,8 @@ fn has_recipe(span: Span, recipes: [Frozen<Recipe>]) -> Bool {
 }
 
 fn Draft.read_line(edit self, line: Str) {
-  words = unicode.words(line)
+  all_words = unicode.words(line)
+  words = all_words[..comment_start(all_words) else all_words.size]
   if words.is_empty() or words[0].starts_with("#") { return }
   match words {
     ["nodes", _, ..] => for name in words[1..] {
@@ -106,8 +107,26 @@ fn Draft.read_line(edit self, line: Str) {
   }
 }
 
+// A tag may begin with #, so only one that stands alone begins a comment.
+fn comment_start(words: [Str]) -> Int? { words.find("#") }
+
+// Returns the words of each field, up to any comment. The second is the title, which can't begin
+// one.
+fn recipe_fields(line: Str) -> List<List<Str>> {
+  var fields = line.split('|').map(field => unicode.words(field))
+  for index in 0..fields.size {
+    if index != 1 and comment_start(fields[index]) is some(at) {
+      fields[index].truncate(at)
+      fields.truncate(index + 1)
+      break
+    }
+  }
+
+  fields
+}
+
 fn Draft.read_recipe(edit self, line: Str) {
-  fields = line.split('|').map(field => unicode.words(field))
+  fields = recipe_fields(line)
   [["recipe", number], title, [likes], tags] = fields else fail misworded("recipe", line_forms)
   id = read_id(number)
   if @recipes.has(id) { fail Invalid { reason: "there's already a recipe {id}" } }
