@@ -27,6 +27,7 @@
 7. Rebalancing alone never leaves a recipe on fewer nodes than it started on. A node counts once,
    even if it's down or has the recipe in two pieces. If scripted orders leave a recipe short,
    rebalancing takes away no more.
+8. `--check` exits with 1 if any answer is wrong.
 
 ## Other rules that a user would notice
 - A copy that has been late with a portion gets its next turn only after every other known copy has

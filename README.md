@@ -132,4 +132,5 @@ simulated network, and printing. Random storms mix faults, scripted orders, reba
 different patiences and deadlines. They compare each answer with one machine and with the replies
 that came by the deadline, and read the printed verdicts and coverage back from the real command.
 Other random runs check each request of one search against peers whose pieces keep changing.
-No test makes `--check` exit with 1, since that takes a wrong answer.
+Since no scenario gives a wrong answer, tests spoil one inside the real command, to see `--check`
+exit with 1.

@@ -5,7 +5,7 @@ import printf
 import system
 import ./report
 import ./scenario { Scenario }
-import ./simulation { Simulation }
+import ./simulation { Observation, Simulation }
 import ./tally { Tally }
 
 // Runs recipe searches on simulated nodes, while their index pieces move.
@@ -18,6 +18,20 @@ data Options {
 
 Options is cli.Cli { file as "FILE", seed as "--seed N" }
 
+// All that's seen in a run passes through here before it's checked or printed. No scenario gives a
+// wrong answer, so this is where a test spoils one.
+port Witness {
+  relay(take seen: Observation) -> Observation
+}
+
+type Faithful {}
+
+Faithful is Witness {
+  fn relay(self, take seen: Observation) -> Observation { seen }
+}
+
+default Witness = Faithful {}
+
 fn read_scenario(file: cli.FileOrDash) -> Scenario {
   contents = io.reader_or_stdin(file.path()).read_all()
   text = contents.utf8() else fail scenario.Invalid { reason: "the scenario isn't UTF-8" }
@@ -27,7 +41,8 @@ fn read_scenario(file: cli.FileOrDash) -> Scenario {
 fn run(scenario: Scenario, options: Options, edit tally: Tally, print: fn([u8]) fails io.Error) {
   var simulation = Simulation(scenario, options.seed)
   while simulation.step() is some(observations) {
-    for seen in observations {
+    for observation in take observations {
+      seen = Witness.relay(observation)
       tally.add(seen, scenario.recipes)
       for line in report.describe(seen, simulation.now, scenario, options.trace) {
         print("{printf.replace_control_chars(line)}\n")

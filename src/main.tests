@@ -1,7 +1,10 @@
 // These tests run the real main on a simulated machine.
 import server/scenarios { CommandResult, run_command }
+import ./ledger { Ledger }
 import ./one_machine
 import ./printout { PrintedAnswer }
+import ./protocol { Outcome }
+import ./samples { ids }
 import ./storms { Ending }
 
 const lunch = """
@@ -441,6 +444,53 @@ test "the examples' answers agree with one machine" with scenarios {
       run = run_command("- --check", input: text)
       expect run.exit_code == 0 and run.stdout.contains("Every answer agrees with one machine")
     }
+  })
+}
+
+type Flaw = miscounted | match_left_out | out_of_order
+
+// Spoils the answer to one search, by way of its first part.
+type Spoiler { search: Int, flaw: Flaw }
+
+Spoiler is Witness {
+  fn relay(self, take seen: Observation) -> Observation {
+    :answered(request, outcome) = seen else return seen
+    if request.id != @search { return seen }
+
+    var parts = copy outcome.answer.parts
+    edit matches = parts[0].matches
+    match @flaw {
+      :miscounted => matches.count += 1
+      :match_left_out => _ = matches.best.remove(0)
+      :out_of_order => matches.best.reverse()
+    }
+
+    var ledger = Ledger(ids(1, 4), request.query.limit)
+    for part in parts { _ = ledger.record(part) }
+    :answered(request, Outcome { ..outcome, answer: ledger.answer() })
+  }
+}
+
+// After lunch's search come a complete one and a partial one, which match both of recipes 1 and 2.
+const more_searches = """
+  at 2s search via tokyo top 3 for 卵 豆腐
+  at 3s crash osaka
+  at 3s search via tokyo top 3 for 卵 豆腐
+  """
+
+fn with_spoiled_tool(spoiler: Spoiler, scene: fn()) {
+  scenarios.run(() => with Witness = spoiler { main() }, autostart: false, scene)
+}
+
+test "--check exits with 1 if any answer is wrong, and names it" with scenarios {
+  search = each(2, 3)
+  with_spoiled_tool(Spoiler { search, flaw: each(Flaw.all) }, () => {
+    checked = run_lunch(more_searches, "--check")
+    expect checked.exit_code == 1 and checked.stderr == ""
+    expect checked.stdout.lines().last()
+      == "WRONG: these searches disagree with one machine: [{search}]"
+    expect run_lunch(more_searches).exit_code == 0
+    expect run_lunch("", "--check").exit_code == 0
   })
 }
 
