@@ -494,6 +494,29 @@ test "--check exits with 1 if any answer is wrong, and names it" with scenarios 
   })
 }
 
+type FullDisk {}
+
+FullDisk is Stdout {
+  forward write, write_unbuffered
+
+  fn flush(self) -> Stdout.flush { :failed(:full) }
+}
+
+test "output that's lost to a full disk exits with 3, unless a wrong answer was found"
+    with scenarios {
+  spoiler = Spoiler { search: 1, flaw: :miscounted }
+  scenarios.run(
+    () => with Witness = spoiler, Stdout = FullDisk {} { main() },
+    autostart: false,
+    () => {
+      (options, exit_code) = each(("", 3), ("--check", 1))
+      run = run_lunch("", options)
+      expect run.stderr.starts_with("shardsearch: the output is incomplete")
+      expect run.exit_code == exit_code
+    },
+  )
+}
+
 // Rules 1 to 3, from what's printed alone.
 fn expect_true_printout(printed: PrintedAnswer, ending: Ending, site: Scenario) {
   (verdict, query) = (printed.verdict, ending.request.query)
