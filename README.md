@@ -25,7 +25,8 @@ with a search on one machine. Here the same site loses messages and is being reb
       tmp/shardsearch - --seed 7 --check
 
 It exits with 0 even if answers are partial, 1 if `--check` finds a wrong one, 2 for bad input and 3
-if output was lost.
+if output was lost with no wrong answer found. A closed pipe, as with `| head`, ends it at once with
+141.
 
 ## Scenarios
 A scenario has one statement on each line. Lines that begin with `#` are comments. So is the rest of

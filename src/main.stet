@@ -67,10 +67,10 @@ fn main() -> u8 {
     }
   }
 
-  var tally = Tally { is_checking: options.check }
+  var tally = Tally { is_checking: options.check }, exit_code: u8 = 0
   io.with_stdout(print => run(loaded, options, edit tally, print)) catch e {
-    return report_error(3, "the output is incomplete: {e}")
+    exit_code = report_error(3, "the output is incomplete: {e}")
   }
 
-  if tally.wrong.is_empty() { 0 } else { 1 }
+  if tally.wrong.is_empty() { exit_code } else { 1 }
 }
