@@ -1,19 +1,7 @@
 # Notes
 
 ## Open questions about the spec
-- **What is a best match?** The spec doesn't say. A recipe matches if it has any of the search's
-  tags. More of those tags come first, then more likes, then the lower id. Nothing in that order
-  depends on which piece a recipe is in, which is what lets pieces be merged exactly.
-- **Can recipes change during a run?** We assume not. Pieces move, but two copies never disagree
-  about a recipe. Edits would need versions on the pieces.
-- **What is a portion?** A range of recipe ids. The collection is the range from the lowest id to
-  the highest. A coordinator can't see into a range that nobody answered for, so that answer is
-  partial even if the range happens to hold no match.
-- **Should a search ask several copies at once?** It asks one for each `patience`. So with more dead
-  copies than fit in the deadline, a live one may never be asked.
-  Asking more would send more requests.
-- **Should `drop` refuse to lose recipes?** It doesn't check for other copies. A copy that's being
-  moved doesn't count as one: if its new copy is dropped before the move is confirmed, both go.
+None.
 
 ## Rules that must always hold
 1. A complete answer has the same recipes, in the same order, as a search on one machine. So no id
@@ -30,6 +18,14 @@
 8. `--check` exits with 1 if any answer is wrong.
 
 ## Other rules that a user would notice
+- A recipe matches if it has any of the search's tags. A best match has the most of them, then the
+  most likes, then the lowest id.
+- A portion is a range of ids, and the collection runs from the lowest id to the highest. An answer
+  that lacks a portion is partial even if that happens to hold no match.
+- Recipes don't change during a run.
+- A search asks one copy of a portion per `patience`.
+- `drop` stands for a lost disk, so it may lose the last copy. A copy that's being moved doesn't
+  count as one: if a scripted move's new copy is dropped before it's confirmed, both go.
 - A copy that has been late with a portion gets its next turn only after every other known copy has
   had one since, one `patience` apart.
 - A missing range says `no reply from` each node that left a request about any of it unanswered,

@@ -53,6 +53,12 @@ a line after a `#` that stands alone as a word, except in a recipe's title. `#ve
 | `crash osaka`, `restart osaka` | Takes a node down, and brings it back |
 | `cut tokyo from osaka`, `mend tokyo to osaka` | Breaks a link both ways, and restores it |
 
+Two limits are worth knowing:
+- A search asks one copy of a portion per `patience`. So with more dead copies than fit in the
+  deadline, a live one may never be asked, and the answer is partial.
+- `drop` stands for a lost disk, so it may lose the last copy of a recipe. Scripted orders are obeyed
+  even if they cost a copy. Rebalancing then takes away no more, but needn't repair it.
+
 ## How it works
 A request names a range of ids, and a node answers for just that range from any piece that has all
 of it. So an old, large piece can stand in for a small one, and several small ones for a large one.
