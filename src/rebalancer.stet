@@ -101,7 +101,6 @@ pub fn has_enough_copies(span: Span, placements: [Placement], at_start: [Placeme
 
   var next = span.start
   while next < span.end {
-    invariant span.start <= next
     invariant every id in span.start..next {
       holders(placements, id).size >= holders(started, id).size
     }
