@@ -56,8 +56,8 @@ a line after a `#` that stands alone as a word, except in a recipe's title. `#ve
 Two limits are worth knowing:
 - A search asks one copy of a portion per `patience`. So with more dead copies than fit in the
   deadline, a live one may never be asked, and the answer is partial.
-- `drop` stands for a lost disk, so it may lose the last copy of a recipe. Scripted orders are obeyed
-  even if they cost a copy. Rebalancing then takes away no more, but needn't repair it.
+- `drop` stands for a lost disk, so it may lose the last copy of a recipe. Scripted orders are
+  obeyed even if they cost a copy. Rebalancing then takes away no more, but needn't repair it.
 
 ## How it works
 A request names a range of ids, and a node answers for just that range from any piece that has all
@@ -71,7 +71,7 @@ Every node is told which stretches of ids lie between the starting pieces and ha
 is asked about those, and each has a row such as `3-9  0 matches  no recipe has these ids`.
 
 A node's rules are in src/node.stet, src/coordinator.stet, src/search.stet and src/shelf.stet, and
-src/simulation.stet drives them. Two million recipes on 100 nodes take about 10 seconds and 800 MB,
+src/simulation.stet drives them. Two million recipes on 100 nodes take about 10 seconds and 900 MB,
 with 200 searches and 1,000 rebalancing steps. A search's cost grows with the square of the number
 of pieces, and is 2 to 7 seconds at 20,000, or over 20 if it lists a million matches. Memory grows
 with the square of the number of nodes, and is about 1 GB at 2,000.
