@@ -77,9 +77,10 @@ of pieces, and is 2 to 7 seconds at 20,000, or over 20 if it lists a million mat
 with the square of the number of nodes, and is about 1 GB at 2,000.
 
 ## What's proved, and what's tested
-The numbers are those of the rules in NOTES.md. Each proof is about one of a node's rules, for any
-events in any order. No proof covers the network between the nodes. It's also only tested that a
-node hands each message, order and timer to the right rule, and sends on what that rule says.
+The numbers are those of the rules in NOTES.md. Each proof is about one rule of a node or of the
+rebalancer, for any events in any order. No proof covers the network between the nodes. It's also
+only tested that a node hands each message, order and timer to the right rule, and sends on what
+that rule says.
 
 **Answers (1 to 3).** Proved:
 - A scenario's recipes are sorted by id and lie inside the collection, and none has an id that's
