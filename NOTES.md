@@ -4,30 +4,55 @@
 None.
 
 ## Rules that must always hold
-1. A complete answer has the same recipes, in the same order, as a search on one machine. So no id
-   that has a recipe is ever passed over as unused.
+1. A complete answer has the same recipes, in the same order, as a search on one machine would
+   have given when the search began. So no id that has a recipe is ever passed over as unused, and
+   no answer mixes two moments, in its counts, order, titles, likes or tags.
 2. No recipe is counted or listed twice, however pieces overlap and replies repeat or come late.
 3. An answer that lacks any portion is marked partial, names exactly what it lacks, and is right
-   about all the rest.
-4. When a piece is slow or gone, only its portion is asked for again.
+   about all the rest, as it stood when the search began.
+4. When a piece is slow, gone or behind, only its portion is asked for again.
 5. A search ends by its deadline, and is complete if a copy of each portion answered by then.
-6. Moving or splitting pieces never loses a recipe, whatever the network does.
+6. Moving, copying or splitting pieces never loses a recipe or a change, and never brings back a
+   withdrawn recipe, whatever the network does.
 7. Rebalancing alone never leaves a recipe on fewer nodes than it started on. A node counts once,
    even if it's down or has the recipe in two pieces. If scripted orders leave a recipe short,
    rebalancing takes away no more.
 8. `--check` exits with 1 if any answer is wrong.
+9. A node that lacks any change made before a search began sends it no matches until it has caught
+   up. A node that lacks none answers at once, wherever its piece came from.
+10. Every run ends, even if a node never catches up.
+11. The catalog's messages take no random numbers from the nodes' own. So a seed's answers don't
+    depend on the catalog unless recipes change.
 
 ## Other rules that a user would notice
 - A recipe matches if it has any of the search's tags. A best match has the most of them, then the
   most likes, then the lowest id.
-- A portion is a range of ids, and the collection runs from the lowest id to the highest. An answer
-  that lacks a portion is partial even if that happens to hold no match.
-- Recipes don't change during a run.
+- A portion is a range of ids. A search's collection runs from the lowest id that has had a recipe
+  by its start to the highest, withdrawn or not. An answer that lacks a portion is partial even if
+  that happens to hold no match.
+- A recipe that's in no starting piece can be withdrawn, but not replaced or posted again. A
+  scenario needs a `recipe` line, even if it posts some.
+- `slow` delays what a node sends to the catalog too. Nothing cuts a node off from the catalog, and
+  a node named `catalog` is an ordinary node.
+- A request that finds a node behind makes it ask the catalog, even if it doesn't hold the range.
+  The catalog replies with one message that has every change from the first that the node lacks, or
+  with nothing if there's none. If either is lost, the node waits for another request or restart.
+- A node that catches up answers each range of a search once, however often it was asked. It sends
+  nothing if no one piece has all of that range any more. A crash makes it forget what it was asked.
+- When a node says that it's behind, the copies that are asked at once may be ones that were late.
+  If there are none, the next is asked one `patience` after the last request, even if a new copy
+  turns up sooner, unless the node loses the piece. Copies that are behind take turns with those
+  that were late.
+- Among other nodes' copies that lateness ranks equally, a search prefers those on nodes that
+  haven't told it that they're behind.
+- A node that said that it was behind is late if it ignores a later request. It's named under
+  `behind on` even if it has since gone down or lost the piece. Each missing range is judged by
+  itself, so a node may be `behind on` one row and under `no reply from` on another.
 - A search asks one copy of a portion per `patience`.
 - `drop` stands for a lost disk, so it may lose the last copy. A copy that's being moved doesn't
   count as one: if a scripted move's new copy is dropped before it's confirmed, both go.
 - A copy that has been late with a portion gets its next turn only after every other known copy has
-  had one since, one `patience` apart.
+  had one since, one `patience` apart, or when a node says that it's behind.
 - A missing range says `no reply from` each node that left a request about any of it unanswered,
   even if the rest of the range has no copy. A node that says that it lacks what it was asked for
   has answered. With nobody to name, it says `no copy was found`.
@@ -38,7 +63,7 @@ None.
 - A coordinator always knows what its own node holds, even if that's slow or has just restarted.
 - A reply that arrives exactly at the `deadline`, or as the `patience` runs out, is in time.
 - A stretch of ids between starting pieces, in none of them and with no recipe, is unused: it's
-  never asked for, waited for or named as missing. A stretch that holds even one recipe is missing
+  never asked for, waited for or named as missing. A stretch that has had even one recipe is missing
   as a whole. An id inside a piece needs a reply, whether or not a recipe has it.
 - A partial answer is given only at the deadline, since a missing piece may still turn up.
 - A crash ends the searches that the node was coordinating, and nobody takes them over. Its pieces
