@@ -30,7 +30,7 @@ fn Bench.hear(edit self, node: Str, version: Int, pieces: List<Span>, now: Durat
 }
 
 fn Bench.reply(edit self, node: Str, span: Span) {
-  matches = Piece(span, twelve_recipes()).search(span, query_for(["egg"], 3))
+  matches = Piece(span, twelve_recipes()).search(span, query_for(["egg"], 3), [])
   @coordinator.accept(0, Part { span, node, piece: span, matches }, edit @effects)
 }
 

@@ -3,7 +3,7 @@ import ./piece { Piece }
 import ./samples { SmallSpan, ids, query_for, twelve_recipes }
 
 fn reply_for(span: Span) -> Part {
-  matches = Piece(span, twelve_recipes()).search(span, query_for(["egg"], 3))
+  matches = Piece(span, twelve_recipes()).search(span, query_for(["egg"], 3), [])
   Part { span, node: "osaka", piece: span, matches }
 }
 

@@ -1,8 +1,25 @@
 // A search on one machine, which is what the nodes' answers are checked against. It reads every
 // recipe, and on purpose shares no logic with the index, the ranking or the merge.
-import ./piece { Matches, Query, Recipe, is_in_id_order }
+import ./piece { Change, Matches, Query, Recipe, is_in_id_order }
 import ./ranking { Hit, is_ranked }
 import ./span { Span }
+
+// The recipes as they stand once the changes have been made, one after another.
+pub spec fn revised(originals: [Frozen<Recipe>], changes: [Change]) -> [Frozen<Recipe>] {
+  last = changes.last() else return originals
+  others = revised(originals, changes[..changes.size - 1]).filter(recipe => recipe.id != last.id)
+  if last.recipe is some(posted) { others + [posted] } else { others }
+}
+
+// Returns the recipes as they stand after the changes, in no special order.
+pub fn recipes_after(originals: [Frozen<Recipe>], changes: [Change]) -> List<Frozen<Recipe>> {
+  var recipes = List<Frozen<Recipe>>(), changed = Set<Int>()
+  for change in reverse changes {
+    if changed.add(change.id) and change.recipe is some(posted) { recipes.push(posted) }
+  }
+
+  originals.filter(recipe => not changed.has(recipe.id)) + recipes
+}
 
 // How many of the query's tags the recipe has.
 pub spec fn tags_matched(recipe: Frozen<Recipe>, query: Query) -> Int {

@@ -1,6 +1,9 @@
 // One piece of the ingredient index: the recipes of a span, and which of them have each tag.
+//
+// A piece has the recipes as they were when the run began, and is searched together with the
+// changes since. So it's never out of date itself, wherever it has been.
 import unicode
-import ./one_machine { is_match, is_right, ranks_all, tags_matched }
+import ./one_machine { is_match, is_right, ranks_all, revised, tags_matched }
 import ./ranking { Hit, RecipeId, is_ranked, ranks_before }
 import ./span { Span }
 
@@ -8,6 +11,9 @@ part proofs/piece
 
 // Tags here and in a Query have been through `tag_of`.
 pub data Recipe { id: RecipeId, title: Text, likes: Int, tags: List<Text> }
+
+// From now on the id has this recipe, or none if it's withdrawn.
+pub data Change { id: RecipeId, recipe: Frozen<Recipe>? } where (recipe?.id else id) == id
 
 // Asks for the best `limit` of the recipes that have any of these tags.
 pub data Query { tags: Set<Text>, limit: Size }
@@ -102,14 +108,14 @@ pub fn Piece.cut(self, span: Span) -> Piece {
 }
 
 // Searches only `span`, so that a large piece can stand in for a small one without counting the
-// recipes that other pieces answer for.
-pub fn Piece.search(self, span: Span, query: Query) -> Matches {
+// recipes that other pieces answer for. It finds them as they stand after the changes.
+pub fn Piece.search(self, span: Span, query: Query, changes: [Change]) -> Matches {
   require @span.encloses(span)
-  claim every catalog: [Frozen<Recipe>] {
-    if @is_from(catalog) { is_right(result, span, catalog, query) }
+  claim every originals: [Frozen<Recipe>] {
+    if @is_from(originals) { is_right(result, span, revised(originals, changes), query) }
   }
 
-  var hits = @hits(span, query)
+  var hits = @revised_hits(span, query, changes)
   hits.sort_with((a, b) => ranks_before(a, b))
   prove every catalog: [Frozen<Recipe>] {
     every everything: [Hit] {
@@ -124,7 +130,33 @@ pub fn Piece.search(self, span: Span, query: Query) -> Matches {
   Matches { count: hits.size, best: copy hits.first_items(query.limit) }
 }
 
-// Returns the span's matches, in the order of their ids.
+// The index answers for the recipes that never changed, and the rest are read one by one.
+fn Piece.revised_hits(self, span: Span, query: Query, changes: [Change]) -> List<Hit> {
+  latest = latest_changes(span, changes)
+  var hits = @hits(span, query)
+  hits.retain(hit => not latest.has(hit.id))
+  for _, change in latest {
+    recipe = change.recipe else continue
+    matched = query.tags.count(tag => recipe.tags.has(tag))
+    if matched > 0 {
+      hits.push(Hit { id: recipe.id, matched, likes: recipe.likes })
+    }
+  }
+
+  hits
+}
+
+// Returns the last change to each of the span's ids that has had any.
+fn latest_changes(span: Span, changes: [Change]) -> Map<Int, Change> {
+  var latest = Map<Int, Change>()
+  for change in changes {
+    if span.has(change.id) { latest[change.id] = change }
+  }
+
+  latest
+}
+
+// Returns the span's matches before any change, in the order of their ids.
 fn Piece.hits(self, span: Span, query: Query) -> List<Hit> {
   claim every hit: Hit {
     result.has(hit) == (span.has(hit.id) and is_match(hit, @recipes, query))

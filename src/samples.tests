@@ -1,5 +1,6 @@
 // Small values that several modules' tests build on.
-import ./piece { Query, Recipe }
+import ./piece { Change, Query, Recipe }
+import ./ranking { RecipeId }
 import ./span { Span }
 
 // The ids from `first` to `last`, as a scenario writes them.
@@ -21,3 +22,9 @@ pub fn twelve_recipes() -> List<Frozen<Recipe>> {
 }
 
 pub fn query_for(tags: List<Text>, limit: Size) -> Query { Query { tags: Set.of(tags), limit } }
+
+pub fn posting(id: RecipeId, likes: Int, tags: List<Text>) -> Change {
+  Change { id, recipe: Frozen.of(Recipe { id, title: "new dish {id}", likes, tags }) }
+}
+
+pub fn withdrawal(id: RecipeId) -> Change { Change { id, recipe: none } }

@@ -109,7 +109,12 @@ pub fn Shelf.reply(self, search: SearchId, span: Span, query: Query) -> Message 
   }
 
   piece = @piece_enclosing(span) else return :gone(search, span, @inventory())
-  :found(search, Part { span, node: @node, piece: piece.span, matches: piece.search(span, query) })
+  :found(search, Part {
+    span,
+    node: @node,
+    piece: piece.span,
+    matches: piece.search(span, query, []),
+  })
 }
 
 pub fn Shelf.obey(edit self, order: Order, now: Duration, edit effects: List<Effect>) {

@@ -8,7 +8,7 @@ import ./span { Span }
 // An answer from a node that says that it searched `claimed`, but really searched `searched`.
 fn answered(id: SearchId, claimed: Span, searched: Span) -> Observation {
   query = query_for(["egg"], 3)
-  matches = Piece(searched, twelve_recipes()).search(searched, query)
+  matches = Piece(searched, twelve_recipes()).search(searched, query, [])
   var ledger = Ledger(ids(1, 12), 3)
   _ = ledger.record(Part { span: claimed, node: "a", piece: claimed, matches })
   :answered(
