@@ -2,7 +2,7 @@
 import ./directory { Directory, Inventory }
 import ./ledger { Part, covers }
 import ./piece { Query }
-import ./protocol { Cluster, Effect, SearchId }
+import ./protocol { Cluster, Effect, Scope, SearchId }
 import ./search { Search, Tried }
 import ./span { Span }
 
@@ -29,13 +29,14 @@ pub fn Coordinator.start(
   edit self,
   id: SearchId,
   query: Query,
+  scope: Scope,
   now: Duration,
   edit effects: List<Effect>,
 ) {
   // It searches the whole collection, for what was asked.
   claim @searches.get(id) is some(search)
-    and search.ledger.collection == @cluster.collection
-    and search.ledger.unused == @cluster.unused
+    and search.ledger.collection == scope.collection
+    and search.ledger.unused == scope.unused
     and identical(search.query, query)
 
   claim @searches.get(id) is some(search)
@@ -47,7 +48,7 @@ pub fn Coordinator.start(
     )
 
   deadline = now + @cluster.timing.deadline
-  started = Search(@cluster.collection, @cluster.unused, query, now, deadline)
+  started = Search(scope, query, now, deadline)
   portions = started.waiting.size
   @searches[id] = started
   effects.push(:set_timer(deadline, :review_search(id)))

@@ -21,7 +21,8 @@ fn searching() -> Bench {
   bench.hear("left", 1, [ids(1, 4)], 0s)
   bench.hear("right", 1, [ids(5, 8)], 0s)
   bench.hear("last", 1, [ids(9, 12)], 0s)
-  bench.coordinator.start(0, query_for(["egg"], 3), 0s, edit bench.effects)
+  scope = Scope { collection: ids(1, 12) }
+  bench.coordinator.start(0, query_for(["egg"], 3), scope, 0s, edit bench.effects)
   bench
 }
 

@@ -1,11 +1,11 @@
 // One search node. Every node both holds pieces and can coordinate a search.
 import ./coordinator { Coordinator }
 import ./piece { Query, Recipe }
-import ./protocol { Cluster, Effect, Message, Order, SearchId, Timer }
+import ./protocol { Cluster, Effect, Message, Order, Scope, SearchId, Timer }
 import ./shelf { Shelf }
 
 pub type Event =
-  | search(SearchId, Query)
+  | search(SearchId, Query, Scope)
   | message(from: Text, message: Message)
   | order(Order)
   | keep(handoff: Int)  // Whoever ordered that move now wants the piece to stay here too.
@@ -41,7 +41,7 @@ pub fn Node.handle(edit self, take event: Event, now: Duration) -> List<Effect> 
   var effects = List<Effect>()
   version = @shelf.version
   match take event {
-    :search(id, query) => @coordinator.start(id, query, now, edit effects)
+    :search(id, query, scope) => @coordinator.start(id, query, scope, now, edit effects)
     :message(from, message) => @receive(from, message, now, edit effects)
     :timer(:review_search(id)) => @coordinator.review(id, now, edit effects)
     :timer(:review_handoff(id)) => @shelf.review(id, now, edit effects)

@@ -29,7 +29,7 @@ test "a node that can't answer from one piece says what it holds now" {
 
 test "a restart forgets the node's searches, and keeps its pieces" {
   var node = node_a()
-  _ = node.handle(:search(0, query_for(["egg"], 3)), 0s)
+  _ = node.handle(:search(0, query_for(["egg"], 3), Scope { collection: ids(1, 12) }), 0s)
   expect node.handle(:restart, 1ms).all(effect => effect is :send(_, :what_do_you_hold))
   expect node.handle(:timer(:review_search(0)), 1s).is_empty()
   expect node.shelf.inventory().pieces.size == 2

@@ -50,10 +50,13 @@ pub type Wait = Duration where it > 0s
 // A node waits `patience` for a reply before it tries again. A search may take `deadline` in all.
 pub data Timing { patience: Wait = 100ms, deadline: Wait = 1s }
 
-// What every node is told when it starts. `unused` has the stretches of the collection that are
-// between pieces and have no recipe.
-pub data Cluster { nodes: List<Text>, collection: Span, unused: List<Span> = [], timing: Timing }
+// What a search is about, which is settled when it begins. `unused` has the stretches of the
+// collection that are between pieces and have never had a recipe.
+pub data Scope { collection: Span, unused: List<Span> = [] }
   where every stretch in unused { collection.start < stretch.start }
+
+// The site as it is when the run begins.
+pub data Cluster { nodes: List<Text>, collection: Span, timing: Timing }
 
 pub fn Cluster.broadcast(self, message: Message, edit effects: List<Effect>) {
   for node in @nodes { effects.push(:send(node, message)) }

@@ -58,8 +58,8 @@ fn answer_lines(
 
   var lines: List<Text> = [heading(request), "  {verdict(answer, now - request.at)}"]
   lines += table_lines(rows, [:right, :right, :left, :right, :left])
-  lines.push("  coverage of recipes {scenario.cluster.collection}:")
-  lines += table_lines(coverage_rows(outcome, scenario.cluster.unused), [:right, :left, :left])
+  lines.push("  coverage of recipes {request.scope.collection}:")
+  lines += table_lines(coverage_rows(outcome, request.scope.unused), [:right, :left, :left])
   lines.push("")
   lines
 }

@@ -6,7 +6,7 @@ import ./network { Conditions, Delay, Percent }
 import ./piece { Query, Recipe, is_in_id_order, tag_of }
 import ./protocol { Cluster, Order, Timing, Wait }
 import ./ranking { RecipeId }
-import ./span { Span, names }
+import ./span { Span }
 
 pub type Scenario {
   pub readonly cluster: Cluster,
@@ -16,9 +16,7 @@ pub type Scenario {
   pub readonly script: List<Cue>,
 }
   claim is_in_id_order(@recipes)
-  // So an answer that covers the collection leaves no recipe out.
   claim every recipe in @recipes { @cluster.collection.has(recipe.id) }
-  claim every recipe in @recipes { not names(@cluster.unused, recipe.id) }
 
 pub data Cue { at: Duration, action: Action }
 
@@ -54,28 +52,8 @@ pub fn parse(text: Str) -> Scenario {
   recipes = by_id.values().sorted_by(recipe => recipe.id)
   if recipes.is_empty() { fail Invalid { reason: "there are no recipes" } }
   collection = Span { start: recipes[0].id, end: recipes[recipes.size - 1].id + 1 }
-  unused = unused_stretches(collection, layout.values().flat_map(pieces => pieces), recipes)
-  cluster = Cluster { nodes: layout.keys(), collection, unused, timing }
+  cluster = Cluster { nodes: layout.keys(), collection, timing }
   Scenario { cluster, conditions, recipes, layout, script }
-}
-
-// Returns the stretches of the collection that are in no piece, and have no recipe.
-fn unused_stretches(collection: Span, pieces: [Span], recipes: [Frozen<Recipe>]) -> List<Span> {
-  proved require is_in_id_order(recipes)
-  claim every recipe in recipes { not names(result, recipe.id) }
-  claim every id: Int {
-    if names(result, id) { collection.has(id) and not names(pieces, id) }
-  }
-
-  collection.without(pieces).filter(stretch => not has_recipe(stretch, recipes))
-}
-
-fn has_recipe(span: Span, recipes: [Frozen<Recipe>]) -> Bool {
-  proved require is_in_id_order(recipes)
-  claim result == any recipe in recipes { span.has(recipe.id) }
-
-  first = recipes.partition_point(recipe => recipe.id < span.start)
-  first < recipes.size and recipes[first].id < span.end
 }
 
 fn Draft.read_line(edit self, line: Str) {

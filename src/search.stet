@@ -7,7 +7,7 @@ import ./ledger { Ledger, Part, covers, has_true_parts, is_one_machines }
 import ./one_machine { is_right, ranks_all }
 import ./piece { Query, Recipe, is_in_id_order }
 import ./planner { Offer }
-import ./protocol { Outcome, Silence }
+import ./protocol { Outcome, Scope, Silence }
 import ./ranking { Hit }
 import ./span { Span, names }
 
@@ -70,19 +70,13 @@ pub spec fn Search.has_right_parts(self, catalog: [Frozen<Recipe>]) -> Bool {
   every part in @ledger.parts { is_right(part.matches, part.span, catalog, @query) }
 }
 
-pub fn Search.new(
-  collection: Span,
-  unused: [Span],
-  query: Query,
-  now: Duration,
-  deadline: Duration,
-) -> Search {
+pub fn Search.new(scope: Scope, query: Query, now: Duration, deadline: Duration) -> Search {
   claim identical(result.query, query) and result.deadline == deadline
-  claim result.ledger.collection == collection and result.ledger.parts.is_empty()
-  claim result.ledger.unused == unused
-  claim names(unused, collection.start) or not result.waiting.is_empty()
+  claim result.ledger.collection == scope.collection and result.ledger.parts.is_empty()
+  claim result.ledger.unused == scope.unused
+  claim names(scope.unused, scope.collection.start) or not result.waiting.is_empty()
 
-  ledger = Ledger(collection, query.limit, unused)
+  ledger = Ledger(scope.collection, query.limit, scope.unused)
   waiting = ledger.missing().map(span => Portion { span, asked: none, due: now, tried: [] })
   Search { query, deadline, ledger, waiting }
 }

@@ -1,16 +1,17 @@
 // Runs a scenario's nodes on the simulated network, one event at a time. The same scenario and seed
 // always give the same run.
 import random { Rng }
+import ./catalog { Catalog }
 import ./network { Network }
 import ./node { Event, Node }
 import ./piece { Piece, Query }
-import ./protocol { Cluster, Effect, Message, Order, Outcome, Refusal, SearchId, Wait }
+import ./protocol { Cluster, Effect, Message, Order, Outcome, Refusal, Scope, SearchId, Wait }
 import ./rebalancer { Placement }
 import ./scenario { Action, Scenario }
 import ./shelf { Shelf }
 import ./span { Span }
 
-pub data Request { id: SearchId, at: Duration, via: Text, query: Query }
+pub data Request { id: SearchId, at: Duration, via: Text, query: Query, scope: Scope }
 
 // What someone watching the run would see.
 pub type Observation =
@@ -40,6 +41,7 @@ fn is_sooner(a: Scheduled, b: Scheduled) -> Bool {
 pub type Simulation {
   pub readonly now: Duration = 0s,
   pub readonly nodes: Map<Text, Node>,
+  pub readonly catalog: Catalog,
   down: Set<Text> = Set(),
   cluster: Cluster,
   network: Network,
@@ -92,6 +94,7 @@ pub fn Simulation.new(scenario: Scenario, seed: Int) -> Simulation {
 
   var simulation = Simulation {
     nodes,
+    catalog: Catalog(scenario),
     cluster: scenario.cluster,
     rebalancer_rng: random.stream(seed, 1),
     at_start,
@@ -141,11 +144,11 @@ fn Simulation.act(edit self, action: Action) {
 }
 
 fn Simulation.start_search(edit self, via: Str, query: Query) {
-  request = Request { id: @next_search, at: @now, via, query }
+  request = Request { id: @next_search, at: @now, via, query, scope: @catalog.scope() }
   @next_search += 1
   if @down.has(via) { return @observations.push(:abandoned(request)) }
   @running[request.id] = request
-  @deliver(via, :search(request.id, query))
+  @deliver(via, :search(request.id, query, request.scope))
 }
 
 fn Simulation.rebalance(edit self, interval: Wait, until: Duration) {

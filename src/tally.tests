@@ -1,6 +1,6 @@
 import ./ledger { Ledger, Part }
 import ./piece { Piece }
-import ./protocol { Outcome }
+import ./protocol { Outcome, Scope }
 import ./samples { ids, query_for, twelve_recipes }
 import ./simulation { Request }
 import ./span { Span }
@@ -12,7 +12,7 @@ fn answered(id: SearchId, claimed: Span, searched: Span) -> Observation {
   var ledger = Ledger(ids(1, 12), 3)
   _ = ledger.record(Part { span: claimed, node: "a", piece: claimed, matches })
   :answered(
-    Request { id, at: 0s, via: "a", query },
+    Request { id, at: 0s, via: "a", query, scope: Scope { collection: ids(1, 12) } },
     Outcome { answer: ledger.answer(), silences: [] },
   )
 }
