@@ -1,16 +1,27 @@
 // The site's own record of its recipes. It isn't a node, never fails and answers no searches.
-import ./piece { Recipe, is_in_id_order }
-import ./protocol { Scope }
+import ./one_machine { revised }
+import ./piece { Change, Recipe, is_in_id_order }
+import ./protocol { Revision, Scope }
 import ./scenario { Scenario }
 import ./span { Span, names }
 
+pub table Rejection | reason: Str {
+  no_piece          | "no starting piece has that id"
+  no_recipe         | "there's no such recipe"
+}
+
 pub type Catalog {
   pub readonly originals: List<Frozen<Recipe>>,
+  pub readonly changes: List<Change> = [],
+  history: Map<Int, List<Revision>> = Map(),  // The numbers of each id's changes, in order.
   starting_pieces: List<Span>,
-  collection: Span,
+  collection: Span,  // It spans every id that has ever had a recipe.
 }
   claim is_in_id_order(@originals)
   claim every recipe in @originals { @collection.has(recipe.id) }
+  claim every change in @changes {
+    change.recipe is none or (@collection.has(change.id) and names(@starting_pieces, change.id))
+  }
 
 pub fn Catalog.new(scenario: Scenario) -> Catalog {
   Catalog {
@@ -20,15 +31,44 @@ pub fn Catalog.new(scenario: Scenario) -> Catalog {
   }
 }
 
+pub fn Catalog.make(edit self, change: Change) {
+  claim if fails { identical(self, old self) } else { @changes == old @changes + [change] }
+
+  id = change.id
+  if change.recipe is none {
+    if @recipe(id, @changes.size) is none { fail Rejection.no_recipe }
+  } else {
+    if not @starting_pieces.any(piece => piece.has(id)) { fail Rejection.no_piece }
+    @collection = Span { start: min(@collection.start, id), end: max(@collection.end, id + 1) }
+  }
+
+  @history.get_or_insert(id, []).push(@changes.size)
+  @changes.push(change)
+}
+
+// Returns the recipe that had the id at that revision.
+pub fn Catalog.recipe(self, id: Int, revision: Revision) -> Frozen<Recipe>? {
+  if @history.get(id) is some(numbers) {
+    made = numbers.partition_point(number => number < revision)
+    if made > 0 { return @changes[numbers[made - 1]].recipe }
+  }
+
+  original = try @originals.get(@originals.partition_point(recipe => recipe.id < id))
+  if original.id == id { original } else { none }
+}
+
 // What a search that begins now is about.
 pub fn Catalog.scope(self) -> Scope {
+  claim result.revision == @changes.size
+
   // So an answer that covers the collection leaves no recipe out.
-  claim every recipe in @originals {
+  claim every recipe in revised(@originals, @changes) {
     result.collection.has(recipe.id) and not names(result.unused, recipe.id)
   }
 
+  // Nothing can be posted between the pieces, so only the originals matter there.
   unused = unused_stretches(@collection, @starting_pieces, @originals)
-  Scope { collection: @collection, unused }
+  Scope { revision: @changes.size, collection: @collection, unused }
 }
 
 // Returns the stretches of the collection that are in no piece, and have no recipe.

@@ -8,6 +8,10 @@ import ./span { Span }
 // Whoever starts a search numbers it, and never uses that number again.
 pub type SearchId = Size
 
+// A moment in the recipes' history, as the number of changes that had been made by then. Changes
+// are numbered from 0, so it's also the number of the next one.
+pub type Revision = Size
+
 pub type Message =
   | ask(search: SearchId, span: Span, query: Query)
   | found(search: SearchId, part: Part)
@@ -52,7 +56,7 @@ pub data Timing { patience: Wait = 100ms, deadline: Wait = 1s }
 
 // What a search is about, which is settled when it begins. `unused` has the stretches of the
 // collection that are between pieces and have never had a recipe.
-pub data Scope { collection: Span, unused: List<Span> = [] }
+pub data Scope { revision: Revision = 0, collection: Span, unused: List<Span> = [] }
   where every stretch in unused { collection.start < stretch.start }
 
 // The site as it is when the run begins.
