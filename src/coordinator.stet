@@ -33,11 +33,12 @@ pub fn Coordinator.start(
   now: Duration,
   edit effects: List<Effect>,
 ) {
-  // It searches the whole collection, for what was asked.
+  // It searches the whole collection, for what was asked, as it stands now.
   claim @searches.get(id) is some(search)
     and search.ledger.collection == scope.collection
     and search.ledger.unused == scope.unused
     and identical(search.query, query)
+    and search.revision == scope.revision
 
   claim @searches.get(id) is some(search)
     and search.deadline == now + @cluster.timing.deadline
@@ -186,7 +187,7 @@ fn Coordinator.assign(
   }
 
   // The other portions are left alone.
-  claim @searches[id].deadline == was.deadline
+  claim @searches[id].deadline == was.deadline and @searches[id].revision == was.revision
   claim identical(@searches[id].query, was.query) and identical(@searches[id].ledger, was.ledger)
   claim every other, portion in was.waiting {
     other == at or @searches[id].waiting.get(other) == portion
@@ -198,7 +199,7 @@ fn Coordinator.assign(
   shares = search.divide(at, offers, tried, due)
   for share in shares {
     if share.asked is some(node) {
-      effects.push(:send(node, :ask(id, share.span, search.query)))
+      effects.push(:send(node, :ask(id, share.span, search.query, search.revision)))
     }
   }
 
@@ -207,9 +208,10 @@ fn Coordinator.assign(
 }
 
 spec fn asks_only_about(effect: Effect, portion: Span, id: SearchId, search: Search) -> Bool {
-  :send(_, :ask(asker, span, query)) = effect else return true
+  :send(_, :ask(asker, span, query, revision)) = effect else return true
   asker == id
     and identical(query, search.query)
+    and revision == search.revision
     and portion.encloses(span)
     and search.requests.has(span)
 }

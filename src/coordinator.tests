@@ -40,7 +40,7 @@ fn Bench.review(edit self, now: Duration) { @coordinator.review(0, now, edit @ef
 // What the coordinator has done since the last call.
 fn Bench.actions(edit self) -> List<Text> {
   replace(edit @effects, []).filter_map(effect => match effect {
-    :send(to, :ask(_, span, _)) => "ask {to} {span}"
+    :send(to, :ask(_, span, _, _)) => "ask {to} {span}"
     :send("old", :what_do_you_hold) => "inquire"
     :finish(_, outcome) =>
       "{outcome.answer.matches.count} matches, missing {outcome.answer.missing}"
@@ -127,7 +127,7 @@ test "a portion is asked for again only if it's unanswered, and is late or has m
   var moved = List<Sent>()
   for index, step in steps {
     for effect in replace(edit bench.effects, []) {
-      :send(node, :ask(_, span, _)) = effect else continue
+      :send(node, :ask(_, span, _, _)) = effect else continue
       expect not answered.any(done => done.overlaps(span))
       if sent.last_where(earlier => earlier.span.overlaps(span)) is some(earlier) {
         expect earlier.span.encloses(span)

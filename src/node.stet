@@ -1,8 +1,11 @@
 // One search node. Every node both holds pieces and can coordinate a search.
+import sorted { SortedMap }
 import ./coordinator { Coordinator }
-import ./piece { Query, Recipe }
-import ./protocol { Cluster, Effect, Message, Order, Scope, SearchId, Timer }
+import ./journal { Journal }
+import ./piece { Change, Query, Recipe }
+import ./protocol { Cluster, Effect, Message, Order, Revision, Scope, SearchId, Timer }
 import ./shelf { Shelf }
+import ./span { Span }
 
 pub type Event =
   | search(SearchId, Query, Scope)
@@ -12,7 +15,17 @@ pub type Event =
   | timer(Timer)
   | restart
 
-pub type Node { cluster: Cluster, pub readonly shelf: Shelf, coordinator: Coordinator }
+// A coordinator's request for the matches in a span.
+data Question { from: Text, search: SearchId, span: Span, query: Query, revision: Revision }
+
+pub type Node {
+  cluster: Cluster,
+  pub readonly shelf: Shelf,
+  journal: Journal = Journal(),
+  coordinator: Coordinator,
+  // The questions that found it behind, by the revision that they need. A repeat is kept once.
+  deferred: SortedMap<Revision, Map<(SearchId, Span), Question>> = SortedMap(),
+}
 
 pub fn Node.new(cluster: Cluster, take shelf: Shelf) -> Node {
   coordinator = Coordinator(cluster, shelf.node, shelf.inventory())
@@ -50,9 +63,11 @@ pub fn Node.handle(edit self, take event: Event, now: Duration) -> List<Effect> 
     }
     :keep(handoff) => @shelf.keep(handoff)
     :restart => {
-      // Its searches and its directory were only in memory.
+      // Its searches, its directory and the questions that it put off were only in memory.
       @coordinator = Coordinator(@cluster, @shelf.node, @shelf.inventory())
+      @deferred.clear()
       @cluster.broadcast(:what_do_you_hold, edit effects)
+      effects.push(:ask_catalog(@journal.revision()))
       @shelf.resume(now, edit effects)
     }
   }
@@ -68,6 +83,43 @@ pub fn Node.handle(edit self, take event: Event, now: Duration) -> List<Effect> 
   effects
 }
 
+// Takes changes from the catalog, which are numbered from `first`, and answers the questions that
+// were waiting for them.
+pub fn Node.catch_up(edit self, first: Revision, changes: [Change]) -> List<Effect> {
+  @journal.record(first, changes)
+  var effects = List<Effect>()
+  while @deferred.first() is some(next) and next.key <= @journal.revision() {
+    for _, question in next.value {
+      if @shelf.can_answer(question.span) { effects.push(:send(question.from, @reply(question))) }
+    }
+
+    _ = @deferred.pop_first()
+  }
+
+  effects
+}
+
+fn Node.answer(edit self, question: Question, edit effects: List<Effect>) {
+  reply = @reply(question)
+  if reply is :behind(_, _) {
+    @deferred.get_or_insert(question.revision, Map())[(question.search, question.span)] = question
+  }
+
+  effects.push(:send(question.from, reply))
+  if @journal.revision() < question.revision { effects.push(:ask_catalog(@journal.revision())) }
+}
+
+fn Node.reply(self, question: Question) -> Message {
+  Question { search, span, query, revision, .. } = question
+  if revision <= @journal.revision() {
+    @shelf.reply(search, span, query, @journal.changes[..revision])
+  } else if @shelf.can_answer(span) {
+    :behind(search, span)
+  } else {
+    :gone(search, span, @shelf.inventory())
+  }
+}
+
 fn Node.receive(
   edit self,
   from: Str,
@@ -76,12 +128,14 @@ fn Node.receive(
   edit effects: List<Effect>,
 ) {
   match take message {
-    :ask(search, span, query) => effects.push(:send(from, @shelf.reply(search, span, query)))
+    :ask(search, span, query, revision) =>
+      @answer(Question { from, search, span, query, revision }, edit effects)
     :found(search, part) => @coordinator.accept(search, part, edit effects)
     :gone(search, span, inventory) => {
       @coordinator.learn(from, inventory, now, edit effects)
       @coordinator.hear_gone(search, from, span, now, edit effects)
     }
+    :behind(_, _) => {}
     :holding(inventory) => @coordinator.learn(from, inventory, now, edit effects)
     :what_do_you_hold => effects.push(:send(from, :holding(@shelf.inventory())))
     :transfer(handoff, piece) => effects.push(:send(from, @shelf.receive(from, handoff, piece)))

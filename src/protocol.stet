@@ -13,9 +13,10 @@ pub type SearchId = Size
 pub type Revision = Size
 
 pub type Message =
-  | ask(search: SearchId, span: Span, query: Query)
+  | ask(search: SearchId, span: Span, query: Query, revision: Revision)
   | found(search: SearchId, part: Part)
   | gone(search: SearchId, span: Span, inventory: Inventory)
+  | behind(search: SearchId, span: Span)  // The matches will follow once the node has caught up.
   | what_do_you_hold
   | holding(Inventory)
   | transfer(handoff: Int, piece: Frozen<Piece>)
@@ -39,6 +40,7 @@ pub type Timer = review_search(SearchId) | review_handoff(Int)
 
 pub type Effect =
   | send(to: Text, message: Message)
+  | ask_catalog(since: Revision)
   | set_timer(at: Duration, timer: Timer)
   | overdue(search: SearchId, span: Span, node: Text)  // This is only for the trace.
   | finish(search: SearchId, outcome: Outcome)

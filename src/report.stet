@@ -135,9 +135,10 @@ fn order_text(node: Str, order: Order) -> Text {
 
 fn message_text(message: Message) -> Text {
   match message {
-    :ask(search, span, _) => "search {search}: look in {span}"
+    :ask(search, span, _, _) => "search {search}: look in {span}"
     :found(search, part) => "search {search}: found {part.matches.count} in {part.span}"
     :gone(search, span, inventory) => "search {search}: {span} is gone, I hold {inventory.pieces}"
+    :behind(search, span) => "search {search}: I'm behind, so {span} has to wait"
     :what_do_you_hold => "what do you hold?"
     :holding(inventory) => "I hold {inventory.pieces}"
     :transfer(_, piece) => "here is piece {piece.span}"

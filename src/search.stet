@@ -7,7 +7,7 @@ import ./ledger { Ledger, Part, covers, has_true_parts, is_one_machines }
 import ./one_machine { is_right, ranks_all }
 import ./piece { Query, Recipe, is_in_id_order }
 import ./planner { Offer }
-import ./protocol { Outcome, Scope, Silence }
+import ./protocol { Outcome, Revision, Scope, Silence }
 import ./ranking { Hit }
 import ./span { Span, names }
 
@@ -25,6 +25,7 @@ pub fn Portion.tried_after_timeout(self) -> Tried {
 
 pub type Search {
   pub readonly query: Query,
+  pub readonly revision: Revision,
   pub readonly deadline: Duration,
   pub readonly ledger: Ledger,
   pub readonly waiting: List<Portion>,
@@ -73,12 +74,12 @@ pub spec fn Search.has_right_parts(self, catalog: [Frozen<Recipe>]) -> Bool {
 pub fn Search.new(scope: Scope, query: Query, now: Duration, deadline: Duration) -> Search {
   claim identical(result.query, query) and result.deadline == deadline
   claim result.ledger.collection == scope.collection and result.ledger.parts.is_empty()
-  claim result.ledger.unused == scope.unused
+  claim result.ledger.unused == scope.unused and result.revision == scope.revision
   claim names(scope.unused, scope.collection.start) or not result.waiting.is_empty()
 
   ledger = Ledger(scope.collection, query.limit, scope.unused)
   waiting = ledger.missing().map(span => Portion { span, asked: none, due: now, tried: [] })
-  Search { query, deadline, ledger, waiting }
+  Search { query, revision: scope.revision, deadline, ledger, waiting }
 }
 
 // Returns the waiting portions that pass the test, each with its position.

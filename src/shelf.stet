@@ -6,8 +6,8 @@
 // copy and it stays, since the other node may have let go of its own on the strength of it.
 import ./directory { Inventory }
 import ./ledger { Part }
-import ./one_machine { is_right }
-import ./piece { Piece, Query, Recipe }
+import ./one_machine { is_right, revised }
+import ./piece { Change, Piece, Query, Recipe }
 import ./protocol { Effect, Message, Order, Refusal, SearchId, Wait }
 import ./span { Span }
 
@@ -97,14 +97,16 @@ pub fn Shelf.settled_pieces(self) -> List<Span> {
   @held.filter_map(held => if @is_moving(held) { none } else { held.piece.span })
 }
 
+pub fn Shelf.can_answer(self, span: Span) -> Bool { @piece_enclosing(span) is not none }
+
 // A node answers for all of a span or none of it. Any piece that has it all will do, even if it
 // isn't the one that the coordinator had in mind.
-pub fn Shelf.reply(self, search: SearchId, span: Span, query: Query) -> Message {
+pub fn Shelf.reply(self, search: SearchId, span: Span, query: Query, changes: [Change]) -> Message {
   claim if result is :found(_, part) { part.span == span and part.piece.encloses(span) }
   claim (result is :found(_, _)) == any held in @held { held.piece.span.encloses(span) }
-  claim every catalog: [Frozen<Recipe>] {
-    if @is_from(catalog) and result is :found(asker, part) {
-      asker == search and is_right(part.matches, span, catalog, query)
+  claim every originals: [Frozen<Recipe>] {
+    if @is_from(originals) and result is :found(asker, part) {
+      asker == search and is_right(part.matches, span, revised(originals, changes), query)
     }
   }
 
@@ -113,7 +115,7 @@ pub fn Shelf.reply(self, search: SearchId, span: Span, query: Query) -> Message 
     span,
     node: @node,
     piece: piece.span,
-    matches: piece.search(span, query, []),
+    matches: piece.search(span, query, changes),
   })
 }
 

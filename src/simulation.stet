@@ -223,6 +223,7 @@ fn Simulation.apply(edit self, node: Str, take effect: Effect) {
       if delays.is_empty() { @observations.push(:lost(node, to, message)) }
       for delay in delays { @schedule(@now + delay, :event(to, :message(node, message))) }
     }
+    :ask_catalog(_) => {}  // No scenario changes a recipe yet.
     :set_timer(at, timer) => @schedule(at, :event(node, :timer(timer)))
     :overdue(search, span, late) => @observations.push(:overdue(search, span, late))
     :refuse(order, refusal) => @observations.push(:refused(node, order, refusal))

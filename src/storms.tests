@@ -195,7 +195,7 @@ pub fn checked_endings(text: Str, seed: Int) -> List<Ending> {
       match seen {
         :delivered(_, _, :found(search, part)) =>
           replies.push(Reply { search, span: part.span, at })
-        :delivered(_, _, :ask(_, span, _)) | :lost(_, _, :ask(_, span, _)) => {
+        :delivered(_, _, :ask(_, span, _, _)) | :lost(_, _, :ask(_, span, _, _)) => {
           expect not unused.any(id => span.has(id))
         }
         // A node announces each change to its shelf, so these are the times to look for a loss.

@@ -83,7 +83,7 @@ fn Stage.carry_a_letter(edit self, edit rng: Rng) {
 
 fn Stage.reply(self, peer: Str, message: Message) -> Message {
   inventory = @held.get(peer) else @front.shelf.inventory()
-  :ask(search, span, _) = message else return :holding(inventory)
+  :ask(search, span, _, _) = message else return :holding(inventory)
   piece = inventory.pieces.first_where(piece => piece.encloses(span))
     else return :gone(search, span, inventory)
   :found(search, Part { span, node: peer, piece, matches: Matches { count: 0, best: [] } })
@@ -99,7 +99,7 @@ fn Stage.tell_front(edit self, event: Event) {
   @known["front"] = @front.shelf.inventory()
   for effect in effects {
     :send(peer, message) = effect else continue
-    if message is :ask(_, _, _) | :what_do_you_hold { @wire.push(:to_peer(peer, message)) }
+    if message is :ask(_, _, _, _) | :what_do_you_hold { @wire.push(:to_peer(peer, message)) }
     if message is :holding(_) and peer == "front" { @wire.push(:from_peer(peer, message)) }
   }
 
@@ -120,7 +120,7 @@ test "a copy that was late with a recipe isn't asked again until every other has
     for entry in transcript {
       for effect in entry.effects {
         if effect is :overdue(_, span, peer) and span.has(id) { asked_since[peer] = Set() }
-        :send(peer, :ask(_, span, _)) = effect else continue
+        :send(peer, :ask(_, span, _, _)) = effect else continue
         if not span.has(id) { continue }
         if asked_since.get(peer) is some(others) {
           expect entry.known_copies(id).all(other => other == peer or others.has(other))
@@ -145,7 +145,7 @@ test "of the copies that lateness ranks best, the coordinator asks its own" (see
           next_rank += 1
         }
 
-        :send(peer, :ask(_, span, _)) = effect else continue
+        :send(peer, :ask(_, span, _, _)) = effect else continue
         if not span.has(id) { continue }
         copies = entry.known_copies(id)
         best = copies.filter(
@@ -170,7 +170,7 @@ test "while a copy of a recipe is known, a search has a request out for it" (see
       }
 
       for effect in entry.effects {
-        if effect is :send(peer, :ask(_, span, _)) and span.has(id) { request = (peer, span) }
+        if effect is :send(peer, :ask(_, span, _, _)) and span.has(id) { request = (peer, span) }
       }
 
       expect request is not none or entry.known_copies(id).is_empty()
@@ -198,7 +198,7 @@ test "a gap blames those who left a request about it unanswered, and nobody else
     )
 
     for effect in entry.effects {
-      if effect is :send(peer, :ask(_, span, _)) {
+      if effect is :send(peer, :ask(_, span, _, _)) {
         unanswered.push((peer, span))
         ignored.push((peer, span))
       }
