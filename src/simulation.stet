@@ -98,7 +98,7 @@ pub fn Simulation.new(scenario: Scenario, seed: Int) -> Simulation {
     cluster: scenario.cluster,
     rebalancer_rng: random.stream(seed, 1),
     at_start,
-    network: Network(scenario.conditions, random.stream(seed, 0)),
+    network: Network(scenario.conditions, random.stream(seed, 0), random.stream(seed, 2)),
   }
 
   for cue in scenario.script { simulation.schedule(cue.at, :action(cue.action)) }
