@@ -43,8 +43,8 @@ fn run(scenario: Scenario, options: Options, edit tally: Tally, print: fn([u8]) 
   while simulation.step() is some(observations) {
     for observation in take observations {
       seen = Witness.relay(observation)
-      tally.add(seen, scenario.recipes)
-      for line in report.describe(seen, simulation.now, scenario, options.trace) {
+      tally.add(seen, simulation.catalog)
+      for line in report.describe(seen, simulation.now, simulation.catalog, options.trace) {
         print("{printf.replace_control_chars(line)}\n")
       }
     }

@@ -128,6 +128,31 @@ test "the trace shows actions, messages and lateness" with scenarios {
   })
 }
 
+test "the trace shows the catalog's messages, apart from a node of that name" with scenarios {
+  script = """
+    nodes catalog
+    at 2s crash catalog
+    at 2s withdraw 1
+    at 2s withdraw 2
+    at 3s restart catalog
+    at 4s restart catalog
+    """
+  with_tool(() => {
+    lines = run_lunch(script, "--trace").stdout
+    expect lines.lines().filter(line => line.contains("the catalog")) == [
+      "  2005.000ms  the catalog -> tokyo: here is change 1",
+      "  2005.000ms  the catalog -> osaka: here is change 1",
+      "  2005.000ms  the catalog -> catalog LOST: here is change 1",
+      "  2005.000ms  the catalog -> tokyo: here is change 2",
+      "  2005.000ms  the catalog -> osaka: here is change 2",
+      "  2005.000ms  the catalog -> catalog LOST: here is change 2",
+      "  3005.000ms  catalog -> the catalog: send any changes from number 1",
+      "  3010.000ms  the catalog -> catalog: here are changes 1-2",
+      "  4005.000ms  catalog -> the catalog: send any changes from number 3",
+    ]
+  })
+}
+
 test "a seed repeats its run, and another seed doesn't" with scenarios {
   with_tool(() => {
     runs = [1, 1, 2].map(seed => run_lunch("latency 1ms to 9ms", "--trace --seed {seed}"))
@@ -151,6 +176,8 @@ test "bad input exits with 2" with scenarios {
     expect run_command("x") == refusal("\"x\": no such file or folder")
     expect run_command("-", input: "") == refusal("there are no recipes")
     expect run_lunch("loss") == refusal("line 10: expected `loss N%`")
+    expect run_lunch("at 2s post 5 | Cold tofu | many | tofu")
+      == refusal("line 10: expected a count, but found `many`")
   })
 }
 
@@ -190,6 +217,9 @@ test "the trace words each action as the scenario does" with scenarios {
     "restart osaka",
     "cut tokyo from osaka",
     "mend tokyo to osaka",
+    "post 2 | 湯豆腐 | 40 | 豆腐 昆布",
+    "withdraw 2",
+    "lag osaka by 2s",
   )
   with_tool(() => {
     expect run_lunch("at 0s {action}", "--trace").stdout.starts_with("     0.000ms  * {action}\n")
@@ -434,6 +464,197 @@ test "a comment after a statement changes nothing, and a title or a tag may stil
   with_tool(() => {
     expect run_command("-", input: input) == CommandResult { stdout }
   })
+}
+
+const tofu_recipes = """
+  recipe 1 | Miso soup | 50 | tofu leek
+  recipe 2 | Omelette | 40 | egg
+  recipe 3 | Mapo tofu | 70 | tofu pork
+  recipe 4 | Egg rice | 30 | egg rice
+  latency 5ms to 5ms
+  """
+
+fn expect_checked_output(script: Str, answers: Str) {
+  stdout = "{answers}\nEvery answer agrees with one machine on the recipes that it covers.\n"
+  with_tool(() => {
+    expect run_command("- --check", input: "{tofu_recipes}\n{script}") == CommandResult { stdout }
+  })
+}
+
+test "a search sees the posts, edits and withdrawals made before it" with scenarios {
+  script = """
+    nodes a b
+    piece 1-9 on b
+    at 0s search via a top 3 for tofu
+    at 1s post 6 | Cold tofu # 2 | 60 | TOFU ginger # new | today
+    at 1s post 1 | Red miso soup | 90 | tofu miso
+    at 1s withdraw 3
+    at 2s search via a top 3 for tofu
+    """
+  answers = """
+    search 1 at 0s via a for tofu
+      COMPLETE after 10ms: 2 matches
+        1.  #3  Mapo tofu  70 likes  tofu
+        2.  #1  Miso soup  50 likes  tofu
+      coverage of recipes 1-4:
+        1-4  2 matches  from piece 1-9 on b
+
+    search 2 at 2s via a for tofu
+      COMPLETE after 10ms: 2 matches
+        1.  #1  Red miso soup  90 likes  tofu
+        2.  #6  Cold tofu # 2  60 likes  tofu
+      coverage of recipes 1-6:
+        1-6  2 matches  from piece 1-9 on b
+
+    2 searches: 2 complete, 0 partial, 0 unanswered
+    """
+  expect_checked_output(script, answers)
+}
+
+test "a substitute doesn't see changes made after the search began" with scenarios {
+  script = """
+    nodes a b c
+    piece 1-4 on b
+    piece 1-2 on c
+    piece 3-4 on c
+    at 0s crash b
+    at 1s search via a top 3 for tofu
+    at 1050ms post 1 | Red miso soup | 90 | tofu miso
+    at 1050ms withdraw 3
+    at 2s search via a top 3 for tofu
+    """
+  answers = """
+    search 1 at 1s via a for tofu
+      COMPLETE after 110ms: 2 matches
+        1.  #3  Mapo tofu  70 likes  tofu
+        2.  #1  Miso soup  50 likes  tofu
+      coverage of recipes 1-4:
+        1-2  1 match  from piece 1-2 on c
+        3-4  1 match  from piece 3-4 on c
+
+    search 2 at 2s via a for tofu
+      COMPLETE after 10ms: 1 match
+        1.  #1  Red miso soup  90 likes  tofu
+      coverage of recipes 1-4:
+        1-2  1 match    from piece 1-2 on c
+        3-4  0 matches  from piece 3-4 on c
+
+    2 searches: 2 complete, 0 partial, 0 unanswered
+    """
+  expect_checked_output(script, answers)
+}
+
+test "the file's order decides what a search sees, and a node answers once it has caught up"
+    with scenarios {
+  script = """
+    nodes a b
+    piece 1-4 on b
+    at 0s lag b by 250ms
+    at 1s search via a top 3 for tofu
+    at 1s post 2 | Tofu omelette | 60 | egg tofu
+    at 1s search via a top 3 for tofu
+    """
+  answers = """
+    search 1 at 1s via a for tofu
+      COMPLETE after 10ms: 2 matches
+        1.  #3  Mapo tofu  70 likes  tofu
+        2.  #1  Miso soup  50 likes  tofu
+      coverage of recipes 1-4:
+        1-4  2 matches  from piece 1-4 on b
+
+    search 2 at 1s via a for tofu
+      COMPLETE after 260ms: 3 matches
+        1.  #3  Mapo tofu      70 likes  tofu
+        2.  #2  Tofu omelette  60 likes  tofu
+        3.  #1  Miso soup      50 likes  tofu
+      coverage of recipes 1-4:
+        1-4  3 matches  from piece 1-4 on b
+
+    2 searches: 2 complete, 0 partial, 0 unanswered
+    """
+  expect_checked_output(script, answers)
+}
+
+test "a piece from a node that's behind is up to date, and a restart fetches what was missed"
+    with scenarios {
+  script = """
+    nodes a b c
+    piece 1-4 on b
+    at 0s lag b by 20s
+    at 1s withdraw 3
+    at 2s move 1-4 from b to c
+    at 3s search via a top 3 for tofu
+    at 4s crash c
+    at 5s post 3 | Mild mapo tofu | 20 | tofu
+    at 6s restart c
+    at 7s search via a top 3 for tofu
+    """
+  answers = """
+    search 1 at 3s via a for tofu
+      COMPLETE after 10ms: 1 match
+        1.  #1  Miso soup  50 likes  tofu
+      coverage of recipes 1-4:
+        1-4  1 match  from piece 1-4 on c
+
+    search 2 at 7s via a for tofu
+      COMPLETE after 10ms: 2 matches
+        1.  #1  Miso soup       50 likes  tofu
+        2.  #3  Mild mapo tofu  20 likes  tofu
+      coverage of recipes 1-4:
+        1-4  2 matches  from piece 1-4 on c
+
+    2 searches: 2 complete, 0 partial, 0 unanswered
+    """
+  expect_checked_output(script, answers)
+}
+
+test "a refused change does nothing, and the collection keeps a withdrawn id" with scenarios {
+  script = """
+    nodes a b
+    piece 1-4 on a
+    piece 10-20 on b
+    at 1s post 7 | Fried tofu | 80 | tofu
+    at 1s withdraw 9
+    at 1s search via a top 3 for tofu
+    at 2s post 12 | Cold tofu | 60 | tofu ginger
+    at 3s search via a top 3 for tofu
+    at 4s withdraw 12
+    at 5s search via a top 3 for tofu
+    """
+  answers = """
+    at 1s, couldn't post 7: no starting piece has that id
+
+    at 1s, couldn't withdraw 9: there's no such recipe
+
+    search 1 at 1s via a for tofu
+      COMPLETE after 0s: 2 matches
+        1.  #3  Mapo tofu  70 likes  tofu
+        2.  #1  Miso soup  50 likes  tofu
+      coverage of recipes 1-4:
+        1-4  2 matches  from piece 1-4 on a
+
+    search 2 at 3s via a for tofu
+      COMPLETE after 10ms: 3 matches
+        1.   #3  Mapo tofu  70 likes  tofu
+        2.  #12  Cold tofu  60 likes  tofu
+        3.   #1  Miso soup  50 likes  tofu
+      coverage of recipes 1-12:
+          1-4  2 matches  from piece 1-4 on a
+          5-9  0 matches  no recipe has these ids
+        10-12  1 match    from piece 10-20 on b
+
+    search 3 at 5s via a for tofu
+      COMPLETE after 10ms: 2 matches
+        1.  #3  Mapo tofu  70 likes  tofu
+        2.  #1  Miso soup  50 likes  tofu
+      coverage of recipes 1-12:
+          1-4  2 matches  from piece 1-4 on a
+          5-9  0 matches  no recipe has these ids
+        10-12  0 matches  from piece 10-20 on b
+
+    3 searches: 3 complete, 0 partial, 0 unanswered
+    """
+  expect_checked_output(script, answers)
 }
 
 const examples = embed "../examples/"

@@ -22,6 +22,12 @@ pub type Message =
   | transfer(handoff: Int, piece: Frozen<Piece>)
   | received(handoff: Int, span: Span)
 
+// What passes between a node and the catalog. A change is never altered once it's made, so those on
+// their way are given by their numbers, and a long backlog isn't copied for each request.
+pub type Mail =
+  | lacking(since: Revision)  // This goes to the catalog.
+  | changes(first: Revision, end: Revision)
+
 // What an operator or a rebalancer can tell a node to do with its pieces.
 pub type Order =
   | move(piece: Span, to: Text)

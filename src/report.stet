@@ -1,9 +1,10 @@
 // The words in which a run is shown: each answer with its statement of coverage, and the trace.
 import unicode
+import ./catalog { Catalog }
 import ./ledger { Answer }
-import ./piece { Recipe }
-import ./protocol { Message, Order, Outcome, Silence }
-import ./scenario { Action, Scenario }
+import ./piece { Change }
+import ./protocol { Mail, Message, Order, Outcome, Silence }
+import ./scenario { Action }
 import ./simulation { Observation, Request }
 import ./span { Span }
 
@@ -11,14 +12,18 @@ import ./span { Span }
 pub fn describe(
   seen: Observation,
   now: Duration,
-  scenario: Scenario,
+  catalog: Catalog,
   is_tracing: Bool,
 ) -> List<Text> {
   match seen {
-    :answered(request, outcome) => answer_lines(request, outcome, now, scenario)
+    :answered(request, outcome) => answer_lines(request, outcome, now, catalog)
     :abandoned(request) => [heading(request), "  NO ANSWER: {request.via} went down", ""]
     :refused(node, order, refusal) => [
       "at {now}, couldn't {order_text(node, order)}: {node} {refusal.reason}",
+      "",
+    ]
+    :rejected(change, rejection) => [
+      "at {now}, couldn't {change_text(change)}: {rejection.reason}",
       "",
     ]
     :gave_up(node, span, to) => ["at {now}, {node} gave up sending {span} to {to}", ""]
@@ -26,6 +31,8 @@ pub fn describe(
     :acted(action) => [stamped(now, "* {action_text(action)}")]
     :delivered(from, to, message) => [stamped(now, "{from} -> {to}: {message_text(message)}")]
     :lost(from, to, message) => [stamped(now, "{from} -> {to} LOST: {message_text(message)}")]
+    :mail_delivered(node, mail) => [stamped(now, "{mail_route(node, mail)}: {mail_text(mail)}")]
+    :mail_lost(node, mail) => [stamped(now, "{mail_route(node, mail)} LOST: {mail_text(mail)}")]
     :overdue(search, span, node) => [stamped(now, "search {search}: {node} is late with {span}")]
     :kept(node, piece) => [stamped(now, "{node} keeps piece {piece}, as there are too few copies")]
   }
@@ -36,16 +43,13 @@ fn heading(request: Request) -> Text {
   "search {request.id} at {request.at} via {request.via} for {tags}"
 }
 
-fn answer_lines(
-  request: Request,
-  outcome: Outcome,
-  now: Duration,
-  scenario: Scenario,
-) -> List<Text> {
+fn answer_lines(request: Request, outcome: Outcome, now: Duration, catalog: Catalog) -> List<Text> {
   answer = outcome.answer
   var rows = List<List<Text>>()
   for index, hit in answer.matches.best {
-    recipe = recipe_with(hit.id, scenario.recipes)
+    // Hits carry only ids, as in a real index, so titles come from the catalog.
+    recipe = catalog.recipe(hit.id, request.scope.revision)
+      else panic("a match was a recipe when its search began")
     tags = request.query.tags.keys().filter(tag => recipe.tags.has(tag)).join(" ")
     rows.push([
       "{index + 1}.",
@@ -97,11 +101,6 @@ fn why_missing(gap: Span, silences: [Silence]) -> Text {
   if nodes.is_empty() { "no copy was found" } else { "no reply from {nodes.keys().join(", ")}" }
 }
 
-// Hits carry only ids, as in a real index, so titles come from the catalog.
-fn recipe_with(id: Int, recipes: [Frozen<Recipe>]) -> read Recipe {
-  recipes[recipes.partition_point(recipe => recipe.id < id)].value
-}
-
 fn table_lines(rows: [List<Text>], alignments: [unicode.Align]) -> List<Text> {
   unicode.format_table(rows, alignments).lines().map(line => "    {line}")
 }
@@ -121,7 +120,17 @@ fn action_text(action: Action) -> Text {
     :restart(node) => "restart {node}"
     :cut(a, b) => "cut {a} from {b}"
     :mend(a, b) => "mend {a} to {b}"
+    :change(change) => match change.recipe {
+      some(recipe) =>
+        "{change_text(change)} | {recipe.title} | {recipe.likes} | {recipe.tags.join(" ")}"
+      none => change_text(change)
+    }
+    :lag(node, delay) => "lag {node} by {delay}"
   }
+}
+
+fn change_text(change: Change) -> Text {
+  if change.recipe is none { "withdraw {change.id}" } else { "post {change.id}" }
 }
 
 fn order_text(node: Str, order: Order) -> Text {
@@ -143,5 +152,22 @@ fn message_text(message: Message) -> Text {
     :holding(inventory) => "I hold {inventory.pieces}"
     :transfer(_, piece) => "here is piece {piece.span}"
     :received(_, span) => "I got piece {span}"
+  }
+}
+
+// No node's name has a space, so none can be taken for the catalog.
+fn mail_route(node: Str, mail: Mail) -> Text {
+  match mail {
+    :lacking(_) => "{node} -> the catalog"
+    :changes(_, _) => "the catalog -> {node}"
+  }
+}
+
+// People count changes from 1.
+fn mail_text(mail: Mail) -> Text {
+  match mail {
+    :lacking(since) => "send any changes from number {since + 1}"
+    :changes(first, end) if end == first + 1 => "here is change {end}"
+    :changes(first, end) => "here are changes {first + 1}-{end}"
   }
 }

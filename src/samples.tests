@@ -21,6 +21,10 @@ pub fn twelve_recipes() -> List<Frozen<Recipe>> {
   })
 }
 
+pub fn twelve_recipe_lines() -> Text {
+  twelve_recipes().map(r => "recipe {r.id} | {r.title} | {r.likes} | {r.tags.join(" ")}").join("\n")
+}
+
 pub fn query_for(tags: List<Text>, limit: Size) -> Query { Query { tags: Set.of(tags), limit } }
 
 pub fn posting(id: RecipeId, likes: Int, tags: List<Text>) -> Change {

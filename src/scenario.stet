@@ -3,7 +3,7 @@
 import time
 import unicode
 import ./network { Conditions, Delay, Percent }
-import ./piece { Query, Recipe, is_in_id_order, tag_of }
+import ./piece { Change, Query, Recipe, is_in_id_order, tag_of }
 import ./protocol { Cluster, Order, Timing, Wait }
 import ./ranking { RecipeId }
 import ./span { Span }
@@ -29,6 +29,8 @@ pub type Action =
   | restart(Text)
   | cut(Text, Text)
   | mend(Text, Text)
+  | change(Change)
+  | lag(node: Text, delay: Delay)
 
 // `line` is none if the fault is in the file as a whole.
 pub data Invalid { line: Int? = none, reason: Text }
@@ -80,7 +82,8 @@ fn Draft.read_line(edit self, line: Str) {
     ["repeats", percent] => @conditions.repeats = read_percent(percent)
     ["patience", wait] => @timing.patience = read_wait(wait)
     ["deadline", wait] => @timing.deadline = read_wait(wait)
-    ["at", at, _, ..] => @script.push(Cue { at: read_delay(at), action: @read_action(words[2..]) })
+    ["at", at, _, ..] =>
+      @script.push(Cue { at: read_delay(at), action: @read_action(words[2..], line) })
     else => fail misworded(words[0], line_forms)
   }
 }
@@ -108,7 +111,18 @@ fn Draft.read_recipe(edit self, line: Str) {
   [["recipe", number], title, [likes], tags] = fields else fail misworded("recipe", line_forms)
   id = read_id(number)
   if @recipes.has(id) { fail Invalid { reason: "there's already a recipe {id}" } }
-  @recipes[id] = Frozen.of(Recipe {
+  @recipes[id] = recipe_from(id, title, likes, tags)
+}
+
+fn read_post(line: Str) -> Change {
+  fields = recipe_fields(line)
+  [[_, _, "post", number], title, [likes], tags] = fields else fail misworded("post", action_forms)
+  id = read_id(number)
+  Change { id, recipe: recipe_from(id, title, likes, tags) }
+}
+
+fn recipe_from(id: RecipeId, title: [Str], likes: Str, tags: [Str]) -> Frozen<Recipe> {
+  Frozen.of(Recipe {
     id,
     title: title.join(" "),
     likes: read_count(likes),
@@ -116,7 +130,7 @@ fn Draft.read_recipe(edit self, line: Str) {
   })
 }
 
-fn Draft.read_action(self, words: [Str]) -> Action {
+fn Draft.read_action(self, words: [Str], line: Str) -> Action {
   match words {
     ["search", "via", node, "top", limit, "for", _, ..] => {
       tags = Set.of(words[6..].map(tag => tag_of(tag)))
@@ -139,6 +153,9 @@ fn Draft.read_action(self, words: [Str]) -> Action {
     ["restart", node] => :restart(@read_node(node))
     ["cut", a, "from", b] => :cut(@read_node(a), @read_peer(b, a))
     ["mend", a, "to", b] => :mend(@read_node(a), @read_peer(b, a))
+    ["post", ..] => :change(read_post(line))
+    ["withdraw", id] => :change(Change { id: read_id(id), recipe: none })
+    ["lag", node, "by", delay] => :lag(@read_node(node), read_delay(delay))
     else => fail misworded(words[0], action_forms)
   }
 }
@@ -167,6 +184,9 @@ const action_forms: List<Text> = [
   "restart NODE",
   "cut NODE from NODE",
   "mend NODE to NODE",
+  "post ID | TITLE | LIKES | TAG...",
+  "withdraw ID",
+  "lag NODE by TIME",
 ]
 
 // Shows how the keyword is used, or lists the keywords if it isn't one.

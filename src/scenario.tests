@@ -56,6 +56,10 @@ test complaint {
   "at 0s split 1-5 on a at 1"              => "expected a later id in 1-5, but found `1`"
   "at 0s split 1-5 on a at 6"              => "expected a later id in 1-5, but found `6`"
   "at 0s move 1-5 from a to a"             => "expected a different node, but found `a`"
+  "at 0s post 5 | Cold tofu | many | tofu" => "expected a count, but found `many`"
+  "at 0s post 5 | Cold tofu"               => "expected `post ID | TITLE | LIKES | TAG...`"
+  "at 0s withdraw 1 2"                     => "expected `withdraw ID`"
+  "at 0s lag c by 1s"                      => "expected a node from a `nodes` line above, but found `c`"
   "at 0s cut a from a"                     => "expected a different node, but found `a`"
   "at 0s search via a top 3 for"           => "expected `search via NODE top N for TAG...`"
 }
@@ -94,13 +98,16 @@ const statements: List<Text> = [
   "at 1s restart a",
   "at 1s cut a from b",
   "at 1s mend a to b",
+  "at 1s post 2 | Soup # 2 | 50 | tofu #vegan",
+  "at 1s withdraw 1",
+  "at 1s lag a by 1s",
 ]
 
 test "with a comment after any word outside a title, a line is read as if it ended there" {
   words = each(statements).words().list()
   for size in 0..=words.size {
     line = words[..size].join(" ")
-    if line.starts_with("recipe") and line.count("|") == 1 { continue }
+    if (words.has("recipe") or words.has("post")) and line.count("|") == 1 { continue }
     for comment in [" #", " # a", "\t#\tegg | 5 | leek # b", "　#　卵"] {
       expect reading(line + comment) == reading(line)
     }

@@ -1,11 +1,11 @@
 // Runs a scenario's nodes on the simulated network, one event at a time. The same scenario and seed
 // always give the same run.
 import random { Rng }
-import ./catalog { Catalog }
+import ./catalog { Catalog, Rejection }
 import ./network { Network }
 import ./node { Event, Node }
-import ./piece { Piece, Query }
-import ./protocol { Cluster, Effect, Message, Order, Outcome, Refusal, Scope, SearchId, Wait }
+import ./piece { Change, Piece, Query }
+import ./protocol { Cluster, Effect, Mail, Message, Order, Outcome, Refusal, Scope, SearchId, Wait }
 import ./rebalancer { Placement }
 import ./scenario { Action, Scenario }
 import ./shelf { Shelf }
@@ -18,8 +18,11 @@ pub type Observation =
   | acted(Action)
   | delivered(from: Text, to: Text, message: Message)
   | lost(from: Text, to: Text, message: Message)
+  | mail_delivered(node: Text, mail: Mail)
+  | mail_lost(node: Text, mail: Mail)
   | overdue(search: SearchId, span: Span, node: Text)
   | refused(node: Text, order: Order, refusal: Refusal)
+  | rejected(Change, Rejection)
   | gave_up(node: Text, span: Span, to: Text)
   | kept(node: Text, piece: Span)  // The rebalancer turned its move into a copy.
   | answered(Request, Outcome)
@@ -28,6 +31,7 @@ pub type Observation =
 type Happening =
   | action(Action)
   | event(node: Text, event: Event)
+  | mail(node: Text, mail: Mail)
   | rebalance(interval: Wait, until: Duration)
 
 data Scheduled { at: Duration, is_timer: Bool, order: Int, happening: Happening }
@@ -112,6 +116,7 @@ pub fn Simulation.step(edit self) -> List<Observation>? {
   match take next.happening {
     :action(action) => @act(action)
     :event(node, event) => @deliver(node, event)
+    :mail(node, mail) => @deliver_mail(node, mail)
     :rebalance(interval, until) => @rebalance(interval, until)
   }
 
@@ -140,6 +145,41 @@ fn Simulation.act(edit self, action: Action) {
     }
     :cut(a, b) => @network.cut(a, b)
     :mend(a, b) => @network.mend(a, b)
+    :change(change) => @make_change(change)
+    :lag(node, delay) => @network.lag(node, delay)
+  }
+}
+
+fn Simulation.make_change(edit self, change: Change) {
+  number = @catalog.changes.size
+  @catalog.make(change) catch rejection { return @observations.push(:rejected(change, rejection)) }
+  for node in @nodes.keys() { @send_mail(node, :changes(number, number + 1)) }
+}
+
+fn Simulation.send_mail(edit self, node: Str, mail: Mail) {
+  delays = match mail {
+    :lacking(_) => @network.delays_to_catalog(node)
+    :changes(_, _) => @network.delays_from_catalog(node)
+  }
+
+  if delays.is_empty() { @observations.push(:mail_lost(node, mail)) }
+  for delay in delays { @schedule(@now + delay, :mail(node, mail)) }
+}
+
+fn Simulation.deliver_mail(edit self, name: Str, mail: Mail) {
+  if mail is :changes(_, _) and @down.has(name) {
+    return @observations.push(:mail_lost(name, mail))
+  }
+
+  @observations.push(:mail_delivered(name, mail))
+  match mail {
+    :lacking(since) => if since < @catalog.changes.size {
+      @send_mail(name, :changes(since, @catalog.changes.size))
+    }
+    :changes(first, end) => {
+      effects = @node(name).catch_up(first, @catalog.changes[first..end])
+      for effect in take effects { @apply(name, effect) }
+    }
   }
 }
 
@@ -223,7 +263,7 @@ fn Simulation.apply(edit self, node: Str, take effect: Effect) {
       if delays.is_empty() { @observations.push(:lost(node, to, message)) }
       for delay in delays { @schedule(@now + delay, :event(to, :message(node, message))) }
     }
-    :ask_catalog(_) => {}  // No scenario changes a recipe yet.
+    :ask_catalog(since) => @send_mail(node, :lacking(since))
     :set_timer(at, timer) => @schedule(at, :event(node, :timer(timer)))
     :overdue(search, span, late) => @observations.push(:overdue(search, span, late))
     :refuse(order, refusal) => @observations.push(:refused(node, order, refusal))

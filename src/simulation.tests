@@ -1,4 +1,4 @@
-import ./samples { ids, twelve_recipes }
+import ./samples { ids, twelve_recipe_lines }
 
 // Every message takes 5ms. An old piece has 1-8, two newer ones share those, and `last` has 9-12.
 const layout = """
@@ -11,8 +11,7 @@ const layout = """
   """
 
 fn simulation_of(script: Str) -> Simulation {
-  recipes = twelve_recipes().map(r => "recipe {r.id} | {r.title} | {r.likes} | {r.tags.join(" ")}")
-  Simulation(scenario.parse("{layout}\n{recipes.join("\n")}\n{script}"), 1)
+  Simulation(scenario.parse("{layout}\n{twelve_recipe_lines()}\n{script}"), 1)
 }
 
 // Runs the script and then a search at 1s, and says when each search ended, and who answered.

@@ -1,9 +1,9 @@
 // Counts how a run's searches ended, and can check each answer against a search on one machine.
+import ./catalog { Catalog }
 import ./ledger { Answer }
 import ./one_machine
-import ./piece { Query, Recipe }
 import ./protocol { SearchId }
-import ./simulation { Observation }
+import ./simulation { Observation, Request }
 
 pub data Tally {
   is_checking: Bool,
@@ -13,18 +13,17 @@ pub data Tally {
   wrong: List<SearchId> = [],
 }
 
-pub fn Tally.add(edit self, seen: Observation, recipes: [Frozen<Recipe>]) {
+pub fn Tally.add(edit self, seen: Observation, catalog: Catalog) {
   if seen is :abandoned(_) { @unanswered += 1 }
   :answered(request, outcome) = seen else return
   if outcome.answer.is_complete() { @complete += 1 } else { @partial += 1 }
-  if @is_checking and not is_right(outcome.answer, request.query, recipes) {
-    @wrong.push(request.id)
-  }
+  if @is_checking and not is_right(outcome.answer, request, catalog) { @wrong.push(request.id) }
 }
 
-fn is_right(answer: Answer, query: Query, recipes: [Frozen<Recipe>]) -> Bool {
+fn is_right(answer: Answer, request: Request, catalog: Catalog) -> Bool {
+  recipes = one_machine.recipes_after(catalog.originals, catalog.changes[..request.scope.revision])
   answer.matches
-    == one_machine.search(recipes, query, id => not answer.missing.any(gap => gap.has(id)))
+    == one_machine.search(recipes, request.query, id => not answer.missing.any(gap => gap.has(id)))
 }
 
 pub fn Tally.summary(self) -> Text {

@@ -1,7 +1,8 @@
 import ./ledger { Ledger, Part }
 import ./piece { Piece }
 import ./protocol { Outcome, Scope }
-import ./samples { ids, query_for, twelve_recipes }
+import ./samples { ids, query_for, twelve_recipe_lines, twelve_recipes }
+import ./scenario
 import ./simulation { Request }
 import ./span { Span }
 
@@ -18,11 +19,12 @@ fn answered(id: SearchId, claimed: Span, searched: Span) -> Observation {
 }
 
 test "the check finds an answer that covers less or more than it says" {
+  catalog = Catalog(scenario.parse(twelve_recipe_lines()))
   var tally = Tally { is_checking: true }
-  tally.add(answered(1, ids(1, 12), ids(1, 12)), twelve_recipes())
-  tally.add(answered(2, ids(1, 12), ids(1, 11)), twelve_recipes())
-  tally.add(answered(3, ids(1, 6), ids(1, 6)), twelve_recipes())
-  tally.add(answered(4, ids(1, 6), ids(1, 8)), twelve_recipes())
+  tally.add(answered(1, ids(1, 12), ids(1, 12)), catalog)
+  tally.add(answered(2, ids(1, 12), ids(1, 11)), catalog)
+  tally.add(answered(3, ids(1, 6), ids(1, 6)), catalog)
+  tally.add(answered(4, ids(1, 6), ids(1, 8)), catalog)
   expect tally.summary().lines() == [
     "4 searches: 2 complete, 2 partial, 0 unanswered",
     "WRONG: these searches disagree with one machine: [2, 4]",
