@@ -90,14 +90,14 @@ pub fn Coordinator.review(edit self, id: SearchId, now: Duration, edit effects: 
   }
 
   // Only a portion that's overdue is asked for again.
-  claim before Search.divide(search, at, _, _, _) { search.waiting[at].due <= now }
+  claim before Search.divide(search, at, _, _, _, _) { search.waiting[at].due <= now }
 
   search = @searches.get(id) else return
   if now >= search.deadline { return finish(edit @searches, id, edit effects) }
 
   overdue = search.find_portions(portion => portion.due <= now)
   for (_, portion) in overdue {
-    node = portion.asked else continue
+    node = portion.awaited() else continue
     effects.push(:overdue(id, portion.span, node))
     @directory.mark_slow(node, now + @cluster.timing.patience * slow_memory)
   }
@@ -105,7 +105,7 @@ pub fn Coordinator.review(edit self, id: SearchId, now: Duration, edit effects: 
   for done, (at, portion) in overdue {
     invariant @searches.get(id) is some(current) and current.still_has(overdue[done..])
 
-    @assign(id, at, portion.tried_after_timeout(), now, edit effects)
+    @assign(id, at, portion.tried_after_turn(), now, edit effects)
   }
 
   // There may be a better copy, whose announcement was lost.
@@ -122,7 +122,7 @@ pub fn Coordinator.learn(
   edit effects: List<Effect>,
 ) {
   // A portion is asked for again only if its node no longer has it, or nobody had been asked.
-  claim before Search.divide(search, at, _, _, _) {
+  claim before Search.divide(search, at, _, _, _, _) {
     if search.waiting[at].asked is some(asked) {
       asked == node
         and every piece in inventory.pieces { not piece.encloses(search.waiting[at].span) }
@@ -157,7 +157,7 @@ pub fn Coordinator.hear_gone(
   edit effects: List<Effect>,
 ) {
   // Only the portion that was turned away is asked for again.
-  claim before Search.divide(search, at, _, _, _) {
+  claim before Search.divide(search, at, _, _, _, _) {
     search.waiting[at].span == span and search.waiting[at].asked == node
   }
 
@@ -168,7 +168,38 @@ pub fn Coordinator.hear_gone(
   @assign(id, at, search.waiting[at].tried, now, edit effects)
 }
 
+// Looks for substitutes at once, for whatever of the span the search was awaiting from that node.
+pub fn Coordinator.hear_behind(
+  edit self,
+  id: SearchId,
+  node: Str,
+  span: Span,
+  now: Duration,
+  edit effects: List<Effect>,
+) {
+  // Only what the node is behind with is asked for again, and not from any node that has said so.
+  claim before Search.divide(search, at, offers, _, _, _) {
+    span.encloses(search.waiting[at].span)
+      and search.waiting[at].asked == node
+      and search.behind.has(node)
+      and every offer in offers { not search.behind.has(offer.node) }
+  }
+
+  edit search = @searches.get(id) else return
+  search.note_behind(node, span)
+  affected =
+    search.find_portions(portion => span.encloses(portion.span) and portion.awaited() == node)
+  for done, (at, portion) in affected {
+    invariant @searches.get(id) is some(current)
+      and current.still_has(affected[done..])
+      and current.behind.has(node)
+
+    @assign(id, at, portion.tried_after_turn(), now, edit effects, skips_behind: true)
+  }
+}
+
 // Divides a waiting portion among the best copies that are known, and asks each about its share.
+// With `skips_behind`, what's only on nodes that are behind is left until the portion is due.
 fn Coordinator.assign(
   edit self,
   id: SearchId,
@@ -176,6 +207,7 @@ fn Coordinator.assign(
   tried: Tried,
   now: Duration,
   edit effects: List<Effect>,
+  skips_behind: Bool = false,
 ) {
   spec was = (old @searches)[id]
   proved require @searches.get(id) is some(running) and 0 <= at < running.waiting.size
@@ -189,16 +221,19 @@ fn Coordinator.assign(
   // The other portions are left alone.
   claim @searches[id].deadline == was.deadline and @searches[id].revision == was.revision
   claim identical(@searches[id].query, was.query) and identical(@searches[id].ledger, was.ledger)
+  claim identical(@searches[id].behind, was.behind)
   claim every other, portion in was.waiting {
     other == at or @searches[id].waiting.get(other) == portion
   }
 
   edit search = @searches.get(id) else panic("only a running search has portions")
-  offers = @directory.offers(search.waiting[at].span, tried, id, now)
+  var offers =
+    @directory.offers(search.waiting[at].span, tried, id, now, node => search.behind.has(node))
+  if skips_behind { offers.retain(offer => not search.behind.has(offer.node)) }
   due = now + @cluster.timing.patience
-  shares = search.divide(at, offers, tried, due)
+  shares = search.divide(at, offers, tried, due, skips_behind)
   for share in shares {
-    if share.asked is some(node) {
+    if share.awaited() is some(node) {
       effects.push(:send(node, :ask(id, share.span, search.query, search.revision)))
     }
   }

@@ -28,15 +28,17 @@ pub fn Directory.learn(edit self, node: Str, inventory: Inventory) -> Bool {
 
 pub fn Directory.mark_slow(edit self, node: Str, until: Duration) { @slow_until[node] = until }
 
-// Returns the copies that have any of the portion. The nodes in `tried` were late with it, and come
-// last, in that order. Of the others, a node that was slow lately comes last. Among equals the
-// coordinator's own node is first, and `turn` rotates the rest to spread the load.
+// Returns the copies that have any of the portion. The nodes in `tried` were late or behind with
+// it, and come last, in that order. Of the others, a node that was slow lately comes last. Among
+// equals the coordinator's own node is first and those that are behind are last, and `turn` rotates
+// the rest to spread the load.
 pub fn Directory.offers(
   self,
   portion: Span,
   tried: [Text],
   turn: Size,
   now: Duration,
+  is_behind: fn(Str) -> Bool,
 ) -> List<Offer> {
   var offers = List<Offer>()
   for index in 0..@nodes.size {
@@ -44,7 +46,8 @@ pub fn Directory.offers(
     inventory = @inventories.get(node) else continue
     is_slow = @slow_until.get(node) is some(until) and now < until
     lateness = if tried.find(node) is some(place) { 2 + place } else { Int(is_slow) }
-    cost = 2 * lateness + Int(node != @home)
+    tie_break = if node == @home { 0 } else if is_behind(node) { 2 } else { 1 }
+    cost = 3 * lateness + tie_break
     for piece in inventory.pieces {
       if piece.overlaps(portion) { offers.push(Offer { node, piece, cost }) }
     }

@@ -10,7 +10,8 @@ fn three_replicas(home: Str = "front") -> Directory {
 }
 
 fn Directory.choice(self, tried: List<Text>, turn: Size, now: Duration) -> Text {
-  planner.plan(ids(1, 6), @offers(ids(1, 6), tried, turn, now))[0].offer?.node else "nobody"
+  planner.plan(ids(1, 6), @offers(ids(1, 6), tried, turn, now, _ => false))[0].offer?.node
+    else "nobody"
 }
 
 test "an inventory that was overtaken on the network is ignored" {

@@ -657,6 +657,34 @@ test "a refused change does nothing, and the collection keeps a withdrawn id" wi
   expect_checked_output(script, answers)
 }
 
+test "a coordinator that's behind asks another copy at once, and its own when it has caught up"
+    with scenarios {
+  script = """
+    nodes a b
+    piece 1-4 on a b
+    at 0s lag a by 5s
+    at 1s withdraw 3
+    at 2s search via a top 1 for tofu
+    at 7s search via a top 1 for tofu
+    """
+  answers = """
+    search 1 at 2s via a for tofu
+      COMPLETE after 10ms: 1 match
+        1.  #1  Miso soup  50 likes  tofu
+      coverage of recipes 1-4:
+        1-4  1 match  from piece 1-4 on b
+
+    search 2 at 7s via a for tofu
+      COMPLETE after 0s: 1 match
+        1.  #1  Miso soup  50 likes  tofu
+      coverage of recipes 1-4:
+        1-4  1 match  from piece 1-4 on a
+
+    2 searches: 2 complete, 0 partial, 0 unanswered
+    """
+  expect_checked_output(script, answers)
+}
+
 const examples = embed "../examples/"
 
 test "the examples' answers agree with one machine" with scenarios {

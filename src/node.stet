@@ -135,7 +135,7 @@ fn Node.receive(
       @coordinator.learn(from, inventory, now, edit effects)
       @coordinator.hear_gone(search, from, span, now, edit effects)
     }
-    :behind(_, _) => {}
+    :behind(search, span) => @coordinator.hear_behind(search, from, span, now, edit effects)
     :holding(inventory) => @coordinator.learn(from, inventory, now, edit effects)
     :what_do_you_hold => effects.push(:send(from, :holding(@shelf.inventory())))
     :transfer(handoff, piece) => effects.push(:send(from, @shelf.receive(from, handoff, piece)))

@@ -11,16 +11,28 @@ import ./protocol { Outcome, Revision, Scope, Silence }
 import ./ranking { Hit }
 import ./span { Span, names }
 
-// The nodes that were late with a portion, each once, with the most recent last.
+// The nodes that were late or behind with a portion, each once, with the most recent last.
 pub type Tried = List<Text>
 
 // A part of the collection that has no reply yet. Nobody is `asked` if no copy of it is known.
-pub data Portion { span: Span, asked: Text?, due: Duration, tried: Tried }
+// It's deferred if the node that was asked has said that it's behind.
+pub data Portion {
+  span: Span,
+  asked: Text?,
+  due: Duration,
+  tried: Tried,
+  is_deferred: Bool = false,
+}
+
+// The node that will be late if it hasn't replied when the portion is due.
+pub fn Portion.awaited(self) -> Text? {
+  if @is_deferred { none } else { @asked }
+}
 
 // Sends the node that was asked to the back of the line.
-pub fn Portion.tried_after_timeout(self) -> Tried {
-  late = @asked else return @tried
-  @tried.filter(node => node != late) + [late]
+pub fn Portion.tried_after_turn(self) -> Tried {
+  asked = @asked else return @tried
+  @tried.filter(node => node != asked) + [asked]
 }
 
 pub type Search {
@@ -33,6 +45,8 @@ pub type Search {
   pub readonly requests: Set<Span> = Set(),
   // The unanswered requests. A node that says that it lacks the span has answered.
   silences: Set<Silence> = Set(),
+  // The nodes that have said that they're behind, and about which spans.
+  pub readonly behind: Map<Text, Set<Span>> = Map(),
 }
   claim @ledger.limit == @query.limit
   // The waiting portions are exactly what the ledger lacks, and no recipe is in two of them.
@@ -105,13 +119,15 @@ pub spec fn Search.still_has(self, found: [(Int, Portion)]) -> Bool {
 }
 
 // Divides the portion at `at` among the best offers, and returns the new portions. The first takes
-// its place, so that the other waiting portions keep their positions.
+// its place, so that the other waiting portions keep their positions. What has no offer goes on
+// waiting for the node that was asked, if `defers_rest`.
 pub fn Search.divide(
   edit self,
   at: Int,
   offers: [Offer],
   tried: Tried,
   due: Duration,
+  defers_rest: Bool,
 ) -> List<Portion> {
   require 0 <= at < @waiting.size
   spec divided = (old @waiting)[at].span
@@ -126,14 +142,16 @@ pub fn Search.divide(
   claim every i in 0..old @waiting.size { i == at or @waiting[i] == (old @waiting)[i] }
   claim every request in old @requests { @requests.has(request) }
   claim every share in result {
-    divided.encloses(share.span) and (share.asked is none or @requests.has(share.span))
+    divided.encloses(share.span) and (share.awaited() is none or @requests.has(share.span))
   }
 
-  shares = planner.plan(@waiting[at].span, offers).map(step => Portion {
-    span: step.span,
-    asked: step.offer.map(offer => offer.node),
-    due,
-    tried,
+  whole = @waiting[at]
+  shares = planner.plan(whole.span, offers).map(step => {
+    if step.offer is none and defers_rest {
+      Portion { ..whole, span: step.span, tried, is_deferred: true }
+    } else {
+      Portion { span: step.span, asked: step.offer.map(offer => offer.node), due, tried }
+    }
   })
 
   prove awaits(@waiting, divided.start) and awaits(@waiting, divided.end - 1)
@@ -143,7 +161,11 @@ pub fn Search.divide(
   prove every id: Int { awaits(shares, id) == divided.has(id) }
   add_requests(edit @requests, shares)
   replace_portion(edit @waiting, at, shares)
-  @silences.extend(shares.filter_map(share => Silence { span: share.span, node: try share.asked }))
+  @silences.extend(shares.filter_map(share => Silence {
+    span: share.span,
+    node: try share.awaited(),
+  }))
+
   shares
 }
 
@@ -151,11 +173,11 @@ fn add_requests(edit requests: Set<Span>, portions: [Portion]) {
   claim every span: Span {
     requests.has(span)
       == ((old requests).has(span)
-        or any portion in portions { portion.asked is not none and portion.span == span })
+        or any portion in portions { portion.awaited() is not none and portion.span == span })
   }
 
   for portion in portions {
-    if portion.asked is not none { requests.add(portion.span) }
+    if portion.awaited() is not none { requests.add(portion.span) }
   }
 }
 
@@ -177,6 +199,12 @@ pub fn Search.excuse(edit self, node: Str, lacks: fn(Span) -> Bool) {
   claim identical(self, Search { ..old self, silences: @silences })
 
   @silences.retain(silence => silence.node != node or not lacks(silence.span))
+}
+
+pub fn Search.note_behind(edit self, node: Str, span: Span) {
+  claim identical(self, Search { ..old self, behind: @behind })
+
+  @behind.get_or_insert(node, Set()).add(span)
 }
 
 pub fn Search.accept(edit self, take reply: Part) {

@@ -155,6 +155,66 @@ test "a search finds a piece whose move it never heard of" {
     == ["1.03s: 1-8 old, 9-12 left"]
 }
 
+// These nodes don't get a change that's made before the search.
+fn lagging(nodes: Str) -> Text {
+  nodes.words().map(node => "at 0s lag {node} by 1h\n").join("") + "at 1ms withdraw 12\n"
+}
+
+// Says when each request of a search at 1s was sent to another node, and to which.
+fn requests(script: Str) -> Text {
+  var simulation = simulation_of("deadline 350ms\n{script}\nat 1s search via front top 3 for egg")
+  var sent = List<Text>()
+  while simulation.step() is some(observations) {
+    for seen in observations {
+      if seen is :delivered(_, to, :ask(_, span, _, _)) | :lost(_, to, :ask(_, span, _, _)) {
+        sent.push("{(simulation.now - 1005ms).ms()} {to} {span}")
+      }
+    }
+  }
+
+  sent.join(", ")
+}
+
+test "substitutes for a node that's behind are asked at once, and once" {
+  expect requests(lagging("old")) == "0 old 1-8, 0 last 9-12, 10 left 1-4, 10 right 5-8"
+  expect requests(lagging("old") + "repeats 100%").count("left 1-4") == 2
+}
+
+test "copies that are all behind take turns, one in each patience" {
+  expect requests(lagging("old right"))
+    == "0 old 1-8, 0 last 9-12, 10 left 1-4, 10 right 5-8, 110 old 5-8, 210 right 5-8, 310 old 5-8"
+}
+
+test "the part of a portion that has no substitute waits out the patience" {
+  expect requests(lagging("old") + "at 0s drop 5-8 from right")
+    == "0 old 1-8, 0 last 9-12, 10 left 1-4, 100 old 5-8, 200 old 5-8, 300 old 5-8"
+}
+
+test "a node that's behind with one portion is no substitute for another" {
+  expect requests(lagging("old last") + "piece 9-10 on old\ndeadline 50ms")
+    == "0 old 1-8, 0 last 9-12, 10 left 1-4, 10 right 5-8"
+}
+
+test "when a copy is late, one that's known to be behind isn't the first choice" {
+  script = "piece 9-10 on old left\npiece 11-12 on right\nat 0s crash last"
+  expect endings(lagging("old") + script) == ["1.11s: 1-4 left, 5-8 right, 9-10 left, 11-12 right"]
+}
+
+test "a node that missed a change is asked until it has caught up" {
+  expect endings(lagging("last") + "at 1250ms lag last by 0s") == ["1.32s: 1-8 old, 9-12 last"]
+}
+
+test "saying that it's behind doesn't make a node late, but ignoring the next request does" {
+  (script, expected) = each(("", 0), ("at 1850ms crash last", 0), ("at 1750ms crash last", 1))
+  var simulation = simulation_of("{lagging("last")}{script}\nat 1s search via front top 3 for egg")
+  var times_late = 0
+  while simulation.step() is some(observations) {
+    times_late += observations.count(seen => seen is :overdue(_, _, _))
+  }
+
+  expect times_late == expected
+}
+
 // Runs the script to its end, and says what `left` and `last` then hold.
 fn holdings(script: Str) -> Text {
   var simulation = simulation_of(script)
