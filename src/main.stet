@@ -44,7 +44,7 @@ fn run(scenario: Scenario, options: Options, edit tally: Tally, print: fn([u8]) 
     for observation in take observations {
       seen = Witness.relay(observation)
       tally.add(seen, simulation.catalog)
-      for line in report.describe(seen, simulation.now, simulation.catalog, options.trace) {
+      for line in report.describe(seen, simulation, options.trace) {
         print("{printf.replace_control_chars(line)}\n")
       }
     }

@@ -685,6 +685,54 @@ test "a coordinator that's behind asks another copy at once, and its own when it
   expect_checked_output(script, answers)
 }
 
+test "a gap names the nodes that were silent, and then those that were behind" with scenarios {
+  script = """
+    nodes a b c d
+    piece 1-2 on a
+    piece 3-4 on b c d
+    at 0s crash b
+    at 0s lag c by 5s
+    at 0s lag d by 5s
+    at 1s post 1 | Red miso soup | 90 | tofu miso
+    at 2s search via a top 3 for tofu
+    """
+  answers = """
+    search 1 at 2s via a for tofu
+      PARTIAL after 1s: at least 1 match, missing recipes 3-4
+        1.  #1  Red miso soup  90 likes  tofu
+      coverage of recipes 1-4:
+        1-2  1 match  from piece 1-2 on a
+        3-4  MISSING  no reply from b; behind on c, d
+
+    1 search: 0 complete, 1 partial, 0 unanswered
+    """
+  expect_checked_output(script, answers)
+}
+
+test "nodes that were behind are named in the nodes' order, and never as silent too"
+    with scenarios {
+  script = """
+    nodes z y x
+    piece 1-1 on x y z
+    piece 2-2 on z
+    piece 4-4 on x
+    at 0s lag x by 1h
+    at 0s lag y by 1h
+    at 0s lag z by 1h
+    at 1s withdraw 3
+    at 2s search via y top 3 for tofu
+    at 2.5s crash z
+    at 2.5s drop 1-1 from x
+    nodes w
+    piece 3-3 on w
+    """
+  with_tool(() => {
+    printed = run_command("-", input: "{tofu_recipes}\n{script}").stdout
+    expect printed.lines().filter(line => line.contains("MISSING"))
+      == ["    1-2  MISSING    behind on z, y, x", "    4-4  MISSING    behind on x"]
+  })
+}
+
 const examples = embed "../examples/"
 
 test "the examples' answers agree with one machine" with scenarios {

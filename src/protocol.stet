@@ -53,8 +53,9 @@ pub type Effect =
   | refuse(Order, Refusal)
   | give_up(span: Span, to: Text)
 
-// `silences` has the search's unanswered requests, which say who to blame for a missing portion.
-pub data Outcome { answer: Answer, silences: List<Silence> }
+// Who to blame for a missing portion is in `silences`, the search's unanswered requests, and in
+// `behind`, the spans about which each node said that it was behind.
+pub data Outcome { answer: Answer, silences: List<Silence>, behind: Map<Text, Set<Span>> }
 pub data Silence { span: Span, node: Text }
 
 pub type Wait = Duration where it > 0s

@@ -1,22 +1,17 @@
 // The words in which a run is shown: each answer with its statement of coverage, and the trace.
 import unicode
-import ./catalog { Catalog }
 import ./ledger { Answer }
 import ./piece { Change }
-import ./protocol { Mail, Message, Order, Outcome, Silence }
+import ./protocol { Mail, Message, Order, Outcome }
 import ./scenario { Action }
-import ./simulation { Observation, Request }
+import ./simulation { Observation, Request, Simulation }
 import ./span { Span }
 
-// Returns the lines to print for something that was seen at `now`.
-pub fn describe(
-  seen: Observation,
-  now: Duration,
-  catalog: Catalog,
-  is_tracing: Bool,
-) -> List<Text> {
+// Returns the lines to print for something that was seen in the simulation's last step.
+pub fn describe(seen: Observation, simulation: Simulation, is_tracing: Bool) -> List<Text> {
+  now = simulation.now
   match seen {
-    :answered(request, outcome) => answer_lines(request, outcome, now, catalog)
+    :answered(request, outcome) => answer_lines(request, outcome, simulation)
     :abandoned(request) => [heading(request), "  NO ANSWER: {request.via} went down", ""]
     :refused(node, order, refusal) => [
       "at {now}, couldn't {order_text(node, order)}: {node} {refusal.reason}",
@@ -43,12 +38,12 @@ fn heading(request: Request) -> Text {
   "search {request.id} at {request.at} via {request.via} for {tags}"
 }
 
-fn answer_lines(request: Request, outcome: Outcome, now: Duration, catalog: Catalog) -> List<Text> {
+fn answer_lines(request: Request, outcome: Outcome, simulation: Simulation) -> List<Text> {
   answer = outcome.answer
   var rows = List<List<Text>>()
   for index, hit in answer.matches.best {
     // Hits carry only ids, as in a real index, so titles come from the catalog.
-    recipe = catalog.recipe(hit.id, request.scope.revision)
+    recipe = simulation.catalog.recipe(hit.id, request.scope.revision)
       else panic("a match was a recipe when its search began")
     tags = request.query.tags.keys().filter(tag => recipe.tags.has(tag)).join(" ")
     rows.push([
@@ -60,10 +55,11 @@ fn answer_lines(request: Request, outcome: Outcome, now: Duration, catalog: Cata
     ])
   }
 
-  var lines: List<Text> = [heading(request), "  {verdict(answer, now - request.at)}"]
+  var lines: List<Text> = [heading(request), "  {verdict(answer, simulation.now - request.at)}"]
   lines += table_lines(rows, [:right, :right, :left, :right, :left])
   lines.push("  coverage of recipes {request.scope.collection}:")
-  lines += table_lines(coverage_rows(outcome, request.scope.unused), [:right, :left, :left])
+  coverage = coverage_rows(outcome, request.scope.unused, simulation.nodes.keys())
+  lines += table_lines(coverage, [:right, :left, :left])
   lines.push("")
   lines
 }
@@ -75,7 +71,7 @@ fn verdict(answer: Answer, took: Duration) -> Text {
   "PARTIAL after {took}: at least {matches}, missing recipes {missing}"
 }
 
-fn coverage_rows(outcome: Outcome, unused: [Span]) -> List<List<Text>> {
+fn coverage_rows(outcome: Outcome, unused: [Span], nodes: [Text]) -> List<List<Text>> {
   var rows = List<(Span, List<Text>)>()
   for part in outcome.answer.parts {
     matches = part.matches.count.with_noun("match", "matches")
@@ -83,7 +79,7 @@ fn coverage_rows(outcome: Outcome, unused: [Span]) -> List<List<Text>> {
   }
 
   for gap in outcome.answer.missing {
-    rows.push((gap, ["{gap}", "MISSING", why_missing(gap, outcome.silences)]))
+    rows.push((gap, ["{gap}", "MISSING", why_missing(gap, outcome, nodes)]))
   }
 
   for stretch in unused {
@@ -94,11 +90,19 @@ fn coverage_rows(outcome: Outcome, unused: [Span]) -> List<List<Text>> {
   rows.map(row => row.1)
 }
 
-fn why_missing(gap: Span, silences: [Silence]) -> Text {
-  var inside = silences.filter(silence => silence.span.overlaps(gap))
+fn why_missing(gap: Span, outcome: Outcome, nodes: [Text]) -> Text {
+  behind = nodes.filter(
+    node => outcome.behind.get(node) is some(spans) and spans.any(span => span.overlaps(gap))
+  )
+  var inside =
+    outcome.silences.filter(silence => silence.span.overlaps(gap) and not behind.has(silence.node))
   inside.sort_by(silence => silence.span.start)
-  nodes = Set.of(inside.map(silence => silence.node))
-  if nodes.is_empty() { "no copy was found" } else { "no reply from {nodes.keys().join(", ")}" }
+  silent = Set.of(inside.map(silence => silence.node))
+
+  var reasons = List<Text>()
+  if not silent.is_empty() { reasons.push("no reply from {silent.keys().join(", ")}") }
+  if not behind.is_empty() { reasons.push("behind on {behind.join(", ")}") }
+  if reasons.is_empty() { "no copy was found" } else { reasons.join("; ") }
 }
 
 fn table_lines(rows: [List<Text>], alignments: [unicode.Align]) -> List<Text> {

@@ -249,7 +249,7 @@ pub fn Search.outcome(self) -> Outcome {
   }
 
   prove if @waiting.size > 0 { awaits(@waiting, @waiting[0].span.start) }
-  Outcome { answer: @ledger.answer(), silences: @silences.keys() }
+  Outcome { answer: @ledger.answer(), silences: @silences.keys(), behind: @behind }
 }
 
 // Rules 1 to 3. If each reply is right, as `Shelf.reply` proves, then the answer is one machine's

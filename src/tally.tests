@@ -14,7 +14,7 @@ fn answered(id: SearchId, claimed: Span, searched: Span) -> Observation {
   _ = ledger.record(Part { span: claimed, node: "a", piece: claimed, matches })
   :answered(
     Request { id, at: 0s, via: "a", query, scope: Scope { collection: ids(1, 12) } },
-    Outcome { answer: ledger.answer(), silences: [] },
+    Outcome { answer: ledger.answer(), silences: [], behind: Map() },
   )
 }
 
