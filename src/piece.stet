@@ -134,6 +134,8 @@ pub fn Piece.search(self, span: Span, query: Query, changes: [Change]) -> Matche
 fn Piece.revised_hits(self, span: Span, query: Query, changes: [Change]) -> List<Hit> {
   latest = latest_changes(span, changes)
   var hits = @hits(span, query)
+  if latest.is_empty() { return hits }
+
   hits.retain(hit => not latest.has(hit.id))
   for _, change in latest {
     recipe = change.recipe else continue

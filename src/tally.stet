@@ -4,6 +4,7 @@ import ./ledger { Answer }
 import ./one_machine
 import ./protocol { SearchId }
 import ./simulation { Observation, Request }
+import ./piece
 
 pub data Tally {
   is_checking: Bool,
@@ -21,9 +22,14 @@ pub fn Tally.add(edit self, seen: Observation, catalog: Catalog) {
 }
 
 fn is_right(answer: Answer, request: Request, catalog: Catalog) -> Bool {
-  recipes = one_machine.recipes_after(catalog.originals, catalog.changes[..request.scope.revision])
+  changes = catalog.changes[..request.scope.revision]
+  if changes.is_empty() { return agrees_with(answer, request.query, catalog.originals) }
+  agrees_with(answer, request.query, one_machine.recipes_after(catalog.originals, changes))
+}
+
+fn agrees_with(answer: Answer, query: piece.Query, recipes: [Frozen<piece.Recipe>]) -> Bool {
   answer.matches
-    == one_machine.search(recipes, request.query, id => not answer.missing.any(gap => gap.has(id)))
+    == one_machine.search(recipes, query, id => not answer.missing.any(gap => gap.has(id)))
 }
 
 pub fn Tally.summary(self) -> Text {
