@@ -5,7 +5,7 @@ import ./one_machine
 import ./printout { PrintedAnswer }
 import ./protocol { Outcome }
 import ./samples { ids }
-import ./storms { Ending }
+import ./storms { Ending, Snapshot }
 
 const lunch = """
   nodes tokyo osaka
@@ -815,25 +815,31 @@ test "output that's lost to a full disk exits with 3, unless a wrong answer was 
 }
 
 // Rules 1 to 3, from what's printed alone.
-fn expect_true_printout(printed: PrintedAnswer, ending: Ending, site: Scenario) {
+fn expect_true_printout(printed: PrintedAnswer, ending: Ending, site: Snapshot) {
   (verdict, query) = (printed.verdict, ending.request.query)
   expected =
     one_machine.search(site.recipes, query, id => not verdict.missing.any(gap => gap.has(id)))
   expect verdict.count == expected.count and printed.best == expected.best.map(hit => Int(hit.id))
+  for rank, id in printed.best {
+    recipe = site.recipes.first_where(recipe => recipe.id == id) else panic("one machine found it")
+    tags = query.tags.keys().filter(tag => recipe.tags.has(tag)).join(" ")
+    expect printed.details[rank]
+      == "{recipe.title} {recipe.likes.with_noun("like", "likes")} {tags}"
+  }
 
   // The coverage runs through the whole collection, with each recipe on one line.
-  expect printed.collection == site.cluster.collection
-  var next = Int(site.recipes[0].id)
+  expect printed.collection == site.collection()
+  var next = site.collection().start
   for row in printed.coverage {
     expect row.span().start == next
-    for id in next..row.span().end { expect storms.is_unused(id, site) == (row is :unused(_)) }
+    for id in next..row.span().end { expect site.is_unused(id) == (row is :unused(_)) }
     next = row.span().end
     :found(span, count, piece, _) = row else continue
     expect piece.encloses(span)
     expect count == one_machine.search(site.recipes, query, id => span.has(id)).count
   }
 
-  expect next == site.recipes[site.recipes.size - 1].id + 1
+  expect next == site.collection().end
   expect verdict.missing
     == printed.coverage.filter(row => row is :missing(_)).map(row => row.span())
   expect verdict.is_complete == verdict.missing.is_empty()
@@ -841,7 +847,7 @@ fn expect_true_printout(printed: PrintedAnswer, ending: Ending, site: Scenario) 
 
 test "what's printed in a storm is true, and is what the nodes answered" (seed: u32)
     with scenarios {
-  text = each(storms.scripted_storm(seed), storms.sparse_storm(seed))
+  text = each(storms.scripted_storm(seed), storms.sparse_storm(seed), storms.changing_storm(seed))
   site = scenario.parse(text)
   endings = storms.checked_endings(text, seed)
   with_tool(() => {
@@ -851,7 +857,7 @@ test "what's printed in a storm is true, and is what the nodes answered" (seed: 
     expect answers.size == endings.size
     for index, printed in answers {
       ending = endings[index]
-      expect_true_printout(printed, ending, site)
+      expect_true_printout(printed, ending, storms.snapshot_for(printed.search, site))
       expect printed.search == ending.request.id
       expect printed.verdict.took == "{ending.at - ending.request.at}"
       expect printed.verdict.missing == ending.answer.missing

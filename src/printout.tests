@@ -16,6 +16,7 @@ pub data PrintedAnswer {
   search: Int,
   verdict: Verdict,
   best: List<Int> = [],
+  details: List<Text> = [],  // The title, likes and tags of each of those.
   collection: Span? = none,
   coverage: List<Row> = [],
 }
@@ -62,7 +63,10 @@ fn PrintedAnswer.read_line(edit self, words: [Str]) {
       @coverage.push(:unused(span_in(span)))
     [span, count, _, "from", "piece", piece, "on", node] =>
       @coverage.push(:found(span_in(span), number_in(count), span_in(piece), node))
-    [rank, id, ..] if rank == "{@best.size + 1}." => @best.push(number_in(id))
+    [rank, id, ..] if rank == "{@best.size + 1}." => {
+      @best.push(number_in(id))
+      @details.push(words[2..].join(" "))
+    }
     else => panic("expected the next match, or a line of coverage")
   }
 }

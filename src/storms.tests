@@ -2,6 +2,7 @@
 import random { Rng }
 import ./ledger { Answer }
 import ./one_machine
+import ./piece { Recipe }
 import ./protocol { Order }
 import ./scenario { Cue, Scenario }
 import ./simulation { Observation, Request, Simulation }
@@ -114,29 +115,56 @@ fn is_held(simulation: Simulation, id: Int) -> Bool {
   simulation.nodes.any((_, node) => node.shelf.inventory().pieces.any(piece => piece.has(id)))
 }
 
-// Whether the id has no recipe, and nor has any on the way to the nearest starting piece on each
-// side.
-pub fn is_unused(id: Int, scenario: Scenario) -> Bool {
+// The site as it stood when a search began. `ever_used` has each id that had had a recipe by then.
+pub data Snapshot { recipes: List<Frozen<Recipe>>, ever_used: List<Int>, pieces: List<Span> }
+
+// This replays the script, and takes nothing from the catalog or from a search's revision.
+pub fn snapshot_for(search: Int, scenario: Scenario) -> Snapshot {
   pieces = scenario.layout.values().flat_map(spans => spans)
+  var recipes = Map.of(scenario.recipes, recipe => (Int(recipe.id), recipe))
+  var ever_used = recipes.keys(), searches = 0
+  for cue in scenario.script.sorted_by(cue => cue.at) {
+    if cue.action is :search(_, _) { searches += 1 }
+    if searches == search { break }
+    :change(change) = cue.action else continue
+    match change.recipe {
+      none => _ = recipes.swap_remove(change.id)
+      some(recipe) => if pieces.any(piece => piece.has(recipe.id)) {
+        recipes[recipe.id] = recipe
+        ever_used.push(recipe.id)
+      }
+    }
+  }
+
+  Snapshot { recipes: recipes.values(), ever_used: ever_used.sorted(), pieces }
+}
+
+pub fn Snapshot.collection(self) -> Span {
+  Span { start: @ever_used[0], end: @ever_used[@ever_used.size - 1] + 1 }
+}
+
+// Whether the id has never had a recipe, and nor has any on the way to the nearest starting piece
+// on each side.
+pub fn Snapshot.is_unused(self, id: Int) -> Bool {
+  pieces = @pieces
   if pieces.any(piece => piece.has(id)) { return false }
   first = pieces.map(piece => piece.end).filter(end => end <= id).max() else return false
   end = pieces.map(piece => piece.start).filter(start => start > id).min() else return false
-  not scenario.recipes.any(recipe => first <= recipe.id < end)
+  not @ever_used.any(used => first <= used < end)
 }
 
-fn needs_reply(id: Int, scenario: Scenario) -> Bool {
-  scenario.cluster.collection.has(id) and not is_unused(id, scenario)
-}
+fn Snapshot.needs_reply(self, id: Int) -> Bool { @collection().has(id) and not @is_unused(id) }
 
 fn expect_true_answer(answer: Answer, request: Request, scenario: Scenario) {
-  for id in 0..=41 {
+  snapshot = snapshot_for(request.id, scenario)
+  for id in 0..70 {
     mentions =
       answer.parts.count(part => part.span.has(id)) + answer.missing.count(gap => gap.has(id))
-    expect mentions == Int(needs_reply(id, scenario))
+    expect mentions == Int(snapshot.needs_reply(id))
   }
 
   expected = one_machine.search(
-    scenario.recipes,
+    snapshot.recipes,
     request.query,
     id => not answer.missing.any(gap => gap.has(id)),
   )
@@ -165,8 +193,9 @@ fn expect_timely(ending: Ending, replies: [Reply], scenario: Scenario) {
   deadline = ending.request.at + scenario.cluster.timing.deadline
   in_time = replies.filter(reply => reply.search == ending.request.id and reply.at <= deadline)
   var last_needed = ending.request.at
-  for id in 0..=41 {
-    if not needs_reply(id, scenario) { continue }
+  snapshot = snapshot_for(ending.request.id, scenario)
+  for id in 0..70 {
+    if not snapshot.needs_reply(id) { continue }
     first = in_time.first_where(reply => reply.span.has(id))
     expect ending.answer.missing.any(gap => gap.has(id)) == (first is none)
     last_needed = max(last_needed, first?.at else deadline)
@@ -180,7 +209,8 @@ pub fn checked_endings(text: Str, seed: Int) -> List<Ending> {
   parsed = scenario.parse(text)
   var simulation = Simulation(parsed, seed), endings = List<Ending>()
   var ended = Set<Int>(), replies = List<Reply>()
-  unused = List.filled_by(70, id => id).filter(id => is_unused(id, parsed))
+  at_first = snapshot_for(1, parsed)
+  unused = List.filled_by(70, id => id).filter(id => at_first.is_unused(id))
   var must_survive = List.filled_by(70, id => id).filter(id => is_held(simulation, id))
   while simulation.step() is some(observations) {
     at = simulation.now
@@ -297,6 +327,52 @@ pub fn sparse_storm(seed: Int) -> Text {
 
 test "every rule holds with unused ids between the pieces" (seed: Int) {
   _ = checked_answers(sparse_storm(seed), seed)
+}
+
+// Posts and withdrawals, many of the same few ids, and some at the very time of one of the text's
+// searches. Some will be refused.
+fn any_changes(text: Str, edit rng: Rng) -> Text {
+  searches = scenario.parse(text).script.filter(cue => cue.action is :search(_, _))
+  favorites = List.filled_by(4, _ => rng.below(50))
+  var changes = ""
+  for _ in 0..rng.between(1, 20) {
+    at = if rng.chance(0.3) { searches[rng.below(12)].at } else { rng.below(1600) * 1ms }
+    id = if rng.chance(0.5) { favorites[rng.below(4)] } else { rng.below(50) }
+    post = "post {id} | dish{rng.below(1000)} | {rng.below(5)} | {any_tags(edit rng)}"
+    changes += if rng.chance(0.4) { "at {at} withdraw {id}\n" } else { "at {at} {post}\n" }
+  }
+
+  changes
+}
+
+// One of the other storms, with changes both before and after it in the file, and lags.
+pub fn changing_storm(seed: Int) -> Text {
+  var rng = random.stream(seed, 7)
+  base = match rng.below(3) {
+    0 => storm(seed)
+    1 => scripted_storm(seed)
+    else => sparse_storm(seed)
+  }
+
+  var text = any_changes(base, edit rng) + base + any_changes(base, edit rng)
+  for _ in 0..rng.below(5) {
+    (node, at) = (any_node(edit rng), rng.below(1200))
+    text += "at {at}ms lag {node} by {rng.below(if rng.chance(0.5) { 300 } else { 5000 })}ms\n"
+    if rng.chance(0.5) { text += "at {at + rng.below(1000)}ms lag {node} by 0s\n" }
+  }
+
+  text
+}
+
+test "every rule holds while recipes change and nodes fall behind" (seed: Int) {
+  _ = checked_answers(changing_storm(seed), seed)
+}
+
+test "changes and rebalancing on a healthy network never make an answer partial" (seed: Int) {
+  var rng = random.new(seed)
+  text = any_collection(edit rng) + "piece 0-50 on n0\n" + any_searches(edit rng) + rebalancing
+  answers = checked_answers(any_changes(text, edit rng) + text, seed)
+  expect answers.size == 12 and answers.all(answer => answer.is_complete())
 }
 
 test "rebalancing alone never makes an answer partial" (seed: Int) {
