@@ -355,8 +355,8 @@ pub fn changing_storm(seed: Int) -> Text {
   }
 
   var text = any_changes(base, edit rng) + base + any_changes(base, edit rng)
-  for _ in 0..rng.below(5) {
-    (node, at) = (any_node(edit rng), rng.below(1200))
+  for _ in 0..rng.below(7) {
+    (node, at) = (any_node(edit rng), if rng.chance(0.5) { 0 } else { rng.below(1200) })
     text += "at {at}ms lag {node} by {rng.below(if rng.chance(0.5) { 300 } else { 5000 })}ms\n"
     if rng.chance(0.5) { text += "at {at + rng.below(1000)}ms lag {node} by 0s\n" }
   }
