@@ -1,9 +1,11 @@
 #!/bin/sh
 # Runs a large site through the built program, $PROGRAM: 200,000 recipes on 20 nodes, with constant
-# rebalancing, a bad network and a node that's down or slow at most times.
+# rebalancing, a bad network and a node that's down or slow at most times. It runs once as it is, and
+# once with 20,000 changes and a node that never catches up in time.
 set -eu
 
-awk -v recipes="${RECIPES:-200000}" -v nodes="${NODES:-20}" -v searches="${SEARCHES:-200}" '
+awk -v recipes="${RECIPES:-200000}" -v nodes="${NODES:-20}" -v searches="${SEARCHES:-200}" \
+    -v changes="${CHANGES:-20000}" '
   function any(n) { return int(rand() * n) }
   function tag() { return "t" int(500 * rand() ^ 3) }
   BEGIN {
@@ -27,12 +29,22 @@ awk -v recipes="${RECIPES:-200000}" -v nodes="${NODES:-20}" -v searches="${SEARC
 
     for (s = 0; s < searches; s++)
       printf "at %dms search via n%d top 10 for %s %s %s\n", any(20000), any(nodes), tag(), tag(), tag()
+
+    print "at 0s lag n0 by 1h" > "changes"
+    for (c = 0; c < changes; c++) {
+      id = 1 + any(recipes)
+      post = "post " id " | new dish | " any(1100) " | " tag() " " tag() " " tag() " " tag()
+      printf "at %dms %s\n", any(20000), (any(4) ? post : "withdraw " id) > "changes"
+    }
   }' > site
+cat site changes > changing_site
 
-"$PROGRAM" site --check > out
-tail -n 2 out
-grep -q '^Every answer agrees with one machine' out
+for scenario in site changing_site; do
+  "$PROGRAM" $scenario --check > out
+  tail -n 2 out
+  grep -q '^Every answer agrees with one machine' out
 
-# Searches that all failed would agree too.
-complete=$(grep -c '^  COMPLETE' out)
-[ $((complete * 10)) -ge $((${SEARCHES:-200} * 8)) ]
+  # Searches that all failed would agree too.
+  complete=$(grep -c '^  COMPLETE' out)
+  [ $((complete * 10)) -ge $((${SEARCHES:-200} * 8)) ]
+done
