@@ -66,6 +66,8 @@ pub fn Catalog.scope(self) -> Scope {
     result.collection.has(recipe.id) and not names(result.unused, recipe.id)
   }
 
+  proof one_machine.last_change_decides(@originals, @changes)
+
   // Nothing can be posted between the pieces, so only the originals matter there.
   unused = unused_stretches(@collection, @starting_pieces, @originals)
   Scope { revision: @changes.size, collection: @collection, unused }

@@ -11,6 +11,42 @@ pub spec fn revised(originals: [Frozen<Recipe>], changes: [Change]) -> [Frozen<R
   if last.recipe is some(posted) { others + [posted] } else { others }
 }
 
+pub spec fn last_change(changes: [Change], id: Int) -> Change? {
+  claim if result is some(change) { change.id == id and changes.has(change) }
+
+  last = try changes.last()
+  if last.id == id { last } else { last_change(changes[..changes.size - 1], id) }
+}
+
+// Only an id's last change counts. So a withdrawn recipe stays gone until it's posted again, and an
+// edit is never lost.
+pub proof fn last_change_decides(originals: [Frozen<Recipe>], changes: [Change]) {
+  claim every recipe: Frozen<Recipe> {
+    revised(originals, changes).has(recipe) == match last_change(changes, recipe.id) {
+      some(change) => change.recipe == recipe
+      none => originals.has(recipe)
+    }
+  }
+
+  decreases changes.size
+
+  if changes.size > 0 { last_change_decides(originals, changes[..changes.size - 1]) }
+}
+
+pub spec fn has_distinct_ids(recipes: [Frozen<Recipe>]) -> Bool {
+  every j in 0..recipes.size {
+    every i in 0..j { recipes[i].id != recipes[j].id }
+  }
+}
+
+pub proof fn ids_stay_distinct(originals: [Frozen<Recipe>], changes: [Change]) {
+  require is_in_id_order(originals)
+  claim has_distinct_ids(revised(originals, changes))
+  decreases changes.size
+
+  if changes.size > 0 { ids_stay_distinct(originals, changes[..changes.size - 1]) }
+}
+
 // Returns the recipes as they stand after the changes, in no special order.
 pub fn recipes_after(originals: [Frozen<Recipe>], changes: [Change]) -> List<Frozen<Recipe>> {
   var recipes = List<Frozen<Recipe>>(), changed = Set<Int>()
@@ -39,12 +75,12 @@ pub spec fn ranks_all(hits: [Hit], recipes: [Frozen<Recipe>], query: Query) -> B
 }
 
 pub fn all_matches(recipes: [Frozen<Recipe>], query: Query) -> List<Hit> {
-  claim if is_in_id_order(recipes) { ranks_all(result, recipes, query) }
+  claim if has_distinct_ids(recipes) { ranks_all(result, recipes, query) }
 
   var hits = List<Hit>()
   for at, recipe in recipes {
     invariant every hit: Hit { hits.has(hit) == is_match(hit, recipes[..at], query) }
-    invariant if is_in_id_order(recipes) {
+    invariant if has_distinct_ids(recipes) {
       every j in 0..hits.size {
         every i in 0..j { hits[i].id != hits[j].id }
       }

@@ -3,7 +3,7 @@
 // A piece has the recipes as they were when the run began, and is searched together with the
 // changes since. So it's never out of date itself, wherever it has been.
 import unicode
-import ./one_machine { is_match, is_right, ranks_all, revised, tags_matched }
+import ./one_machine { is_match, is_right, last_change, ranks_all, revised, tags_matched }
 import ./ranking { Hit, RecipeId, is_ranked, ranks_before }
 import ./span { Span }
 
@@ -117,14 +117,14 @@ pub fn Piece.search(self, span: Span, query: Query, changes: [Change]) -> Matche
 
   var hits = @revised_hits(span, query, changes)
   hits.sort_with((a, b) => ranks_before(a, b))
-  prove every catalog: [Frozen<Recipe>] {
+  prove every originals: [Frozen<Recipe>] {
     every everything: [Hit] {
-      if @is_from(catalog) and ranks_all(everything, catalog, query) {
+      if @is_from(originals) and ranks_all(everything, revised(originals, changes), query) {
         hits == everything.filter(hit => span.has(hit.id))
       }
     }
   } by {
-    ranks_as_one_machine(self, span, query, hits, catalog, everything)
+    ranks_as_one_machine(self, span, query, changes, hits, originals, everything)
   }
 
   Matches { count: hits.size, best: copy hits.first_items(query.limit) }
@@ -132,12 +132,26 @@ pub fn Piece.search(self, span: Span, query: Query, changes: [Change]) -> Matche
 
 // The index answers for the recipes that never changed, and the rest are read one by one.
 fn Piece.revised_hits(self, span: Span, query: Query, changes: [Change]) -> List<Hit> {
+  claim every hit: Hit {
+    result.has(hit) == (span.has(hit.id) and is_revised_match(hit, @recipes, changes, query))
+  }
+
+  claim are_distinct(result)
+
   latest = latest_changes(span, changes)
   var hits = @hits(span, query)
   if latest.is_empty() { return hits }
 
   hits.retain(hit => not latest.has(hit.id))
   for _, change in latest {
+    invariant are_distinct(hits)
+    invariant every hit: Hit {
+      hits.has(hit)
+        == (span.has(hit.id)
+          and not _rest.has(hit.id)
+          and is_revised_match(hit, @recipes, changes, query))
+    }
+
     recipe = change.recipe else continue
     matched = query.tags.count(tag => recipe.tags.has(tag))
     if matched > 0 {
@@ -150,8 +164,16 @@ fn Piece.revised_hits(self, span: Span, query: Query, changes: [Change]) -> List
 
 // Returns the last change to each of the span's ids that has had any.
 fn latest_changes(span: Span, changes: [Change]) -> Map<Int, Change> {
+  claim every id: Int {
+    result.get(id) == if span.has(id) { last_change(changes, id) } else { none }
+  }
+
   var latest = Map<Int, Change>()
-  for change in changes {
+  for at, change in changes {
+    invariant every id: Int {
+      latest.get(id) == if span.has(id) { last_change(changes[..at], id) } else { none }
+    }
+
     if span.has(change.id) { latest[change.id] = change }
   }
 

@@ -4,8 +4,8 @@
 // divided. So however late a reply comes, either the ledger can use all of it or it has nothing
 // new.
 import ./ledger { Ledger, Part, covers, has_true_parts, is_one_machines }
-import ./one_machine { is_right, ranks_all }
-import ./piece { Query, Recipe, is_in_id_order }
+import ./one_machine { has_distinct_ids, is_right, ranks_all }
+import ./piece { Query, Recipe }
 import ./planner { Offer }
 import ./protocol { Outcome, Revision, Scope, Silence }
 import ./ranking { Hit }
@@ -255,7 +255,7 @@ pub fn Search.outcome(self) -> Outcome {
 // Rules 1 to 3. If each reply is right, as `Shelf.reply` proves, then the answer is one machine's
 // less the recipes that it names as missing, and a complete answer is all of one machine's.
 pub proof fn answer_is_one_machines(search: Search, catalog: [Frozen<Recipe>]) {
-  require is_in_id_order(catalog), search.has_right_parts(catalog)
+  require has_distinct_ids(catalog), search.has_right_parts(catalog)
   require every recipe in catalog { search.ledger.needs(recipe.id) }
 
   claim if one_machine.all_matches(catalog, search.query) returns everything

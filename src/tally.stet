@@ -4,7 +4,7 @@ import ./ledger { Answer }
 import ./one_machine
 import ./protocol { SearchId }
 import ./simulation { Observation, Request }
-import ./piece
+import ./piece { Query, Recipe }
 
 pub data Tally {
   is_checking: Bool,
@@ -27,7 +27,7 @@ fn is_right(answer: Answer, request: Request, catalog: Catalog) -> Bool {
   agrees_with(answer, request.query, one_machine.recipes_after(catalog.originals, changes))
 }
 
-fn agrees_with(answer: Answer, query: piece.Query, recipes: [Frozen<piece.Recipe>]) -> Bool {
+fn agrees_with(answer: Answer, query: Query, recipes: [Frozen<Recipe>]) -> Bool {
   answer.matches
     == one_machine.search(recipes, query, id => not answer.missing.any(gap => gap.has(id)))
 }

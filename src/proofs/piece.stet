@@ -26,6 +26,23 @@ spec fn is_inside(recipes: [Frozen<Recipe>], position: Int, span: Span) -> Bool 
   0 <= position < recipes.size and span.has(recipes[position].id)
 }
 
+spec fn is_revised_match(
+  hit: Hit,
+  originals: [Frozen<Recipe>],
+  changes: [Change],
+  query: Query,
+) -> Bool {
+  change = last_change(changes, hit.id) else return is_match(hit, originals, query)
+  recipe = change.recipe else return false
+  hit.matched > 0 and hit.likes == recipe.likes and hit.matched == tags_matched(recipe, query)
+}
+
+spec fn are_distinct(hits: [Hit]) -> Bool {
+  every j in 0..hits.size {
+    every i in 0..j { hits[i].id != hits[j].id }
+  }
+}
+
 // A sorted list has one run for each of its items, as long as the number of times that it's there.
 proof fn runs_count_each_position(found: [Int]) {
   require every j in 0..found.size {
@@ -64,22 +81,26 @@ proof fn ranks_as_one_machine(
   piece: Piece,
   span: Span,
   query: Query,
+  changes: [Change],
   hits: [Hit],
-  catalog: [Frozen<Recipe>],
+  originals: [Frozen<Recipe>],
   everything: [Hit],
 ) {
-  require piece.is_from(catalog), piece.span.encloses(span), ranks_all(everything, catalog, query)
+  require piece.is_from(originals), piece.span.encloses(span)
+  require ranks_all(everything, revised(originals, changes), query)
   require is_ranked(hits)
   require every hit: Hit {
-    hits.has(hit) == (span.has(hit.id) and is_match(hit, piece.recipes, query))
+    hits.has(hit) == (span.has(hit.id) and is_revised_match(hit, piece.recipes, changes, query))
   }
 
   spec expected = everything.filter(hit => span.has(hit.id))
   claim hits == expected
 
+  one_machine.last_change_decides(originals, changes)
   prove every hit: Hit {
     if span.has(hit.id) {
-      is_match(hit, piece.recipes, query) == is_match(hit, catalog, query)
+      is_revised_match(hit, piece.recipes, changes, query)
+        == is_match(hit, revised(originals, changes), query)
     }
   }
 
