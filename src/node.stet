@@ -1,7 +1,8 @@
 // One search node. Every node both holds pieces and can coordinate a search.
 import sorted { SortedMap }
 import ./coordinator { Coordinator }
-import ./journal { Journal }
+import ./journal { Journal, are_from }
+import ./one_machine { is_right, revised }
 import ./piece { Change, Query, Recipe }
 import ./protocol { Cluster, Effect, Message, Order, Revision, Scope, SearchId, Timer }
 import ./shelf { Shelf }
@@ -51,6 +52,9 @@ pub fn Node.handle(edit self, take event: Event, now: Duration) -> List<Effect> 
     }
   }
 
+  // No order, transfer or restart touches the changes that it has.
+  claim identical(@journal, old @journal)
+
   var effects = List<Effect>()
   version = @shelf.version
   match take event {
@@ -86,6 +90,11 @@ pub fn Node.handle(edit self, take event: Event, now: Duration) -> List<Effect> 
 // Takes changes from the catalog, which are numbered from `first`, and answers the questions that
 // were waiting for them.
 pub fn Node.catch_up(edit self, first: Revision, changes: [Change]) -> List<Effect> {
+  claim identical(@shelf, old @shelf)
+  claim every made: [Change] {
+    if (old @journal).is_from(made) and are_from(first, changes, made) { @journal.is_from(made) }
+  }
+
   @journal.record(first, changes)
   var effects = List<Effect>()
   while @deferred.first() is some(next) and next.key <= @journal.revision() {
@@ -110,6 +119,26 @@ fn Node.answer(edit self, question: Question, edit effects: List<Effect>) {
 }
 
 fn Node.reply(self, question: Question) -> Message {
+  spec is_behind = any number in 0..question.revision { not @journal.has(number) }
+  claim (result is :behind(_, _)) == (@shelf.can_answer(question.span) and is_behind)
+  claim (result is :found(_, _)) == (@shelf.can_answer(question.span) and not is_behind)
+
+  // Every change before the search counts and no later one does, however many the node has.
+  claim every originals: [Frozen<Recipe>] {
+    every made: [Change] {
+      if @shelf.is_from(originals) and @journal.is_from(made) and result is :found(asker, part) {
+        asker == question.search
+          and part.span == question.span
+          and is_right(
+            part.matches,
+            part.span,
+            revised(originals, made[..question.revision]),
+            question.query,
+          )
+      }
+    }
+  }
+
   Question { search, span, query, revision, .. } = question
   if revision <= @journal.revision() {
     @shelf.reply(search, span, query, @journal.changes[..revision])
