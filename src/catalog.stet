@@ -1,5 +1,5 @@
 // The site's own record of its recipes. It isn't a node, never fails and answers no searches.
-import ./one_machine { revised }
+import ./one_machine { last_change, revised }
 import ./piece { Change, Recipe, is_in_id_order }
 import ./protocol { Revision, Scope }
 import ./scenario { Scenario }
@@ -19,6 +19,17 @@ pub type Catalog {
 }
   claim is_in_id_order(@originals)
   claim every recipe in @originals { @collection.has(recipe.id) }
+  claim every _, numbers in @history {
+    every j in 0..numbers.size {
+      every i in 0..j { numbers[i] < numbers[j] }
+    }
+  }
+  claim every id, numbers in @history {
+    every number in numbers { number < @changes.size and @changes[number].id == id }
+  }
+  claim every number, change in @changes {
+    @history.get(change.id) is some(numbers) and numbers.has(number)
+  }
   claim every change in @changes {
     change.recipe is none or (@collection.has(change.id) and names(@starting_pieces, change.id))
   }
@@ -33,6 +44,12 @@ pub fn Catalog.new(scenario: Scenario) -> Catalog {
 
 pub fn Catalog.make(edit self, change: Change) {
   claim if fails { identical(self, old self) } else { @changes == old @changes + [change] }
+  claim succeeds
+    == if change.recipe is none {
+      any recipe in revised(@originals, old @changes) { recipe.id == change.id }
+    } else {
+      names(@starting_pieces, change.id)
+    }
 
   id = change.id
   if change.recipe is none {
@@ -48,13 +65,32 @@ pub fn Catalog.make(edit self, change: Change) {
 
 // Returns the recipe that had the id at that revision.
 pub fn Catalog.recipe(self, id: Int, revision: Revision) -> Frozen<Recipe>? {
+  require revision <= @changes.size
+  claim every recipe: Frozen<Recipe> {
+    (result == recipe)
+      == (recipe.id == id and revised(@originals, @changes[..revision]).has(recipe))
+  }
+
+  proof one_machine.last_change_decides(@originals, @changes[..revision])
   if @history.get(id) is some(numbers) {
     made = numbers.partition_point(number => number < revision)
-    if made > 0 { return @changes[numbers[made - 1]].recipe }
+    if made > 0 {
+      proof is_last_change(@changes[..revision], numbers[made - 1])
+      return @changes[numbers[made - 1]].recipe
+    }
   }
 
   original = try @originals.get(@originals.partition_point(recipe => recipe.id < id))
   if original.id == id { original } else { none }
+}
+
+proof fn is_last_change(changes: [Change], number: Int) {
+  require 0 <= number < changes.size
+  require every later in number + 1..changes.size { changes[later].id != changes[number].id }
+  claim last_change(changes, changes[number].id) == changes[number]
+  decreases changes.size
+
+  if number < changes.size - 1 { is_last_change(changes[..changes.size - 1], number) }
 }
 
 // What a search that begins now is about.

@@ -49,8 +49,29 @@ pub proof fn ids_stay_distinct(originals: [Frozen<Recipe>], changes: [Change]) {
 
 // Returns the recipes as they stand after the changes, in no special order.
 pub fn recipes_after(originals: [Frozen<Recipe>], changes: [Change]) -> List<Frozen<Recipe>> {
+  claim every recipe: Frozen<Recipe> {
+    result.has(recipe) == revised(originals, changes).has(recipe)
+  }
+
+  claim if is_in_id_order(originals) { has_distinct_ids(result) }
+
+  proof last_change_decides(originals, changes)
   var recipes = List<Frozen<Recipe>>(), changed = Set<Int>()
-  for change in reverse changes {
+  for at, change in reverse changes {
+    invariant has_distinct_ids(recipes)
+    invariant every id: Int {
+      if changed.has(id) {
+        last_change(changes, id) is not none
+      } else {
+        last_change(changes, id) == last_change(changes[..at], id)
+      }
+    }
+
+    invariant every recipe: Frozen<Recipe> {
+      recipes.has(recipe)
+        == (changed.has(recipe.id) and last_change(changes, recipe.id)?.recipe == recipe)
+    }
+
     if changed.add(change.id) and change.recipe is some(posted) { recipes.push(posted) }
   }
 
