@@ -13,3 +13,8 @@ at 0s search via tokyo top 3 for 卵
 END
 timeout 30 "$PROGRAM" vigil > out
 grep -q '^    1-1  MISSING  no reply from osaka$' out
+
+# The same goes for a node that never catches up, and that run must end too.
+{ echo 'at 0s withdraw 1'; echo 'loss 100%'; sed -e '/crash/d' -e 's/via tokyo/via osaka/' vigil; } > backlog
+timeout 30 "$PROGRAM" backlog > out
+grep -q '^    1-1  MISSING  behind on osaka$' out
