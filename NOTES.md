@@ -42,7 +42,7 @@ None.
 - When a node says that it's behind, the copies that are asked at once may be ones that were late.
   If there are none, the next is asked one `patience` after the last request, even if a new copy
   turns up sooner, unless the node loses the piece. Copies that are behind take turns with those
-  that were late.
+  that were late. If a node says so only after a substitute has been asked, nobody more is asked.
 - Among other nodes' copies that lateness ranks equally, a search prefers those on nodes that
   haven't told it that they're behind.
 - A node that said that it was behind is late if it ignores a later request. It's named under

@@ -2,7 +2,8 @@
 
 Simulates a recipe site's search nodes while pieces of its ingredient index are moved around. A
 coordinator picks copies that cover every recipe once, and merges their best matches. When a copy is
-slow or gone, it finds substitutes for just that portion. Each answer says what it covers.
+slow, gone or behind with the recipes' changes, it finds substitutes for just that portion. Each
+answer says what it covers.
 
     stet build -o tmp/shardsearch
     tmp/shardsearch examples/dinner.txt
@@ -52,6 +53,20 @@ a line after a `#` that stands alone as a word, except in a recipe's title. `#ve
 | `slow osaka by 400ms` | Delays all that it sends, until `slow osaka by 0s` |
 | `crash osaka`, `restart osaka` | Takes a node down, and brings it back |
 | `cut tokyo from osaka`, `mend tokyo to osaka` | Breaks a link both ways, and restores it |
+| `post 6 \| Cold tofu \| 60 \| tofu ginger` | Adds that recipe, or replaces the one with that id. It's refused if no starting piece has the id |
+| `withdraw 6` | Removes it. It's refused if there's no such recipe |
+| `lag osaka by 2s` | Delays all that the catalog sends it, until `lag osaka by 0s` |
+
+A search is about the recipes as they stood when it began, whichever copies answer and however late.
+At equal times the file's order decides. A change is made at once in the site's catalog, which sends
+it once to every node, over the same unreliable network. A node asks the catalog for what it lacks
+when it restarts, and whenever a request finds it behind.
+
+A node is behind if it lacks any change made before the search began. It says so, and sends its
+matches once it has caught up. Meanwhile the coordinator asks other copies. If the deadline comes
+first, the portion's row says who held it up:
+
+    3-4  MISSING  no reply from b; behind on c, d
 
 Two limits are worth knowing:
 - A search asks one copy of a portion per `patience`. So with more dead copies than fit in the
@@ -67,30 +82,39 @@ answers after some of its substitutes, its reply replaces theirs. Nodes announce
 it changes, and a coordinator asks around when a portion is late or has no known copy. It asks its
 own copy first, unless that has been late.
 
-Every node is told which stretches of ids lie between the starting pieces and have no recipe. Nobody
-is asked about those, and each has a row such as `3-9  0 matches  no recipe has these ids`.
+A piece has the recipes as they were when the run began, and never changes. The catalog
+(src/catalog.stet) numbers the changes, and each node keeps them all in a journal beside its pieces.
+A request says how many came before its search, and the node applies just those as it answers. So
+it doesn't matter where a piece has been.
 
-A node's rules are in src/node.stet, src/coordinator.stet, src/search.stet and src/shelf.stet, and
-src/simulation.stet drives them. Two million recipes on 100 nodes take about 10 seconds and 900 MB,
-with 200 searches and 1,000 rebalancing steps. A search's cost grows with the square of the number
-of pieces, and is 2 to 7 seconds at 20,000, or over 20 if it lists a million matches. Memory grows
-with the square of the number of nodes, and is about 1 GB at 2,000.
+A search is told which stretches of ids lie between the starting pieces and never had a recipe.
+Nobody is asked about those, and each has a row such as `3-9  0 matches  no recipe has these ids`.
+
+A node's rules are in src/node.stet, src/coordinator.stet, src/search.stet, src/shelf.stet and
+src/journal.stet, and src/simulation.stet drives them. Two million recipes on 100 nodes take about
+10 seconds and 900 MB, with 200 searches and 1,000 rebalancing steps. A search's cost grows with the
+square of the number of pieces, and is 2 to 7 seconds at 20,000, or over 20 if it lists a million
+matches. Memory grows with the square of the number of nodes, and is about 1 GB at 2,000.
+
+Each reply reads through the changes before its search. 20,000 changes take a site of 200,000
+recipes, 20 nodes and 1,000 searches from about 4 seconds to 10. With 200,000 changes, the site of
+two million takes about a minute and 1.5 GB.
 
 ## What's proved, and what's tested
-The numbers are those of the rules in NOTES.md. Each proof is about one rule of a node or of the
-rebalancer, for any events in any order. No proof covers the network between the nodes. It's also
+The numbers are those of the rules in NOTES.md. Each proof is about one rule of a node, the catalog
+or the rebalancer, for any events in any order. No proof covers the network between them. It's also
 only tested that a node hands each message, order and timer to the right rule, and sends on what
 that rule says.
 
 **Answers (1 to 3).** Proved:
-- A scenario's recipes are sorted by id and lie inside the collection, and none has an id that's
-  called unused.
-- Each piece that a node starts with has just the recipes of its range, and so does any piece that's
-  cut from one. A node's pieces stay that way, so long as the pieces that it's sent are right.
-- A node with such pieces replies with the count and the best matches that one machine finds in the
-  range. It replies with matches whenever one of its pieces has the whole range.
+- The recipes as they stand when a search begins lie inside its collection, and none has an id
+  that's called unused.
+- Each piece that a node starts with has just the starting recipes of its range, and so does any
+  piece that's cut from one. A node's pieces stay that way, so long as those it's sent are right.
+- A node with such pieces, and the catalog's own changes, replies with the count and the best
+  matches that one machine finds in the range after just the changes made before the search.
 - A search is for the whole collection less its unused ids, which it never asks about, and for the
-  tags and the number of matches that were asked.
+  tags and the number of matches that were asked. All of its requests are about the same moment.
 - An answer uses at most one reply for each recipe. It names as missing exactly the ids that those
   replies don't cover and that aren't unused, and is complete only if there are none.
 - If its replies are right in that way, a complete answer has one machine's count, recipes and
@@ -98,22 +122,38 @@ that rule says.
   ids. The count is never too high.
 
 That requests, replies and pieces get from node to node unchanged, and to the right search, is only
-tested. So is that every unused stretch is found, and that nodes are told the scenario's own.
+tested. So is that every unused stretch is found, and that a search is told the catalog's own
+collection and moment.
+
+**Changes (1, 6 and 9).** Proved:
+- The catalog refuses a post if and only if no starting piece has the id, and a withdrawal if and
+  only if there's no such recipe. A refusal changes nothing.
+- The recipes that are looked up for printing, and those that are worked out for `--check`, are
+  those of the moment that's asked for.
+- A node keeps every change that reaches it under its own number, however they repeat or are
+  reordered. No order, transfer or restart touches them.
+- Asked about a range that one of its pieces has, a node says that it's behind if it lacks any
+  change made before the search, and otherwise replies with matches.
+
+Only tested: that changes are sent and asked for, that a node answers as soon as it has caught up,
+that printing and `--check` ask for the search's own moment, that runs end (10), and that the
+catalog's messages leave the nodes' alone (11).
 
 **Substitutes and deadlines (4 and 5).** Proved:
 - A plan divides its portion with no gap or overlap, asks each copy only about recipes that it's
   believed to have, and leaves out only those that no offered copy has.
 - A search waits for exactly the recipes that it has no reply for. It asks again for a portion only
-  if that's overdue, its node says that it no longer has it, or nobody had been asked. It then asks
-  about nothing outside that portion.
+  if that's overdue, its node says that it's behind or no longer has it, or nobody had been asked.
+  It then asks about nothing outside that portion.
+- On hearing that a node is behind, it plans with no copy on a node that has told it so.
 - Any two requests of a search are apart or nested, and the reply to any of them covers its whole
   range, however late it comes, so long as the search is still running.
 - A reply ends a search if and only if it completes the answer. A search sets a timer for its
   deadline, and a timer ends it if and only if the deadline has come.
 
 Only tested: that a coordinator's own copy comes first, that substitutes really are asked, which
-ones, and after how long, whom a missing portion is blamed on, and that timers fire on time and
-after any reply that arrives at the same moment.
+ones, and after how long, that being behind isn't being late, whom a missing portion is blamed on,
+and that timers fire on time and after any reply that arrives at the same moment.
 
 **Moves (6).** Proved:
 - A recipe leaves a node only when a piece that has it is dropped, or that piece's move is
@@ -136,9 +176,10 @@ move is confirmed, that it keeps giving all four kinds of order, and that a drop
 two nodes that are up. Storms count each recipe's nodes after every step.
 
 **Also only tested:** the rest of reading a scenario, folding the case and width of tags, the
-simulated network, and printing. Random storms mix faults, scripted orders, rebalancing, and
-different patiences and deadlines. They compare each answer with one machine and with the replies
-that came by the deadline, and read the printed verdicts and coverage back from the real command.
+simulated network, and printing. Random storms mix faults, scripted orders, rebalancing, changes,
+lags, and different patiences and deadlines. They compare each answer with one machine that replays
+the script, and with the replies that came by the deadline. They read the printed verdicts, matches
+and coverage back from the real command, and work out from the messages when each node is behind.
 Other random runs check each request of one search against peers whose pieces keep changing.
 Since no scenario gives a wrong answer, tests spoil one inside the real command, to see `--check`
 exit with 1.
