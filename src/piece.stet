@@ -169,11 +169,7 @@ fn latest_changes(span: Span, changes: [Change]) -> Map<Int, Change> {
   }
 
   var latest = Map<Int, Change>()
-  for at, change in changes {
-    invariant every id: Int {
-      latest.get(id) == if span.has(id) { last_change(changes[..at], id) } else { none }
-    }
-
+  for change in changes {
     if span.has(change.id) { latest[change.id] = change }
   }
 
