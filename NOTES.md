@@ -1,7 +1,10 @@
 # Notes
 
 ## Open questions about the spec
-None.
+- Should a takeover give a search a new deadline, or a newer view of the recipes? The ticket has the
+  node start "from scratch, as it would with a new search", but it's still the same search, and
+  rules 1 and 5 count from when that began. So it keeps both, and one that's taken over just before
+  its deadline may be partial.
 
 ## Rules that must always hold
 1. A complete answer has the same recipes, in the same order, as a search on one machine would
@@ -11,7 +14,8 @@ None.
 3. An answer that lacks any portion is marked partial, names exactly what it lacks, and is right
    about all the rest, as it stood when the search began.
 4. When a piece is slow, gone or behind, only its portion is asked for again.
-5. A search ends by its deadline, and is complete if a copy of each portion answered by then.
+5. A search ends by its deadline, however often it's taken over. It's complete if a copy of each
+   portion had answered its last coordinator by then.
 6. Moving, copying or splitting pieces never loses a recipe or a change, and never brings back a
    withdrawn recipe, whatever the network does.
 7. Rebalancing alone never leaves a recipe on fewer nodes than it started on. A node counts once,
@@ -23,6 +27,9 @@ None.
 10. Every run ends, even if a node never catches up.
 11. The catalog's messages take no random numbers from the nodes' own. So a seed's answers don't
     depend on the catalog unless recipes change.
+12. Each search is printed once and counted once, however many nodes took it on.
+13. A search gets no answer only if each of its nodes was down when its turn came, or went down
+    while coordinating it. It never goes back to a node that it has left or passed over.
 
 ## Other rules that a user would notice
 - A recipe matches if it has any of the search's tags. A best match has the most of them, then the
@@ -37,8 +44,9 @@ None.
 - A request that finds a node behind makes it ask the catalog, even if it doesn't hold the range.
   The catalog replies with one message that has every change from the first that the node lacks, or
   with nothing if there's none. If either is lost, the node waits for another request or restart.
-- A node that catches up answers each range of a search once, however often it was asked. It sends
-  nothing if no one piece has all of that range any more. A crash makes it forget what it was asked.
+- A node that catches up answers each range of a search once for each coordinator that asked,
+  however often. It sends nothing if no one piece has all of that range any more. A crash makes it
+  forget what it was asked.
 - When a node says that it's behind, the copies that are asked at once may be ones that were late.
   If there are none, the next is asked one `patience` after the last request, even if a new copy
   turns up sooner, unless the node loses the piece. Copies that are behind take turns with those
@@ -66,8 +74,13 @@ None.
   never asked for, waited for or named as missing. A stretch that has had even one recipe is missing
   as a whole. An id inside a piece needs a reply, whether or not a recipe has it.
 - A partial answer is given only at the deadline, since a missing piece may still turn up.
-- A crash ends the searches that the node was coordinating, and nobody takes them over. Its pieces
-  and unfinished moves survive. Restarting a node that's up crashes it first.
+- A crash hands each search that the node was coordinating to its next node that's up, or ends it if
+  there's none. The node's pieces and unfinished moves survive. Restarting a node that's up crashes
+  it first.
+- A crash at the very deadline comes before the answer, so the search is taken over even then. A
+  node that takes a search over gets its line even if it goes down in the same instant.
+- A missing range's row names only the nodes that the search's last coordinator asked.
+- A node may be named `or` or `top`. In a search, a word's position says which is meant.
 - A move or a copy is sent ten times, one `patience` apart, and then given up. The sender keeps its
   piece, and the other node may have it too.
 - A piece that's being moved can't be moved again, split or dropped. A refused order is reported,
