@@ -25,15 +25,17 @@ pub fn Coordinator.new(cluster: Cluster, home: Str, inventory: Inventory) -> Coo
   Coordinator { cluster, directory }
 }
 
+// The search `began` earlier than now if this node is taking it over.
 pub fn Coordinator.start(
   edit self,
   id: SearchId,
   query: Query,
   scope: Scope,
+  began: Duration,
   now: Duration,
   edit effects: List<Effect>,
 ) {
-  // It searches the whole collection, for what was asked, as it stands now.
+  // It searches the whole collection, for what was asked, as it stood when the search began.
   claim @searches.get(id) is some(search)
     and search.ledger.collection == scope.collection
     and search.ledger.unused == scope.unused
@@ -41,14 +43,14 @@ pub fn Coordinator.start(
     and search.revision == scope.revision
 
   claim @searches.get(id) is some(search)
-    and search.deadline == now + @cluster.timing.deadline
+    and search.deadline == began + @cluster.timing.deadline
     and effects.any(
       effect => effect is :set_timer(at, :review_search(timed))
         and at == search.deadline
         and timed == id
     )
 
-  deadline = now + @cluster.timing.deadline
+  deadline = began + @cluster.timing.deadline
   started = Search(scope, query, now, deadline)
   portions = started.waiting.size
   @searches[id] = started

@@ -22,7 +22,7 @@ fn searching() -> Bench {
   bench.hear("right", 1, [ids(5, 8)], 0s)
   bench.hear("last", 1, [ids(9, 12)], 0s)
   scope = Scope { collection: ids(1, 12) }
-  bench.coordinator.start(0, query_for(["egg"], 3), scope, 0s, edit bench.effects)
+  bench.coordinator.start(0, query_for(["egg"], 3), scope, 0s, 0s, edit bench.effects)
   bench
 }
 

@@ -9,7 +9,7 @@ import ./shelf { Shelf }
 import ./span { Span }
 
 pub type Event =
-  | search(SearchId, Query, Scope)
+  | search(id: SearchId, query: Query, scope: Scope, began: Duration)
   | message(from: Text, message: Message)
   | order(Order)
   | keep(handoff: Int)  // Whoever ordered that move now wants the piece to stay here too.
@@ -58,7 +58,8 @@ pub fn Node.handle(edit self, take event: Event, now: Duration) -> List<Effect> 
   var effects = List<Effect>()
   version = @shelf.version
   match take event {
-    :search(id, query, scope) => @coordinator.start(id, query, scope, now, edit effects)
+    :search(id, query, scope, began) =>
+      @coordinator.start(id, query, scope, began, now, edit effects)
     :message(from, message) => @receive(from, message, now, edit effects)
     :timer(:review_search(id)) => @coordinator.review(id, now, edit effects)
     :timer(:review_handoff(id)) => @shelf.review(id, now, edit effects)

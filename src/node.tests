@@ -29,11 +29,20 @@ test "a node that can't answer from one piece says what it holds now" {
 
 test "a restart forgets the node's searches, and keeps its pieces" {
   var node = node_a()
-  _ = node.handle(:search(0, query_for(["egg"], 3), Scope { collection: ids(1, 12) }), 0s)
+  _ = node.handle(:search(0, query_for(["egg"], 3), Scope { collection: ids(1, 12) }, 0s), 0s)
   expect node.handle(:restart, 1ms)
     is [:send("a", :what_do_you_hold), :send("b", :what_do_you_hold), :ask_catalog(0)]
   expect node.handle(:timer(:review_search(0)), 1s).is_empty()
   expect node.shelf.inventory().pieces.size == 2
+}
+
+test "a search that a node starts late keeps the deadline that it began with" {
+  var node = node_a()
+  scope = Scope { collection: ids(1, 12) }
+  effects = node.handle(:search(0, query_for(["egg"], 3), scope, 2s), 2.7s)
+  expect effects.any(effect => effect is :set_timer(at, _) and at == 3s)
+  expect not node.handle(:timer(:review_search(0)), 2.999s).any(effect => effect is :finish(_, _))
+  expect node.handle(:timer(:review_search(0)), 3s) is [:finish(0, _)]
 }
 
 fn summary(effects: [Effect]) -> List<Text> {

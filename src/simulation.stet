@@ -188,7 +188,7 @@ fn Simulation.start_search(edit self, via: Str, query: Query) {
   @next_search += 1
   if @down.has(via) { return @observations.push(:abandoned(request)) }
   @running[request.id] = request
-  @deliver(via, :search(request.id, query, request.scope))
+  @deliver(via, :search(request.id, query, request.scope, request.at))
 }
 
 fn Simulation.rebalance(edit self, interval: Wait, until: Duration) {

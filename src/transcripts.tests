@@ -34,7 +34,7 @@ fn transcript_of(seed: Int) -> List<Entry> {
   var stage = Stage { front: Node(cluster, Shelf("front", [], 100ms)) }, rng = random.new(seed)
   for peer in peers { stage.reshelve(peer, edit rng) }
   stage.transcript.clear()  // It begins with the search.
-  stage.tell_front(:search(0, query_for(["egg"], 3), Scope { collection: cluster.collection }))
+  stage.tell_front(:search(0, query_for(["egg"], 3), Scope { collection: cluster.collection }, 0s))
   while stage.now < cluster.timing.deadline {
     match rng.below(12) {
       0 | 1 => {
