@@ -24,8 +24,9 @@ pub type Node {
   pub readonly shelf: Shelf,
   journal: Journal = Journal(),
   coordinator: Coordinator,
-  // The questions that found it behind, by the revision that they need. A repeat is kept once.
-  deferred: SortedMap<Revision, Map<(SearchId, Span), Question>> = SortedMap(),
+  // The questions that found it behind, by the revision that they need. A repeat is kept once, but
+  // a node that takes a search over needs a reply of its own.
+  deferred: SortedMap<Revision, Map<(Text, SearchId, Span), Question>> = SortedMap(),
 }
 
 pub fn Node.new(cluster: Cluster, take shelf: Shelf) -> Node {
@@ -112,7 +113,8 @@ pub fn Node.catch_up(edit self, first: Revision, changes: [Change]) -> List<Effe
 fn Node.answer(edit self, question: Question, edit effects: List<Effect>) {
   reply = @reply(question)
   if reply is :behind(_, _) {
-    @deferred.get_or_insert(question.revision, Map())[(question.search, question.span)] = question
+    edit waiting = @deferred.get_or_insert(question.revision, Map())
+    waiting[(question.from, question.search, question.span)] = question
   }
 
   effects.push(:send(question.from, reply))

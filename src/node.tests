@@ -73,6 +73,15 @@ test "a node answers each search as of its own revision, as soon as it has that"
   expect node.ask(0) == ["0: [2, 1, 4, 3]"]
 }
 
+test "a node that catches up answers each coordinator that asked about a search, once" {
+  var node = node_a()
+  for asker in ["b", "c", "b"] {
+    _ = node.handle(:message(asker, :ask(7, ids(1, 4), query_for(["egg"], 3), 1)), 0s)
+  }
+
+  expect node.catch_up(0, [withdrawal(2)]) is [:send("b", :found(7, _)), :send("c", :found(7, _))]
+}
+
 test "a node that's behind promises and sends only what it holds" {
   var node = node_a()
   expect node.ask(1, ids(9, 12)) == ["1: gone", "ask since 0"]
