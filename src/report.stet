@@ -12,7 +12,8 @@ pub fn describe(seen: Observation, simulation: Simulation, is_tracing: Bool) -> 
   now = simulation.now
   match seen {
     :answered(request, outcome) => answer_lines(request, outcome, simulation)
-    :abandoned(request) => [heading(request), "  NO ANSWER: {request.via} went down", ""]
+    :abandoned(request) =>
+      heading(request) + ["  NO ANSWER: {request.via.nodes.join(", ")} went down", ""]
     :refused(node, order, refusal) => [
       "at {now}, couldn't {order_text(node, order)}: {node} {refusal.reason}",
       "",
@@ -29,13 +30,20 @@ pub fn describe(seen: Observation, simulation: Simulation, is_tracing: Bool) -> 
     :mail_delivered(node, mail) => [stamped(now, "{mail_route(node, mail)}: {mail_text(mail)}")]
     :mail_lost(node, mail) => [stamped(now, "{mail_route(node, mail)} LOST: {mail_text(mail)}")]
     :overdue(search, span, node) => [stamped(now, "search {search}: {node} is late with {span}")]
+    :taken_over(search, node) => [stamped(now, "search {search}: taken over by {node}")]
     :kept(node, piece) => [stamped(now, "{node} keeps piece {piece}, as there are too few copies")]
   }
 }
 
-fn heading(request: Request) -> Text {
-  tags = request.query.tags.keys().join(" ")
-  "search {request.id} at {request.at} via {request.via} for {tags}"
+// A line for the search, and one for each takeover.
+fn heading(request: Request) -> List<Text> {
+  (via, tags) = (request.via.nodes.join(" or "), request.query.tags.keys().join(" "))
+  var lines: List<Text> = ["search {request.id} at {request.at} via {via} for {tags}"]
+  for takeover in request.via.takeovers {
+    lines.push("  taken over by {takeover.node} at {takeover.at}")
+  }
+
+  lines
 }
 
 fn answer_lines(request: Request, outcome: Outcome, simulation: Simulation) -> List<Text> {
@@ -55,7 +63,8 @@ fn answer_lines(request: Request, outcome: Outcome, simulation: Simulation) -> L
     ])
   }
 
-  var lines: List<Text> = [heading(request), "  {verdict(answer, simulation.now - request.at)}"]
+  var lines = heading(request)
+  lines.push("  {verdict(answer, simulation.now - request.at)}")
   lines += table_lines(rows, [:right, :right, :left, :right, :left])
   lines.push("  coverage of recipes {request.scope.collection}:")
   coverage = coverage_rows(outcome, request.scope.unused, simulation.nodes.keys())
@@ -116,7 +125,10 @@ fn stamped(now: Duration, text: Str) -> Text {
 
 fn action_text(action: Action) -> Text {
   match action {
-    :search(via, query) => "search via {via} top {query.limit} for {query.tags.keys().join(" ")}"
+    :search(via, query) => {
+      tags = query.tags.keys().join(" ")
+      "search via {via.keys().join(" or ")} top {query.limit} for {tags}"
+    }
     :order(node, order) => order_text(node, order)
     :rebalance(interval, until) => "rebalance every {interval} until {until}"
     :slow(node, delay) => "slow {node} by {delay}"

@@ -21,7 +21,7 @@ pub type Scenario {
 pub data Cue { at: Duration, action: Action }
 
 pub type Action =
-  | search(via: Text, query: Query)
+  | search(via: Set<Text>, query: Query)  // The nodes are in the order of their turns.
   | order(node: Text, order: Order)
   | rebalance(interval: Wait, until: Duration)
   | slow(node: Text, delay: Delay)
@@ -132,10 +132,7 @@ fn recipe_from(id: RecipeId, title: [Str], likes: Str, tags: [Str]) -> Frozen<Re
 
 fn Draft.read_action(self, words: [Str], line: Str) -> Action {
   match words {
-    ["search", "via", node, "top", limit, "for", _, ..] => {
-      tags = Set.of(words[6..].map(tag => tag_of(tag)))
-      :search(@read_node(node), Query { tags, limit: read_count(limit) })
-    }
+    ["search", "via", _, ..] => @read_search(words[2..])
     ["move", span, "from", node, "to", to] =>
       :order(@read_node(node), :move(read_span(span), @read_peer(to, node)))
     ["copy", span, "from", node, "to", to] =>
@@ -158,6 +155,28 @@ fn Draft.read_action(self, words: [Str], line: Str) -> Action {
     ["lag", node, "by", delay] => :lag(@read_node(node), read_delay(delay))
     else => fail misworded(words[0], action_forms)
   }
+}
+
+// Reads the words after `via`. It goes by their positions, since a node may be named `or` or `top`.
+fn Draft.read_search(self, words: [Str]) -> Action {
+  var names: List<Str> = [words[0]], rest = words[1..]
+  while rest is ["or", name, ..] {
+    names.push(name)
+    rest = rest[2..]
+  }
+
+  ["top", limit, "for", _, ..] = rest else fail misworded(
+    "search",
+    if words is [_, "or", ..] { fallback_forms } else { action_forms },
+  )
+
+  var via = Set<Text>()
+  for name in names {
+    if not via.add(@read_node(name)) { fail expected("each node only once", name) }
+  }
+
+  tags = Set.of(rest[3..].map(tag => tag_of(tag)))
+  :search(via, Query { tags, limit: read_count(limit) })
 }
 
 const line_forms: List<Text> = [
@@ -188,6 +207,8 @@ const action_forms: List<Text> = [
   "withdraw ID",
   "lag NODE by TIME",
 ]
+
+const fallback_forms: List<Text> = ["search via NODE or NODE... top N for TAG..."]
 
 // Shows how the keyword is used, or lists the keywords if it isn't one.
 fn misworded(keyword: Str, forms: [Text]) -> Invalid {

@@ -25,7 +25,7 @@ test "a scenario is read, with recipes in any order and full-width spaces" {
     == Recipe { id: 9, title: "Okonomiyaki, Osaka style", likes: 40, tags: ["キャベツ", "卵"] }
   expect scenario.layout.get("b") == [ids(1, 5), ids(6, 9)]
   expect scenario.script[0]
-    == Cue { at: 1.5s, action: :search("a", query_for(["キャベツ", "egg"], 3)) }
+    == Cue { at: 1.5s, action: :search(Set.of(["a"]), query_for(["キャベツ", "egg"], 3)) }
   expect scenario.script[1] == Cue { at: 0s, action: :cut("a", "b") }
 }
 
@@ -62,6 +62,26 @@ test complaint {
   "at 0s lag c by 1s"                      => "expected a node from a `nodes` line above, but found `c`"
   "at 0s cut a from a"                     => "expected a different node, but found `a`"
   "at 0s search via a top 3 for"           => "expected `search via NODE top N for TAG...`"
+  "at 0s search via a or c top 3 for x"    => "expected a node from a `nodes` line above, but found `c`"
+  "at 0s search via a or a top 3 for x"    => "expected each node only once, but found `a`"
+  "at 0s search via a or top 3 for x"      => "expected `search via NODE or NODE... top N for TAG...`"
+  "at 0s search via a or"                  => "expected `search via NODE or NODE... top N for TAG...`"
+  "at 0s search via a b top 3 for x"       => "expected `search via NODE top N for TAG...`"
+}
+
+// The nodes and the tags of a search.
+fn nodes_and_tags(words: Str) -> Text {
+  script = parse("nodes a b or top\nrecipe 1 | rice | 0 | rice\nat 0s search via {words}").script
+  :search(via, query) = script[0].action else panic("expected a search")
+  "{via.keys().join(" ")}: {query.tags.keys().join(" ")}"
+}
+
+test nodes_and_tags {
+  "b or a top 3 for egg"         => "b a: egg"
+  "a top 3 for egg or b"         => "a: egg or b"
+  "or top 3 for top"             => "or: top"
+  "top or or or a top 3 for egg" => "top or a: egg"
+  "or or top top 3 for egg"      => "or top: egg"
 }
 
 test "an unknown keyword gets a list of the known ones" {
@@ -88,6 +108,7 @@ const statements: List<Text> = [
   "patience 20ms",
   "deadline 2s",
   "at 1s search via a top 3 for tofu #vegan c# ＃ | egg",
+  "at 1s search via a or b top 3 for tofu",
   "at 1s move 1-5 from a to b",
   "at 1s copy 1-5 from a to b",
   "at 1s split 1-5 on a at 3",

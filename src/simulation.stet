@@ -2,6 +2,7 @@
 // always give the same run.
 import random { Rng }
 import ./catalog { Catalog, Rejection }
+import ./lineup { Lineup }
 import ./network { Network }
 import ./node { Event, Node }
 import ./piece { Change, Piece, Query }
@@ -11,7 +12,7 @@ import ./scenario { Action, Scenario }
 import ./shelf { Shelf }
 import ./span { Span }
 
-pub data Request { id: SearchId, at: Duration, via: Text, query: Query, scope: Scope }
+pub data Request { id: SearchId, at: Duration, via: Lineup, query: Query, scope: Scope }
 
 // What someone watching the run would see.
 pub type Observation =
@@ -25,8 +26,9 @@ pub type Observation =
   | rejected(Change, Rejection)
   | gave_up(node: Text, span: Span, to: Text)
   | kept(node: Text, piece: Span)  // The rebalancer turned its move into a copy.
+  | taken_over(search: SearchId, node: Text)
   | answered(Request, Outcome)
-  | abandoned(Request)  // Its coordinator was down, or went down.
+  | abandoned(Request)  // Each of its nodes was down, or went down.
 
 type Happening =
   | action(Action)
@@ -183,12 +185,18 @@ fn Simulation.deliver_mail(edit self, name: Str, mail: Mail) {
   }
 }
 
-fn Simulation.start_search(edit self, via: Str, query: Query) {
-  request = Request { id: @next_search, at: @now, via, query, scope: @catalog.scope() }
+fn Simulation.start_search(edit self, via: Set<Text>, query: Query) {
+  request = Request { id: @next_search, at: @now, via: Lineup(via), query, scope: @catalog.scope() }
   @next_search += 1
-  if @down.has(via) { return @observations.push(:abandoned(request)) }
+  @hand_to_next(request)
+}
+
+// Has the search's next node that's up start on it. Its moment and its deadline stay as they were.
+fn Simulation.hand_to_next(edit self, take request: Request) {
+  node = request.via.advance(@down, @now) else return @observations.push(:abandoned(request))
+  if not request.via.takeovers.is_empty() { @observations.push(:taken_over(request.id, node)) }
   @running[request.id] = request
-  @deliver(via, :search(request.id, query, request.scope, request.at))
+  @deliver(node, :search(request.id, request.query, request.scope, request.at))
 }
 
 fn Simulation.rebalance(edit self, interval: Wait, until: Duration) {
@@ -234,11 +242,9 @@ fn Simulation.node(self, name: Str) -> edit Node {
 
 fn Simulation.crash(edit self, node: Str) {
   @down.add(node)
-  for _, request in @running {
-    if request.via == node { @observations.push(:abandoned(request)) }
-  }
-
-  @running.retain((_, request) => request.via != node)
+  stranded = @running.filter((_, request) => request.via.is_with(node)).values()
+  @running.retain((_, request) => not request.via.is_with(node))
+  for request in take stranded { @hand_to_next(request) }
 }
 
 // A node that's down misses its messages and its timers.

@@ -1,4 +1,5 @@
 import ./ledger { Ledger, Part }
+import ./lineup { Lineup }
 import ./piece { Piece }
 import ./protocol { Outcome, Scope }
 import ./samples { ids, query_for, twelve_recipe_lines, twelve_recipes }
@@ -13,7 +14,13 @@ fn answered(id: SearchId, claimed: Span, searched: Span) -> Observation {
   var ledger = Ledger(ids(1, 12), 3)
   _ = ledger.record(Part { span: claimed, node: "a", piece: claimed, matches })
   :answered(
-    Request { id, at: 0s, via: "a", query, scope: Scope { collection: ids(1, 12) } },
+    Request {
+      id,
+      at: 0s,
+      via: Lineup(Set.of(["a"])),
+      query,
+      scope: Scope { collection: ids(1, 12) },
+    },
     Outcome { answer: ledger.answer(), silences: [], behind: Map() },
   )
 }
