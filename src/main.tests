@@ -906,6 +906,101 @@ test "a node that's named twice in one search is refused" with scenarios {
   })
 }
 
+test "a search that's taken over is still about the moment that it began" with scenarios {
+  script = """
+    nodes a b c
+    piece 1-9 on c
+    at 1s search via a or b top 3 for tofu
+    at 1001ms withdraw 3
+    at 1001ms post 6 | Cold tofu | 60 | tofu
+    at 1008ms crash a
+    """
+  answers = """
+    search 1 at 1s via a or b for tofu
+      taken over by b at 1.008s
+      COMPLETE after 18ms: 2 matches
+        1.  #3  Mapo tofu  70 likes  tofu
+        2.  #1  Miso soup  50 likes  tofu
+      coverage of recipes 1-4:
+        1-4  2 matches  from piece 1-9 on c
+
+    1 search: 1 complete, 0 partial, 0 unanswered
+    """
+  expect_checked_output(script, answers)
+}
+
+test "a search that's taken over still ends at its deadline, even if that's at once"
+    with scenarios {
+  at = each("1.7s", "2s")
+  script = """
+    nodes a b c
+    piece 1-2 on b
+    piece 3-4 on c
+    at 0s crash c
+    at 1s search via a or b top 3 for tofu
+    at {at} crash a
+    """
+  answers = """
+    search 1 at 1s via a or b for tofu
+      taken over by b at {at}
+      PARTIAL after 1s: at least 1 match, missing recipes 3-4
+        1.  #1  Miso soup  50 likes  tofu
+      coverage of recipes 1-4:
+        1-2  1 match  from piece 1-2 on b
+        3-4  MISSING  no reply from c
+
+    1 search: 0 complete, 1 partial, 0 unanswered
+    """
+  expect_checked_output(script, answers)
+}
+
+test "an old coordinator's late request doesn't take the reply that the new one is owed"
+    with scenarios {
+  script = """
+    nodes a b c
+    piece 1-4 on c
+    at 0s lag c by 60ms
+    at 0s slow a by 30ms
+    at 1s withdraw 3
+    at 1s search via a or b top 3 for tofu
+    at 1004ms crash a
+    """
+  answers = """
+    search 1 at 1s via a or b for tofu
+      taken over by b at 1.004s
+      COMPLETE after 70ms: 1 match
+        1.  #1  Miso soup  50 likes  tofu
+      coverage of recipes 1-4:
+        1-4  1 match  from piece 1-4 on c
+
+    1 search: 1 complete, 0 partial, 0 unanswered
+    """
+  expect_checked_output(script, answers)
+}
+
+test "the trace shows each takeover as it happens" with scenarios {
+  script = """
+    nodes nara kobe
+    at 2s crash nara
+    at 2s search via nara or tokyo or kobe top 3 for 卵
+    at 2004ms crash tokyo
+    at 2004ms crash kobe
+    """
+  with_tool(() => {
+    printed = run_lunch(script, "--trace").stdout
+    expect printed.lines().filter(line => line.contains("taken over") or line.contains("* crash"))
+      == [
+        "  2000.000ms  * crash nara",
+        "  2000.000ms  search 2: taken over by tokyo",
+        "  2004.000ms  * crash tokyo",
+        "  2004.000ms  search 2: taken over by kobe",
+        "  2004.000ms  * crash kobe",
+        "  taken over by tokyo at 2s",
+        "  taken over by kobe at 2.004s",
+      ]
+  })
+}
+
 const examples = embed "../examples/"
 
 test "the examples' answers agree with one machine" with scenarios {
