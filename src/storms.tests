@@ -1,6 +1,8 @@
 // Holds whole clusters to the rules in NOTES.md, on random scenarios.
 import random { Rng }
+import time
 import ./ledger { Answer }
+import ./lineup { Takeover }
 import ./one_machine
 import ./piece { Recipe }
 import ./protocol { Order }
@@ -184,14 +186,53 @@ fn order_obeyed(step: [Observation]) -> (Text, Order)? {
 
 pub data Ending { request: Request, answer: Answer, at: Duration }
 
-// A reply that reached its coordinator, whether or not the search was still running.
-data Reply { search: Int, span: Span, at: Duration }
+// A reply that reached a coordinator, whether or not the search was still running there.
+data Reply { search: Int, to: Text, span: Span, at: Duration }
 
-// Rule 5: no reply that came by the deadline is wasted, and a search ends as soon as it has them
-// all.
+// Who had a search, and when. It has no coordinator if no node was left.
+pub data Turns { coordinator: Text?, since: Duration, takeovers: List<Takeover> }
+
+// Rule 13. This replays the script as if the search were still running at `until`, and takes
+// nothing from its lineup.
+pub fn turns_for(search: Int, until: Duration, scenario: Scenario) -> Turns {
+  var turns = Turns { coordinator: none, since: 0s, takeovers: [] }
+  var down = Set<Text>(), left = List<Text>(), first = "", searches = 0
+  for cue in scenario.script.sorted_by(cue => cue.at) {
+    if cue.at > until { break }
+    var is_next_turn = false
+    if cue.action is :search(via, _) {
+      searches += 1
+      if searches == search {
+        left = via.keys()
+        first = left[0]
+        is_next_turn = true
+      }
+    }
+
+    if cue.action is :crash(node) { down.add(node) }
+    if cue.action is :restart(node) { down.swap_remove(node) }
+    if cue.action is :crash(node) | :restart(node) { is_next_turn = turns.coordinator == node }
+    if not is_next_turn { continue }
+
+    while left.size > 0 and down.has(left[0]) { _ = left.remove(0) }
+    turns.since = cue.at
+    turns.coordinator = if left.is_empty() { none } else { left.remove(0) }
+    if turns.coordinator is some(node) and node != first {
+      turns.takeovers.push(Takeover { node, at: cue.at })
+    }
+  }
+
+  turns
+}
+
+// Rule 5: no reply that came to the last coordinator by the deadline is wasted, and a search ends
+// as soon as that has them all.
 fn expect_timely(ending: Ending, replies: [Reply], scenario: Scenario) {
   deadline = ending.request.at + scenario.cluster.timing.deadline
-  in_time = replies.filter(reply => reply.search == ending.request.id and reply.at <= deadline)
+  coordinator = turns_for(ending.request.id, ending.at, scenario).coordinator
+  in_time = replies.filter(
+    reply => reply.search == ending.request.id and reply.to == coordinator and reply.at <= deadline
+  )
   var last_needed = ending.request.at
   snapshot = snapshot_for(ending.request.id, scenario)
   for id in 0..70 {
@@ -208,7 +249,7 @@ fn expect_timely(ending: Ending, replies: [Reply], scenario: Scenario) {
 pub fn checked_endings(text: Str, seed: Int) -> List<Ending> {
   parsed = scenario.parse(text)
   var simulation = Simulation(parsed, seed), endings = List<Ending>()
-  var ended = Set<Int>(), replies = List<Reply>()
+  var ended = Set<Int>(), replies = List<Reply>(), traced = Map<Int, List<Takeover>>()
   at_first = snapshot_for(1, parsed)
   unused = List.filled_by(70, id => id).filter(id => at_first.is_unused(id))
   var must_survive = List.filled_by(70, id => id).filter(id => is_held(simulation, id))
@@ -223,8 +264,8 @@ pub fn checked_endings(text: Str, seed: Int) -> List<Ending> {
 
     for seen in observations {
       match seen {
-        :delivered(_, _, :found(search, part)) =>
-          replies.push(Reply { search, span: part.span, at })
+        :delivered(_, to, :found(search, part)) =>
+          replies.push(Reply { search, to, span: part.span, at })
         :delivered(_, _, :ask(_, span, _, _)) | :lost(_, _, :ask(_, span, _, _)) => {
           expect not unused.any(id => span.has(id))
         }
@@ -232,9 +273,19 @@ pub fn checked_endings(text: Str, seed: Int) -> List<Ending> {
         :delivered(from, to, :holding(_)) if from == to => {
           expect must_survive.all(id => is_held(simulation, id))
         }
-        :abandoned(request) => { expect ended.add(request.id) }
+        :taken_over(search, node) => traced.get_or_insert(search, []).push(Takeover { node, at })
+        :abandoned(request) => {
+          expect ended.add(request.id)
+          turns = turns_for(request.id, at, parsed)
+          expect turns.coordinator is none and turns.since == at
+          expect at <= request.at + parsed.cluster.timing.deadline
+          expect traced.get_or_insert(request.id, []) == turns.takeovers
+        }
         :answered(request, outcome) => {
           expect ended.add(request.id)
+          turns = turns_for(request.id, at, parsed)
+          expect turns.coordinator is not none
+          expect traced.get_or_insert(request.id, []) == turns.takeovers
           expect_true_answer(outcome.answer, request, parsed)
           endings.push(Ending { request, answer: outcome.answer, at })
         }
@@ -366,6 +417,60 @@ pub fn changing_storm(seed: Int) -> Text {
 
 test "every rule holds while recipes change and nodes fall behind" (seed: Int) {
   _ = checked_answers(changing_storm(seed), seed)
+}
+
+// Gives the text's searches up to three fallbacks. Their nodes often go down as they begin, in the
+// middle or at the very deadline, and mostly come back soon.
+fn with_fallbacks(text: Str, edit rng: Rng) -> Text {
+  deadline = scenario.parse(text).cluster.timing.deadline
+  var lines = List<Text>()
+  for line in text.lines() {
+    ["at", began, "search", "via", first, ..] = line.words().list() else {
+      lines.push(line)
+      continue
+    }
+
+    via = Set.of(List.filled_by(rng.between(1, 8), i => if i == 0 {
+      Text(first)
+    } else {
+      any_node(edit rng)
+    }))
+
+    lines.push(line.replace("via {first}", "via {via.keys().join(" or ")}"))
+    var at = time.parse_duration(began) else panic("it was parsed above")
+    for node in via {
+      if rng.chance(0.6) { break }
+      at += [0s, rng.below(20) * 1ms, rng.below(300) * 1ms, deadline][rng.below(4)]
+      if rng.chance(0.7) { lines.push("at {at} crash {node}") }
+      lines.push("at {at + rng.below(300) * 1ms} restart {node}")
+    }
+  }
+
+  lines.join("\n") + "\n"
+}
+
+pub fn takeover_storm(seed: Int) -> Text {
+  var rng = random.stream(seed, 8)
+  with_fallbacks(changing_storm(seed), edit rng)
+}
+
+test "every rule holds while searches are taken over" (seed: Int) {
+  _ = checked_answers(takeover_storm(seed), seed)
+}
+
+test "those storms answer some searches after one takeover or several, and lose some" {
+  endings =
+    List.filled_by(24, seed => seed).flat_map(seed => checked_endings(takeover_storm(seed), seed))
+  taken_over = endings.filter(ending => not ending.request.via.takeovers.is_empty())
+  expect taken_over.count(ending => ending.answer.is_complete()) >= 10
+  expect taken_over.count(ending => not ending.answer.is_complete()) >= 10
+  expect taken_over.count(ending => ending.request.via.takeovers.size > 1) >= 10
+  expect 24 * 12 - endings.size >= 10
+}
+
+test "a search that names a node that stays up is always answered" (seed: Int) {
+  lines = takeover_storm(seed).lines().map(line => line.replace(" top ", " or steady top "))
+  expect checked_answers("nodes steady\n{lines.join("\n")}", seed).size == 12
 }
 
 test "changes and rebalancing on a healthy network never make an answer partial" (seed: Int) {
