@@ -2,12 +2,12 @@
 // works out who is behind from what was delivered, and looks at no node's journal.
 import ./protocol { Outcome }
 import ./scenario
-import ./simulation { Observation, Simulation }
+import ./simulation { Observation, Request, Simulation }
 import ./span { Span }
 import ./storms
 
-// A search's request to a node.
-data Asked { node: Text, search: Int, span: Span }
+// A coordinator's request to a node.
+data Asked { by: Text, node: Text, search: Int, span: Span }
 
 type Said = matches(Asked) | behind(Asked) | gone(Asked) | lacking(node: Text)
 
@@ -44,9 +44,10 @@ fn Watcher.follow(edit self, seen: Observation, simulation: Simulation) {
       @promised.retain(asked => asked.node != node)
       @expected.add((now, :lacking(node)))
     }
-    :delivered(_, node, :ask(search, span, _, _)) =>
-      @follow_request(Asked { node, search, span }, simulation)
-    :delivered(node, _, :behind(search, span)) => @heard_behind.push(Asked { node, search, span })
+    :delivered(by, node, :ask(search, span, _, _)) =>
+      @follow_request(Asked { by, node, search, span }, simulation)
+    :delivered(node, by, :behind(search, span)) =>
+      @heard_behind.push(Asked { by, node, search, span })
     :mail_delivered(node, :changes(first, end)) => {
       for number in first..end { @received.add((node, number)) }
       ready = @promised.filter(asked => not @is_behind(asked))
@@ -56,7 +57,7 @@ fn Watcher.follow(edit self, seen: Observation, simulation: Simulation) {
         @kept_promises += 1
       }
     }
-    :answered(request, outcome) => @check_blame(request.id, outcome)
+    :answered(request, outcome) => @check_blame(request, outcome)
     else => {}
   }
 }
@@ -74,9 +75,10 @@ fn Watcher.follow_request(edit self, asked: Asked, simulation: Simulation) {
   }
 }
 
-fn Watcher.check_blame(edit self, search: Int, outcome: Outcome) {
+fn Watcher.check_blame(edit self, request: Request, outcome: Outcome) {
+  told = @heard_behind.filter(asked => asked.search == request.id and request.via.is_with(asked.by))
   for gap in outcome.answer.missing {
-    heard = @heard_behind.filter(asked => asked.search == search and asked.span.overlaps(gap))
+    heard = told.filter(asked => asked.span.overlaps(gap))
     named = outcome.behind.filter((_, spans) => spans.any(span => span.overlaps(gap)))
     expect Set.of(named.keys()) == Set.of(heard.map(asked => asked.node))
     if not heard.is_empty() { @gaps_behind += 1 }
@@ -86,10 +88,10 @@ fn Watcher.check_blame(edit self, search: Int, outcome: Outcome) {
 fn said(seen: Observation) -> Said? {
   match seen {
     :mail_delivered(node, :lacking(_)) | :mail_lost(node, :lacking(_)) => :lacking(node)
-    :delivered(node, _, message) | :lost(node, _, message) => match message {
-      :found(search, part) => :matches(Asked { node, search, span: part.span })
-      :behind(search, span) => :behind(Asked { node, search, span })
-      :gone(search, span, _) => :gone(Asked { node, search, span })
+    :delivered(node, by, message) | :lost(node, by, message) => match message {
+      :found(search, part) => :matches(Asked { by, node, search, span: part.span })
+      :behind(search, span) => :behind(Asked { by, node, search, span })
+      :gone(search, span, _) => :gone(Asked { by, node, search, span })
       else => none
     }
     else => none
@@ -97,8 +99,7 @@ fn said(seen: Observation) -> Said? {
 }
 
 // With no latency and no slow node, whatever a node says is seen at the time that it's sent.
-fn watched_storm(seed: Int) -> Watcher {
-  storm = storms.changing_storm(seed)
+fn watched_storm(storm: Str, seed: Int) -> Watcher {
   text = storm.lines().filter(line => not line.contains("slow")).join("\n")
   var simulation = Simulation(scenario.parse("{text}\nlatency 0s to 0s"), seed)
   var watcher = Watcher {}
@@ -113,12 +114,12 @@ fn watched_storm(seed: Int) -> Watcher {
 }
 
 test "a node says that it's behind just when it is, and answers as soon as it isn't" (seed: Int) {
-  watcher = watched_storm(seed)
+  watcher = watched_storm(each(storms.changing_storm(seed), storms.takeover_storm(seed)), seed)
   expect watcher.actual == watcher.expected
 }
 
 test "in those storms, some nodes catch up and some leave a gap" {
-  watchers = List.filled_by(12, seed => watched_storm(seed))
+  watchers = List.filled_by(12, seed => watched_storm(storms.changing_storm(seed), seed))
   expect watchers.sum(watcher => watcher.kept_promises) >= 50
   expect watchers.sum(watcher => watcher.gaps_behind) >= 10
 }

@@ -1115,7 +1115,12 @@ fn expect_true_printout(printed: PrintedAnswer, ending: Ending, site: Snapshot) 
 
 test "what's printed in a storm is true, and is what the nodes answered" (seed: u32)
     with scenarios {
-  text = each(storms.scripted_storm(seed), storms.sparse_storm(seed), storms.changing_storm(seed))
+  text = each(
+    storms.scripted_storm(seed),
+    storms.sparse_storm(seed),
+    storms.changing_storm(seed),
+    storms.takeover_storm(seed),
+  )
   site = scenario.parse(text)
   endings = storms.checked_endings(text, seed)
   with_tool(() => {
@@ -1139,5 +1144,36 @@ test "what's printed in a storm is true, and is what the nodes answered" (seed: 
     expect run.stdout.count("NO ANSWER") == unanswered
     expect run.stdout.lines().last()
       == "12 searches: {complete} complete, {partial} partial, {unanswered} unanswered"
+  })
+}
+
+test "each search in a storm is printed once, with its nodes and its takeovers" (seed: u32)
+    with scenarios {
+  text = storms.takeover_storm(seed)
+  site = scenario.parse(text)
+  endings = storms.checked_endings(text, seed)
+  searches = site.script.sorted_by(cue => cue.at).filter(cue => cue.action is :search(_, _))
+  with_tool(() => {
+    stdout = run_command("- --seed {seed}", input: text).stdout
+    for index, cue in searches {
+      :search(via, query) = cue.action else panic("these are the searches")
+      (id, nodes, tags) = (index + 1, via.keys(), query.tags.keys().join(" "))
+      answered_at = endings.first_where(ending => ending.request.id == id)?.at
+      turns = storms.turns_for(id, answered_at else 1h, site)
+
+      var expected = "search {id} at {cue.at} via {nodes.join(" or ")} for {tags}\n"
+      for takeover in turns.takeovers {
+        expected += "  taken over by {takeover.node} at {takeover.at}\n"
+      }
+
+      verdicts: List<Text> = if answered_at is none {
+        ["  NO ANSWER: {nodes.join(", ")} went down\n\n"]
+      } else {
+        ["  COMPLETE after ", "  PARTIAL after "]
+      }
+
+      expect stdout.count("search {id} at ") == 1
+      expect verdicts.any(verdict => stdout.contains(expected + verdict))
+    }
   })
 }

@@ -21,11 +21,13 @@ pub data PrintedAnswer {
   coverage: List<Row> = [],
 }
 
-// Leaves out refusals, searches with no answer and the summary.
+// Leaves out refusals, takeovers, searches with no answer and the summary.
 pub fn answers_in(stdout: Str) -> List<PrintedAnswer> {
   var answers = List<PrintedAnswer>()
   for paragraph in stdout.split_text("\n\n") {
-    lines = paragraph.lines().map(line => line.words().list())
+    lines = paragraph.lines()
+      .map(line => line.words().list())
+      .filter(words => words is not ["taken", "over", ..])
     [["search", number, ..], verdict, ..] = lines else continue
     if verdict is ["NO", "ANSWER:", ..] { continue }
 
