@@ -1,7 +1,7 @@
 #!/bin/sh
 # Runs a large site through the built program, $PROGRAM: 200,000 recipes on 20 nodes, with constant
-# rebalancing, a bad network and a node that's down or slow at most times. It runs once as it is, and
-# once with 20,000 changes and a node that never catches up in time.
+# rebalancing, a bad network and a node that's down or slow at most times. It runs once as it is,
+# once with 20,000 changes and a node that never catches up in time, and once with fallbacks.
 set -eu
 
 awk -v recipes="${RECIPES:-200000}" -v nodes="${NODES:-20}" -v searches="${SEARCHES:-200}" \
@@ -39,7 +39,13 @@ awk -v recipes="${RECIPES:-200000}" -v nodes="${NODES:-20}" -v searches="${SEARC
   }' > site
 cat site changes > changing_site
 
-for scenario in site changing_site; do
+# Each search names every node, beginning with the one that it had.
+awk -v nodes="${NODES:-20}" '$3 == "search" {
+  first = substr($5, 2)
+  for (n = 1; n < nodes; n++) $5 = $5 " or n" (first + n) % nodes
+} 1' site > site_with_fallbacks
+
+for scenario in site changing_site site_with_fallbacks; do
   "$PROGRAM" $scenario --check > out
   tail -n 2 out
   grep -q '^Every answer agrees with one machine' out
@@ -48,3 +54,7 @@ for scenario in site changing_site; do
   complete=$(grep -c '^  COMPLETE' out)
   [ $((complete * 10)) -ge $((${SEARCHES:-200} * 8)) ]
 done
+
+# Only one node is down at a time, so with fallbacks every search is answered.
+grep -q '^  taken over by' out
+grep -q ', 0 unanswered$' out

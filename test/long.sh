@@ -18,3 +18,14 @@ grep -q '^    1-1  MISSING  no reply from osaka$' out
 { echo 'at 0s withdraw 1'; echo 'loss 100%'; sed -e '/crash/d' -e 's/via tokyo/via osaka/' vigil; } > backlog
 timeout 30 "$PROGRAM" backlog > out
 grep -q '^    1-1  MISSING  behind on osaka$' out
+
+# A search may name any number of nodes. Here 499 go down in turn, and the last one answers.
+awk 'BEGIN {
+  for (n = 1; n <= 500; n++) { print "nodes n" n; via = via (n > 1 ? " or n" : "n") n }
+  print "recipe 1 | dish | 0 | egg\npiece 1-1 on n500"
+  print "at 0s search via", via, "top 3 for egg"
+  for (n = 1; n < 500; n++) print "at " n "ms crash n" n
+}' > relay
+timeout 30 "$PROGRAM" relay > out
+[ "$(grep -c '^  taken over by' out)" = 499 ]
+grep -q '^  COMPLETE after 499ms: 1 match$' out
