@@ -45,6 +45,7 @@ a line after a `#` that stands alone as a word, except in a recipe's title. `#ve
 | Action | Meaning |
 |-|-|
 | `search via tokyo top 3 for 豆腐 ねぎ` | Finds recipes with any of the tags: most tags first, then most likes, then lowest id |
+| `search via tokyo or osaka or nagoya top 3 for 豆腐` | The same, with any number of fallbacks, each named once |
 | `move 1-8 from tokyo to osaka` | Hands over a whole piece |
 | `copy 1-4 from tokyo to osaka` | Makes a new piece from all or part of one, which stays |
 | `split 1-8 on tokyo at 5` | Replaces the piece with 1-4 and 5-8 |
@@ -67,6 +68,18 @@ matches once it has caught up. Meanwhile the coordinator asks other copies. If t
 first, the portion's row says who held it up:
 
     3-4  MISSING  no reply from b; behind on c, d
+
+A search's first node coordinates it. If that's down, or goes down before it has answered, the next
+named node that's up takes over at once. A `restart` counts as going down, but being slow, cut off
+or behind doesn't. The new coordinator has none of the earlier replies, and asks for every portion.
+The search keeps its number, its moment and its deadline, and its time counts from its start.
+
+    search 1 at 1s via tokyo or osaka or nagoya for tofu
+      taken over by nagoya at 1.004s
+      COMPLETE after 14ms: 2 matches
+
+It never goes back to a node that it has left or passed over. If none is left, it ends at once with
+`NO ANSWER: tokyo, osaka, nagoya went down`.
 
 Two limits are worth knowing:
 - A search asks one copy of a portion per `patience`. So with more dead copies than fit in the
@@ -91,20 +104,23 @@ A search is told which stretches of ids lie between the starting pieces and neve
 Nobody is asked about those, and each has a row such as `3-9  0 matches  no recipe has these ids`.
 
 A node's rules are in src/node.stet, src/coordinator.stet, src/search.stet, src/shelf.stet and
-src/journal.stet, and src/simulation.stet drives them. Two million recipes on 100 nodes take about
-10 seconds and 900 MB, with 200 searches and 1,000 rebalancing steps. A search's cost grows with the
-square of the number of pieces, and is 2 to 7 seconds at 20,000, or over 20 if it lists a million
-matches. Memory grows with the square of the number of nodes, and is about 1 GB at 2,000.
+src/journal.stet, and src/simulation.stet drives them. It also plays the front end, and hands a
+search on when its lineup (src/lineup.stet) says so.
+
+Two million recipes on 100 nodes take about 10 seconds and 900 MB, with 200 searches and 1,000
+rebalancing steps. A search's cost grows with the square of the number of pieces, and is 2 to 7
+seconds at 20,000, or over 20 if it lists a million matches. Memory grows with the square of the
+number of nodes, and is about 1 GB at 2,000.
 
 Each reply reads through the changes before its search. 20,000 changes take a site of 200,000
 recipes, 20 nodes and 1,000 searches from about 4 seconds to 10. With 200,000 changes, the site of
 two million takes about a minute and 1.5 GB.
 
 ## What's proved, and what's tested
-The numbers are those of the rules in NOTES.md. Each proof is about one rule of a node, the catalog
-or the rebalancer, for any events in any order. No proof covers the network between them. It's also
-only tested that a node hands each message, order and timer to the right rule, and sends on what
-that rule says.
+The numbers are those of the rules in NOTES.md. Each proof is about one rule of a node, the catalog,
+a lineup or the rebalancer, for any events in any order. No proof covers the network between them.
+It's also only tested that a node hands each message, order and timer to the right rule, and sends
+on what that rule says.
 
 **Answers (1 to 3).** Proved:
 - The recipes as they stand when a search begins lie inside its collection, and none has an id
@@ -149,11 +165,22 @@ catalog's messages leave the nodes' alone (11).
 - Any two requests of a search are apart or nested, and the reply to any of them covers its whole
   range, however late it comes, so long as the search is still running.
 - A reply ends a search if and only if it completes the answer. A search sets a timer for its
-  deadline, and a timer ends it if and only if the deadline has come.
+  deadline, counted from when it's told that it began, and a timer ends it if and only if the
+  deadline has come.
 
 Only tested: that a coordinator's own copy comes first, that substitutes really are asked, which
 ones, and after how long, that being behind isn't being late, whom a missing portion is blamed on,
 and that timers fire on time and after any reply that arrives at the same moment.
+
+**Takeovers (12 and 13).** Proved, given which nodes are down:
+- When a search is handed on, it goes to the first node that's up of those that haven't had a turn,
+  and never to one that has. It goes to nobody if and only if all of those are down.
+- A takeover is recorded for each node that's given the search, apart from the first one named, and
+  for no other.
+
+Only tested: that a search is handed on just when it begins or its coordinator goes down, that the
+new coordinator is told the same moment and starting time, and that each search is printed and
+counted once. Storms work out each search's takeovers from the script alone.
 
 **Moves (6).** Proved:
 - A recipe leaves a node only when a piece that has it is dropped, or that piece's move is
@@ -177,9 +204,9 @@ two nodes that are up. Storms count each recipe's nodes after every step.
 
 **Also only tested:** the rest of reading a scenario, folding the case and width of tags, the
 simulated network, and printing. Random storms mix faults, scripted orders, rebalancing, changes,
-lags, and different patiences and deadlines. They compare each answer with one machine that replays
-the script, and with the replies that came by the deadline. They read the printed verdicts, matches
-and coverage back from the real command, and work out from the messages when each node is behind.
-Other random runs check each request of one search against peers whose pieces keep changing.
-Since no scenario gives a wrong answer, tests spoil one inside the real command, to see `--check`
-exit with 1.
+lags, fallbacks, and different patiences and deadlines. They compare each answer with one machine
+that replays the script, and with the replies that came by the deadline. They read the printed
+verdicts, matches and coverage back from the real command, and work out from the messages when each
+node is behind. Other random runs check each request of one search against peers whose pieces keep
+changing. Since no scenario gives a wrong answer, tests spoil one inside the real command, to see
+`--check` exit with 1.
