@@ -117,10 +117,10 @@ recipes, 20 nodes and 1,000 searches from about 4 seconds to 10. With 200,000 ch
 two million takes about a minute and 1.5 GB.
 
 ## What's proved, and what's tested
-The numbers are those of the rules in NOTES.md. Each proof is about one rule of a node, the catalog,
-a lineup or the rebalancer, for any events in any order. No proof covers the network between them.
-It's also only tested that a node hands each message, order and timer to the right rule, and sends
-on what that rule says.
+The numbers are those of the rules in NOTES.md. Each proof covers one step, such as answering a
+request or confirming a move, whatever came before it. None covers a whole run. So it's only tested
+that each message, change, order and timer sets off the right step, and that the step's result is
+sent on. A search's *moment* is the recipes as they stood when it began.
 
 **Answers (1 to 3).** Proved:
 - The recipes as they stand when a search begins lie inside its collection, and none has an id
@@ -138,56 +138,61 @@ on what that rule says.
   ids. The count is never too high.
 
 That requests, replies and pieces get from node to node unchanged, and to the right search, is only
-tested. So is that every unused stretch is found, and that a search is told the catalog's own
-collection and moment.
+tested. So are finding every stretch of unused ids, and giving a search the right collection and
+moment.
 
 **Changes (1, 6 and 9).** Proved:
 - The catalog refuses a post if and only if no starting piece has the id, and a withdrawal if and
   only if there's no such recipe. A refusal changes nothing.
-- The recipes that are looked up for printing, and those that are worked out for `--check`, are
-  those of the moment that's asked for.
-- A node keeps every change that reaches it under its own number, however they repeat or are
-  reordered. No order, transfer or restart touches them.
+- Printing and `--check` get the recipes as they stood at whatever moment they ask for.
+- A node's journal keeps every change that it's given, in the catalog's order, even if they come
+  twice or out of order. No order, transfer or restart touches them.
 - Asked about a range that one of its pieces has, a node says that it's behind if it lacks any
   change made before the search, and otherwise replies with matches.
 
-Only tested: that changes are sent and asked for, that a node answers as soon as it has caught up,
-that printing and `--check` ask for the search's own moment, that runs end (10), and that the
-catalog's messages leave the nodes' alone (11).
+Only tested: that changes are sent and asked for, that a node puts each one that reaches it in its
+journal, that it answers as soon as it has caught up, that printing and `--check` ask for the
+search's own moment, that runs end (10), and that the catalog has no effect on a seed's answers
+unless recipes change (11).
 
 **Substitutes and deadlines (4 and 5).** Proved:
-- A plan divides its portion with no gap or overlap, asks each copy only about recipes that it's
-  believed to have, and leaves out only those that no offered copy has.
+- Given a list of copies, a coordinator divides a portion among them with no overlap. Each copy gets
+  only ids that it's listed as having, and an id is left out only if no listed copy has it.
 - A search waits for exactly the recipes that it has no reply for. It asks again for a portion only
   if that's overdue, its node says that it's behind or no longer has it, or nobody had been asked.
   It then asks about nothing outside that portion.
-- On hearing that a node is behind, it plans with no copy on a node that has told it so.
-- Any two requests of a search are apart or nested, and the reply to any of them covers its whole
-  range, however late it comes, so long as the search is still running.
+- When a node says that it's behind, the substitutes that are asked at once aren't on that node, or
+  on any other that the search remembers as behind.
+- A reply to one of the coordinator's own requests leaves none of its range missing, however late it
+  comes, so long as that node is still running the search.
 - A reply ends a search if and only if it completes the answer. A search sets a timer for its
   deadline, counted from when it's told that it began, and a timer ends it if and only if the
   deadline has come.
 
-Only tested: that a coordinator's own copy comes first, that substitutes really are asked, which
-ones, and after how long, that being behind isn't being late, whom a missing portion is blamed on,
-and that timers fire on time and after any reply that arrives at the same moment.
+It isn't proved that a search finds a copy that could answer it. Only tested:
+- Every copy that the coordinator knows of is listed, and its own is preferred.
+- Substitutes really are asked, in the right order and after the right wait.
+- A search remembers each node that said it was behind, and doesn't take that for being late.
+- A missing portion is blamed on the right nodes.
+- Timers fire on time, and after any reply that arrives in the same instant.
 
 **Takeovers (12 and 13).** Proved, given which nodes are down:
-- When a search is handed on, it goes to the first node that's up of those that haven't had a turn,
-  and never to one that has. It goes to nobody if and only if all of those are down.
-- A takeover is recorded for each node that's given the search, apart from the first one named, and
-  for no other.
+- The node that's chosen to coordinate is the next named one that's up, and never one that the
+  search has left or passed over. None is chosen if and only if all the rest are down.
+- A takeover is recorded for each node that's chosen, apart from the first one named, and for no
+  other.
 
-Only tested: that a search is handed on just when it begins or its coordinator goes down, that the
-new coordinator is told the same moment and starting time, and that each search is printed and
-counted once. Storms work out each search's takeovers from the script alone.
+Only tested: that a node is chosen just when a search begins or its coordinator goes down, that the
+search really goes to that node with its moment and deadline unchanged, that it gets NO ANSWER only
+if none is chosen, and that each search is printed and counted once.
 
 **Moves (6).** Proved:
 - A recipe leaves a node only when a piece that has it is dropped, or that piece's move is
   confirmed. A split or a copy keeps every recipe, and a refused order changes nothing.
-- A confirmation releases just the copy that was sent. A node confirms a transfer only once it has
-  stored it, as a copy that none of its own earlier moves can release. It confirms a repeat too,
-  even if that copy has since been moved on or dropped.
+- When a move is confirmed, the sender deletes just the copy that it sent. If the same piece has
+  come back meanwhile, that stays.
+- A node confirms a piece only once it has stored it. It confirms a repeat of that message too, even
+  if the piece has since been moved on or dropped.
 
 It's only tested that these add up to some node always having each recipe, and that an order is
 carried out at all.
@@ -200,13 +205,14 @@ carried out at all.
 
 Only tested: that it's shown the real pieces, less those being moved, that it checks again when a
 move is confirmed, that it keeps giving all four kinds of order, and that a dropped piece is also on
-two nodes that are up. Storms count each recipe's nodes after every step.
+two nodes that are up.
 
-**Also only tested:** the rest of reading a scenario, folding the case and width of tags, the
-simulated network, and printing. Random storms mix faults, scripted orders, rebalancing, changes,
-lags, fallbacks, and different patiences and deadlines. They compare each answer with one machine
-that replays the script, and with the replies that came by the deadline. They read the printed
-verdicts, matches and coverage back from the real command, and work out from the messages when each
-node is behind. Other random runs check each request of one search against peers whose pieces keep
-changing. Since no scenario gives a wrong answer, tests spoil one inside the real command, to see
-`--check` exit with 1.
+**Also only tested:** reading a scenario, ignoring the case and width of tags, the simulated
+network, printing, and that `--check` notices a wrong answer and exits with 1 (8). No known scenario
+gives a wrong answer, so tests spoil one inside the real command.
+
+Random runs mix faults, scripted orders, rebalancing, changes, lags, fallbacks, and different
+patiences and deadlines. They compare each answer with one machine that replays the script, and with
+the replies that came by the deadline. They also check what's printed, who takes each search over,
+when each node is behind, and how many nodes have each recipe after every step. Others check each
+request of one search while the other nodes' pieces keep changing.
