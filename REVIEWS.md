@@ -53,3 +53,76 @@ each. README.md now lists these jobs as only tested.
 - Throwing away a change that reaches a node out of order.
 - Leaving the smaller pieces out of the copies that a coordinator chooses among.
 - Having `--check` pass every complete answer.
+
+## 2027-01-08, second review, at f44645b
+**Two bugs found.** Neither gives a wrong match or loses a recipe.
+
+### Bugs
+1. **Rebalancing takes minutes if a piece leaves room for new ids.** A post is refused unless a
+   starting piece has its id, so a site that's to grow needs such a piece.
+
+       nodes a b c d e f
+       recipe 1 | Miso | 50 | tofu
+       recipe 120 | Mapo | 70 | tofu
+       piece 1-100000 on a b c
+       at 0s rebalance every 30ms until 6h
+       at 6h search via a top 3 for tofu
+
+   This should take seconds. It takes 8 s with `piece 1-120`, and also 8 s with the large piece and
+   one more line, `recipe 100000 | Last | 1 | egg`. As given, it took **512 s**. The time grows with
+   the square of the run's length: an hour takes 11 s, against 1.3 s with `piece 1-120`. The recipes
+   hardly move, either. Of the 20,000 orders in the first ten minutes, 261 touch ids 1-120.
+
+   It also happens when posts fill the room. Take the same nodes, `recipe 1`, `piece 1-10000 on a b
+   c`, posts of ids 2 to 10000 at 0s, and three hours of that rebalancing with 1,000 evenly spaced
+   searches. That took **227 s** and printed 2.1 million lines, about 2,000 coverage rows to an
+   answer. With a `recipe 10000` line as well, it's the same site after the posts, but takes 5 s and
+   prints 39,000 lines.
+2. **If the deadline equals the patience, a dead node is never avoided.** This one is minor. The
+   patience here is the default, 100ms.
+
+       nodes a b c
+       recipe 1 | Miso | 50 | tofu
+       recipe 4 | Mapo | 70 | tofu
+       latency 5ms to 5ms
+       piece 1-4 on b c
+       deadline 100ms
+       at 0s crash b
+       at 0s search via a top 3 for tofu
+       at 200ms search via a top 3 for tofu
+       at 400ms search via a top 3 for tofu
+
+   Search 3 should be complete after 10ms, from c. b left search 1 unanswered for a whole patience,
+   and NOTES.md says that a coordinator then prefers other copies for ten times its patience. But
+   search 3 asks only b, and is partial, with `no reply from b`. With `deadline 101ms` it's complete.
+   Of 300 such searches, 200ms apart, 200 are partial, against 50 with `deadline 101ms`.
+
+### For the owner to decide
+These go on from the six above.
+
+7. **One search can stop another from looking for a copy.** After the first four lines of bug 2, add
+   `piece 1-4 on b; patience 1s; at 0s cut a from b; at 0s restart a; at 0s search via a top 3 for
+   tofu; at 100ms mend a to b; at 500ms search via a top 3 for tofu`. Search 2 runs on a healthy
+   network, sends nothing for a whole second, and says `no copy was found`. Without search 1, it's
+   complete in 20ms. README.md says that a coordinator asks around when it knows of no copy. It does
+   so at most once per patience, which looks deliberate, but neither README.md nor NOTES.md says so.
+8. **Emptying a node of many pieces at once takes a lot of memory.** With 20,000 pieces, each on 3 of
+   20 nodes, moving one node's 3,000 in the same instant takes 2.1 GB, against 130 MB without the
+   moves. Half as many pieces take 570 MB.
+
+### What else was tried
+These found nothing. Each of the first five is 10,000 random scenarios through the built program.
+- Without fallbacks, the output and the trace are byte for byte those of 9ff2680, as the ticket asks.
+- Without changes or lags either, the output is that of 4238bf3, as the ticket before it asked.
+- On a healthy network, with moves, splits, changes, repeats and fast rebalancing, every search is
+  complete.
+- After crashes, cuts, slowness and lags have been put right, a search via any node with a 5s
+  deadline misses nothing that a starting piece had. These had no scripted drops and no loss.
+- Going by the trace alone, with crashes and lags but no other faults, 12,000 missing rows blame the
+  right nodes under `no reply from`. None of 104,000 requests asks again for what had been answered,
+  or is a retry that comes early for no reason.
+- examples/dinner.txt cut short at every byte, with CR LF, CR or a byte order mark, in Shift JIS and
+  UTF-16, and through a link and a pipe. Also a folder as the file, closed input and output, extreme
+  seeds, and emoji and variant kanji in titles.
+
+As the issue asked, this review didn't check what README.md calls proved.
