@@ -1,10 +1,7 @@
 # Notes
 
 ## Open questions about the spec
-- Should a takeover give a search a new deadline, or a newer view of the recipes? The ticket has the
-  node start "from scratch, as it would with a new search", but it's still the same search, and
-  rules 1 and 5 count from when that began. So it keeps both, and one that's taken over just before
-  its deadline may be partial.
+None.
 
 ## Rules that must always hold
 1. A complete answer has the same recipes, in the same order, as a search on one machine would
@@ -77,6 +74,7 @@
 - A crash hands each search that the node was coordinating to its next node that's up, or ends it if
   there's none. The node's pieces and unfinished moves survive. Restarting a node that's up crashes
   it first.
+- A search that's taken over just before its deadline may be partial, even on a healthy network.
 - A crash at the very deadline comes before the answer, so the search is taken over even then. A
   node that takes a search over gets its line even if it goes down in the same instant.
 - A missing range's row names only the nodes that the search's last coordinator asked.

@@ -1001,6 +1001,30 @@ test "the trace shows each takeover as it happens" with scenarios {
   })
 }
 
+test "a search that's taken over late has only what's left of its deadline" with scenarios {
+  script = """
+    nodes a b c
+    piece 1-2 on b
+    piece 3-4 on c
+    at 0s cut a from c
+    at 1s search via a or b top 3 for tofu
+    at 1500ms withdraw 1
+    at 1995ms crash a
+    """
+  answers = """
+    search 1 at 1s via a or b for tofu
+      taken over by b at 1.995s
+      PARTIAL after 1s: at least 1 match, missing recipes 3-4
+        1.  #1  Miso soup  50 likes  tofu
+      coverage of recipes 1-4:
+        1-2  1 match  from piece 1-2 on b
+        3-4  MISSING  no reply from c
+
+    1 search: 0 complete, 1 partial, 0 unanswered
+    """
+  expect_checked_output(script, answers)
+}
+
 const examples = embed "../examples/"
 
 test "the examples' answers agree with one machine" with scenarios {
