@@ -85,6 +85,9 @@ None.
   and the run goes on.
 - The rebalancer drops a piece only if two other nodes that are up have each of its recipes. It
   never joins pieces.
+- The rebalancer halves a piece only if it's wider than a quarter of a node's even share of the ids,
+  counting any room that the starting pieces leave at either end. If it's only that room that makes
+  every starting piece too narrow, the widest are still halved, once.
 - The rebalancer copies a piece where moving it would leave a recipe short. It counts again when a
   move is confirmed, and if there are too few copies then, the sender keeps its piece, and `--trace`
   says so. A copy that's being moved isn't counted.

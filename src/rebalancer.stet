@@ -51,8 +51,7 @@ pub fn next_order(
   can_move = has_enough_copies(piece, others + [moved], at_start)
   handover: Order = if can_move { :move(piece, to) } else { :replicate(piece, to) }
 
-  small = width(cluster.collection) / cluster.nodes.size / pieces_per_share
-  if width(piece) <= max(small, 1) {
+  if width(piece) <= small_width(cluster, at_start) {
     return (node, if rng.below(4) == 0 { :replicate(piece, to) } else { handover })
   }
 
@@ -65,6 +64,21 @@ pub fn next_order(
   }
 
   (node, order)
+}
+
+// The widest piece that isn't halved. A node's share includes the room that the starting pieces
+// leave for posts, but room that's far away never keeps the widest of them from being halved.
+fn small_width(cluster: Cluster, at_start: [Placement]) -> Int {
+  var site = cluster.collection, widest = 0
+  for placement in at_start {
+    piece = placement.piece
+    site = Span { start: min(site.start, piece.start), end: max(site.end, piece.end) }
+    widest = max(widest, width(piece))
+  }
+
+  parts = cluster.nodes.size * pieces_per_share
+  without_room = max(width(cluster.collection) / parts, 1)
+  max(without_room, min(width(site) / parts, widest - 1))
 }
 
 fn width(span: Span) -> Int { span.end - span.start }
