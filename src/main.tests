@@ -686,6 +686,51 @@ test "a coordinator that's behind asks another copy at once, and its own when it
   expect_checked_output(script, answers)
 }
 
+test "a coordinator that's behind asks a copy as soon as it hears of it" with scenarios {
+  script = """
+    nodes a b c
+    piece 1-4 on b c
+    patience 1s
+    at 0s lag b by 1h
+    at 0s withdraw 1
+    at 1s restart b
+    at 1s search via b top 3 for tofu
+    """
+  answers = """
+    search 1 at 1s via b for tofu
+      COMPLETE after 20ms: 1 match
+        1.  #3  Mapo tofu  70 likes  tofu
+      coverage of recipes 1-4:
+        1-4  1 match  from piece 1-4 on c
+
+    1 search: 1 complete, 0 partial, 0 unanswered
+    """
+  expect_checked_output(script, answers)
+}
+
+test "a new copy answers for its part of a portion, and the rest is still behind" with scenarios {
+  script = """
+    nodes a b c
+    piece 1-4 on b
+    patience 1s
+    at 0s lag b by 1h
+    at 0s post 1 | Red miso | 90 | tofu
+    at 1s search via a top 3 for tofu
+    at 1020ms copy 1-2 from b to c
+    """
+  answers = """
+    search 1 at 1s via a for tofu
+      PARTIAL after 1s: at least 1 match, missing recipes 3-4
+        1.  #1  Red miso  90 likes  tofu
+      coverage of recipes 1-4:
+        1-2  1 match  from piece 1-2 on c
+        3-4  MISSING  behind on b
+
+    1 search: 0 complete, 1 partial, 0 unanswered
+    """
+  expect_checked_output(script, answers)
+}
+
 test "a gap names the nodes that were silent, and then those that were behind" with scenarios {
   script = """
     nodes a b c d
