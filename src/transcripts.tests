@@ -22,6 +22,7 @@ type Letter = to_peer(Text, Message) | from_peer(Text, Message)
 
 type Stage {
   front: Node,
+  lagging: List<Text>,  // These peers say that they're behind.
   now: Duration = 0s,
   held: Map<Text, Inventory> = Map(),
   known: Map<Text, Inventory> = Map(),
@@ -29,9 +30,10 @@ type Stage {
   transcript: List<Entry> = [],
 }
 
-fn transcript_of(seed: Int) -> List<Entry> {
+fn transcript_of(seed: Int, lagging: List<Text> = []) -> List<Entry> {
   cluster = Cluster { nodes: peers, collection: ids(1, last_id), timing: Timing {} }
-  var stage = Stage { front: Node(cluster, Shelf("front", [], 100ms)) }, rng = random.new(seed)
+  var stage = Stage { front: Node(cluster, Shelf("front", [], 100ms)), lagging }
+  var rng = random.new(seed)
   for peer in peers { stage.reshelve(peer, edit rng) }
   stage.transcript.clear()  // It begins with the search.
   stage.tell_front(:search(0, query_for(["egg"], 3), Scope { collection: cluster.collection }, 0s))
@@ -86,6 +88,7 @@ fn Stage.reply(self, peer: Str, message: Message) -> Message {
   :ask(search, span, _, _) = message else return :holding(inventory)
   piece = inventory.pieces.first_where(piece => piece.encloses(span))
     else return :gone(search, span, inventory)
+  if @lagging.has(peer) { return :behind(search, span) }
   :found(search, Part { span, node: peer, piece, matches: Matches { count: 0, best: [] } })
 }
 
@@ -221,4 +224,72 @@ test "a gap blames those who left a request about it unanswered, and nobody else
 
 fn peers_asked_about(gap: Span, requests: [(Text, Span)]) -> Set<Text> {
   Set.of(requests.filter(request => request.1.overlaps(gap)).map(request => request.0))
+}
+
+// Who is asked about the recipe in this entry, and about which span.
+fn Entry.requests_about(self, id: Int) -> List<(Text, Span)> {
+  @effects.filter_map(effect => match effect {
+    :send(peer, :ask(_, span, _, _)) if span.has(id) => (peer, span)
+    else => none
+  })
+}
+
+// The peer of which this entry brings news, and which of its pieces are new.
+fn Entry.news_since(self, before: Entry) -> (Text, List<Span>)? {
+  for peer, inventory in @known {
+    earlier = before.known.get(peer) else Inventory { version: 0, pieces: [] }
+    if earlier != inventory {
+      return (peer, inventory.pieces.filter(piece => not earlier.pieces.has(piece)))
+    }
+  }
+
+  none
+}
+
+fn any_lagging() -> List<Text> { each(["a"], ["a", "b"], ["a", "b", "front"]) }
+
+test "news of a copy brings a request just if the recipe was waiting on a node that's behind" (
+  seed: Int,
+) {
+  transcript = transcript_of(seed, any_lagging())
+  for id in 1..=last_id {
+    var asked: Text? = none, behind = Set<Text>()
+    for at, entry in transcript {
+      if entry.event is :message(_, :found(_, part)) and part.span.has(id) { break }
+      if entry.effects.any(effect => effect is :finish(_, _)) { break }
+      if entry.event is :message(peer, :behind(_, _)) { behind.add(peer) }
+      sent = entry.requests_about(id).map(request => request.0)
+
+      // Losing a piece, or being the first to have one, is another reason for a request.
+      if asked is some(holder)
+          and entry.news_since(transcript[at - 1]) is some((peer, pieces))
+          and peer != holder {
+        is_of_use = pieces.any(piece => piece.has(id)) and not behind.has(peer)
+        expected: List<Text> = if behind.has(holder) and is_of_use { [peer] } else { [] }
+        expect sent == expected
+      }
+
+      if sent.last() is some(peer) { asked = peer }
+      if entry.known_copies(id).is_empty() { asked = none }
+    }
+  }
+}
+
+test "only a node that has ignored its latest request about a recipe is late with it" (seed: Int) {
+  transcript = transcript_of(seed, any_lagging())
+  for id in 1..=last_id {
+    var unanswered: (Text, Span)? = none
+    for entry in transcript {
+      if entry.event is :message(peer, :gone(_, span, _) | :behind(_, span))
+          and unanswered == (peer, span) {
+        unanswered = none
+      }
+
+      for effect in entry.effects {
+        if effect is :overdue(_, span, peer) and span.has(id) { expect unanswered?.0 == peer }
+      }
+
+      if entry.requests_about(id).last() is some(request) { unanswered = request }
+    }
+  }
 }
