@@ -45,9 +45,12 @@ None.
   however often. It sends nothing if no one piece has all of that range any more. A crash makes it
   forget what it was asked.
 - When a node says that it's behind, the copies that are asked at once may be ones that were late.
-  If there are none, the next is asked one `patience` after the last request, even if a new copy
-  turns up sooner, unless the node loses the piece. Copies that are behind take turns with those
-  that were late. If a node says so only after a substitute has been asked, nobody more is asked.
+  If there are none, the next is asked one `patience` after the last request, unless the node loses
+  the piece or a new copy turns up. Copies that are behind take turns with those that were late. If
+  a node says so only after a substitute has been asked, nobody more is asked.
+- A portion waits only on nodes that are behind if the last node that was asked for it has said in
+  this search that it's behind, even if an earlier one was late and never replied. A copy is newly
+  heard of if the coordinator's last list of that node's pieces didn't have it.
 - Among other nodes' copies that lateness ranks equally, a search prefers those on nodes that
   haven't told it that they're behind.
 - A node that said that it was behind is late if it ignores a later request. It's named under
@@ -57,7 +60,8 @@ None.
 - `drop` stands for a lost disk, so it may lose the last copy. A copy that's being moved doesn't
   count as one: if a scripted move's new copy is dropped before it's confirmed, both go.
 - A copy that has been late with a portion gets its next turn only after every other known copy has
-  had one since, one `patience` apart, or when a node says that it's behind.
+  had one since, one `patience` apart, or when a node says that it's behind. A new piece on the same
+  node is a new copy.
 - A missing range says `no reply from` each node that left a request about any of it unanswered,
   even if the rest of the range has no copy. A node that says that it lacks what it was asked for
   has answered. With nobody to name, it says `no copy was found`.

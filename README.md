@@ -64,8 +64,10 @@ it once to every node, over the same unreliable network. A node asks the catalog
 when it restarts, and whenever a request finds it behind.
 
 A node is behind if it lacks any change made before the search began. It says so, and sends its
-matches once it has caught up. Meanwhile the coordinator asks other copies. If the deadline comes
-first, the portion's row says who held it up:
+matches once it has caught up. Meanwhile the coordinator asks other copies. While a portion waits
+only on nodes that are behind, a copy that the coordinator newly hears of is asked at once for what
+it has of that portion, unless its node has also said in this search that it's behind. If the
+deadline comes first, the portion's row says who held it up:
 
     3-4  MISSING  no reply from b; behind on c, d
 

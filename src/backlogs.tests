@@ -119,7 +119,7 @@ test "a node says that it's behind just when it is, and answers as soon as it is
 }
 
 test "in those storms, some nodes catch up and some leave a gap" {
-  watchers = List.filled_by(12, seed => watched_storm(storms.changing_storm(seed), seed))
-  expect watchers.sum(watcher => watcher.kept_promises) >= 50
+  watchers = List.filled_by(24, seed => watched_storm(storms.changing_storm(seed), seed))
+  expect watchers.sum(watcher => watcher.kept_promises) >= 100
   expect watchers.sum(watcher => watcher.gaps_behind) >= 10
 }

@@ -3,7 +3,7 @@ import ./directory { Directory, Inventory }
 import ./ledger { Part, covers }
 import ./piece { Query }
 import ./protocol { Cluster, Effect, Scope, SearchId }
-import ./search { Search, Tried }
+import ./search { Rest, Search, Tried }
 import ./span { Span }
 
 // How many times its patience a coordinator goes on avoiding a node that was slow.
@@ -114,8 +114,8 @@ pub fn Coordinator.review(edit self, id: SearchId, now: Duration, edit effects: 
   if not overdue.is_empty() { @inquire(now, edit effects) }
 }
 
-// Acts at once on a node's new inventory, if it has lost a portion that it was asked about, or has
-// one that had no copy.
+// Acts at once on a node's new inventory, if it has lost a portion that it was asked about, has one
+// that had no copy, or has a new copy of one that's waiting on a node that's behind.
 pub fn Coordinator.learn(
   edit self,
   node: Str,
@@ -123,16 +123,24 @@ pub fn Coordinator.learn(
   now: Duration,
   edit effects: List<Effect>,
 ) {
-  // A portion is asked for again only if its node no longer has it, or nobody had been asked.
-  claim before Search.divide(search, at, _, _, _, _) {
-    if search.waiting[at].asked is some(asked) {
-      asked == node
-        and every piece in inventory.pieces { not piece.encloses(search.waiting[at].span) }
+  // A portion is asked for again only if its node no longer has it, or nobody had been asked, or
+  // its node is behind. In that case only this node is asked, and the rest goes on waiting.
+  claim before Search.divide(search, at, offers, _, _, rest) {
+    match search.waiting[at].asked {
+      some(asked) if asked == node => every piece in inventory.pieces {
+        not piece.encloses(search.waiting[at].span)
+      }
+      some(asked) => search.behind.has(asked)
+        and not search.behind.has(node)
+        and rest == :unchanged
+        and every offer in offers { offer.node == node }
+      none => true
     }
   }
 
-  if not @directory.learn(node, inventory) { return }
+  earlier = @directory.learn(node, inventory) else return
   for id in @searches.keys() {
+    @use_new_copies(id, node, earlier, inventory.pieces, now, edit effects)
     edit search = @searches.get(id) else panic("assigning a portion ends no search")
     search.excuse(node, span => not inventory.can_answer(span))
     affected = search.find_portions(portion => match portion.asked {
@@ -148,6 +156,31 @@ pub fn Coordinator.learn(
   }
 }
 
+// Asks the node for what its new pieces have of the portions that are held up, unless it's behind
+// too. Its `earlier` pieces wait their turn.
+fn Coordinator.use_new_copies(
+  edit self,
+  id: SearchId,
+  node: Str,
+  earlier: [Span],
+  pieces: [Span],
+  now: Duration,
+  edit effects: List<Effect>,
+) {
+  search = @searches.get(id) else panic("assigning a portion ends no search")
+  if search.behind.is_empty() or search.behind.has(node) { return }
+  known = Set.of(earlier)
+  fresh = pieces.filter(piece => not known.has(piece))
+  affected = search.find_portions(
+    portion => search.is_held_up(portion) and fresh.any(piece => piece.overlaps(portion.span))
+  )
+  for done, (at, portion) in affected {
+    invariant @searches.get(id) is some(current) and current.still_has(affected[done..])
+
+    @assign(id, at, portion.tried_after_turn(), now, edit effects, :only(node, fresh))
+  }
+}
+
 // Asks again for a span that the node has turned away, if the search is still waiting for it there.
 // The reply's inventory isn't enough to go by, since a newer one may have overtaken it.
 pub fn Coordinator.hear_gone(
@@ -158,16 +191,26 @@ pub fn Coordinator.hear_gone(
   now: Duration,
   edit effects: List<Effect>,
 ) {
-  // Only the portion that was turned away is asked for again.
+  // Only what was turned away is asked for again.
   claim before Search.divide(search, at, _, _, _, _) {
-    search.waiting[at].span == span and search.waiting[at].asked == node
+    search.waiting[at].asked == node
+      and span.encloses(search.waiting[at].span)
+      and (search.waiting[at].span == span or not search.requests.has(search.waiting[at].span))
   }
 
   edit search = @searches.get(id) else return
   search.excuse(node, asked => asked == span)
-  at = search.waiting.find_where(portion => portion.span == span and portion.asked == node)
-    else return
-  @assign(id, at, search.waiting[at].tried, now, edit effects)
+  affected =
+    search.find_portions(portion => portion.asked == node and search.is_from_request(portion, span))
+  for done, (at, portion) in affected {
+    invariant @searches.get(id) is some(current) and current.still_has(affected[done..])
+    invariant every i in done..affected.size {
+      affected[i].1.span == span or not @searches[id].requests.has(affected[i].1.span)
+    }
+
+    prove every i in done + 1..affected.size { not portion.span.overlaps(affected[i].1.span) }
+    @assign(id, at, portion.tried, now, edit effects)
+  }
 }
 
 // Looks for substitutes at once, for whatever of the span the search was awaiting from that node.
@@ -196,12 +239,15 @@ pub fn Coordinator.hear_behind(
       and current.still_has(affected[done..])
       and current.behind.has(node)
 
-    @assign(id, at, portion.tried_after_turn(), now, edit effects, skips_behind: true)
+    @assign(id, at, portion.tried_after_turn(), now, edit effects, :not_behind)
   }
 }
 
-// Divides a waiting portion among the best copies that are known, and asks each about its share.
-// With `skips_behind`, what's only on nodes that are behind is left until the portion is due.
+// Which of the known copies may be asked. With any but `all`, what they lack is left until the
+// portion is due.
+type Copies = all | not_behind | only(node: Str, pieces: [Span])
+
+// Divides a waiting portion among the best of those copies, and asks each about its share.
 fn Coordinator.assign(
   edit self,
   id: SearchId,
@@ -209,7 +255,7 @@ fn Coordinator.assign(
   tried: Tried,
   now: Duration,
   edit effects: List<Effect>,
-  skips_behind: Bool = false,
+  copies: Copies = :all,
 ) {
   spec was = (old @searches)[id]
   proved require @searches.get(id) is some(running) and 0 <= at < running.waiting.size
@@ -221,6 +267,10 @@ fn Coordinator.assign(
   }
 
   // The other portions are left alone.
+  claim every request in @searches[id].requests {
+    was.requests.has(request) or was.waiting[at].span.encloses(request)
+  }
+
   claim @searches[id].deadline == was.deadline and @searches[id].revision == was.revision
   claim identical(@searches[id].query, was.query) and identical(@searches[id].ledger, was.ledger)
   claim identical(@searches[id].behind, was.behind)
@@ -231,17 +281,28 @@ fn Coordinator.assign(
   edit search = @searches.get(id) else panic("only a running search has portions")
   var offers =
     @directory.offers(search.waiting[at].span, tried, id, now, node => search.behind.has(node))
-  if skips_behind { offers.retain(offer => not search.behind.has(offer.node)) }
+  rest: Rest = match copies {
+    :all => :unasked
+    :not_behind => {
+      offers.retain(offer => not search.behind.has(offer.node))
+      :deferred
+    }
+    :only(node, pieces) => {
+      offers.retain(offer => offer.node == node and pieces.has(offer.piece))
+      :unchanged
+    }
+  }
+
   due = now + @cluster.timing.patience
-  shares = search.divide(at, offers, tried, due, skips_behind)
-  for share in shares {
-    if share.awaited() is some(node) {
-      effects.push(:send(node, :ask(id, share.span, search.query, search.revision)))
+  steps = search.divide(at, offers, tried, due, rest)
+  for step in steps {
+    if step.offer is some(offer) {
+      effects.push(:send(offer.node, :ask(id, step.span, search.query, search.revision)))
     }
   }
 
   effects.push(:set_timer(due, :review_search(id)))
-  if shares.any(share => share.asked is none) { @inquire(now, edit effects) }
+  if rest == :unasked and steps.any(step => step.offer is none) { @inquire(now, edit effects) }
 }
 
 spec fn asks_only_about(effect: Effect, portion: Span, id: SearchId, search: Search) -> Bool {

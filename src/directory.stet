@@ -19,11 +19,11 @@ pub fn Directory.new(nodes: [Text], home: Str) -> Directory {
   Directory { nodes: copy nodes, home }
 }
 
-// Returns whether this was news.
-pub fn Directory.learn(edit self, node: Str, inventory: Inventory) -> Bool {
-  if @inventories.get(node) is some(known) and known.version >= inventory.version { return false }
-  @inventories[node] = inventory
-  true
+// Returns the pieces that the node was thought to hold until now, or none if this isn't news.
+pub fn Directory.learn(edit self, node: Str, inventory: Inventory) -> List<Span>? {
+  if @inventories.get(node) is some(known) and known.version >= inventory.version { return none }
+  earlier = @inventories.put(node, inventory) else return []
+  earlier.pieces
 }
 
 pub fn Directory.mark_slow(edit self, node: Str, until: Duration) { @slow_until[node] = until }

@@ -16,8 +16,8 @@ fn Directory.choice(self, tried: List<Text>, turn: Size, now: Duration) -> Text 
 
 test "an inventory that was overtaken on the network is ignored" {
   var directory = Directory(["a"], "front")
-  expect directory.learn("a", Inventory { version: 2, pieces: [] })
-  expect not directory.learn("a", Inventory { version: each(1, 2), pieces: [ids(1, 6)] })
+  expect directory.learn("a", Inventory { version: 2, pieces: [] }) is some([])
+  expect directory.learn("a", Inventory { version: each(1, 2), pieces: [ids(1, 6)] }) is none
   expect directory.choice([], 0, 0s) == "nobody"
 }
 

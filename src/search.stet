@@ -6,7 +6,7 @@
 import ./ledger { Ledger, Part, covers, has_true_parts, is_one_machines }
 import ./one_machine { has_distinct_ids, is_right, ranks_all }
 import ./piece { Query, Recipe }
-import ./planner { Offer }
+import ./planner { Offer, Step }
 import ./protocol { Outcome, Revision, Scope, Silence }
 import ./ranking { Hit }
 import ./span { Span, names }
@@ -34,6 +34,12 @@ pub fn Portion.tried_after_turn(self) -> Tried {
   asked = @asked else return @tried
   @tried.filter(node => node != asked) + [asked]
 }
+
+// When a portion is divided, what becomes of the part that has no offer.
+pub type Rest =
+  | unasked   // It waits for a copy to turn up.
+  | deferred  // It waits for the node that was asked, which has just said that it's behind.
+  | unchanged
 
 pub type Search {
   pub readonly query: Query,
@@ -111,6 +117,18 @@ pub fn Search.find_portions(self, test: fn(Portion) -> Bool) -> List<(Int, Porti
   found
 }
 
+// Whether the portion is waiting on a node that has said in this search that it's behind.
+pub fn Search.is_held_up(self, portion: Portion) -> Bool {
+  portion.asked is some(node) and @behind.has(node)
+}
+
+// Whether the portion stands for a request about the span, or for what's still awaited of one after
+// a new copy was asked about the rest.
+pub fn Search.is_from_request(self, portion: Portion, span: Span) -> Bool {
+  portion.span == span
+    or (span.encloses(portion.span) and not portion.is_deferred and not @requests.has(portion.span))
+}
+
 // Whether each of these portions is at its position, and they're in order.
 pub spec fn Search.still_has(self, found: [(Int, Portion)]) -> Bool {
   every j, (at, portion) in found {
@@ -118,17 +136,16 @@ pub spec fn Search.still_has(self, found: [(Int, Portion)]) -> Bool {
   }
 }
 
-// Divides the portion at `at` among the best offers, and returns the new portions. The first takes
-// its place, so that the other waiting portions keep their positions. What has no offer goes on
-// waiting for the node that was asked, if `defers_rest`.
+// Divides the portion at `at` among the best offers, and returns the plan. The first share takes
+// its place, so that the other waiting portions keep their positions.
 pub fn Search.divide(
   edit self,
   at: Int,
   offers: [Offer],
   tried: Tried,
   due: Duration,
-  defers_rest: Bool,
-) -> List<Portion> {
+  rest: Rest,
+) -> List<Step> {
   require 0 <= at < @waiting.size
   spec divided = (old @waiting)[at].span
   claim identical(self, Search {
@@ -141,17 +158,22 @@ pub fn Search.divide(
   claim @waiting.size >= old @waiting.size
   claim every i in 0..old @waiting.size { i == at or @waiting[i] == (old @waiting)[i] }
   claim every request in old @requests { @requests.has(request) }
-  claim every share in result {
-    divided.encloses(share.span) and (share.awaited() is none or @requests.has(share.span))
+  claim every request in @requests { (old @requests).has(request) or divided.encloses(request) }
+  claim every step in result {
+    divided.encloses(step.span) and (step.offer is none or @requests.has(step.span))
   }
 
   whole = @waiting[at]
-  shares = planner.plan(whole.span, offers).map(step => {
-    if step.offer is none and defers_rest {
-      Portion { ..whole, span: step.span, tried, is_deferred: true }
-    } else {
-      Portion { span: step.span, asked: step.offer.map(offer => offer.node), due, tried }
+  steps = planner.plan(whole.span, offers)
+  shares = steps.map(step => match rest {
+    :deferred if step.offer is none => Portion {
+      ..whole,
+      span: step.span,
+      tried,
+      is_deferred: true,
     }
+    :unchanged if step.offer is none => Portion { ..whole, span: step.span }
+    else => Portion { span: step.span, asked: step.offer.map(offer => offer.node), due, tried }
   })
 
   prove awaits(@waiting, divided.start) and awaits(@waiting, divided.end - 1)
@@ -159,25 +181,25 @@ pub fn Search.divide(
   prove are_apart(shares)
   prove every share in shares { divided.encloses(share.span) }
   prove every id: Int { awaits(shares, id) == divided.has(id) }
-  add_requests(edit @requests, shares)
+  add_requests(edit @requests, steps)
   replace_portion(edit @waiting, at, shares)
-  @silences.extend(shares.filter_map(share => Silence {
-    span: share.span,
-    node: try share.awaited(),
+  @silences.extend(steps.filter_map(step => Silence {
+    span: step.span,
+    node: try step.offer?.node,
   }))
 
-  shares
+  steps
 }
 
-fn add_requests(edit requests: Set<Span>, portions: [Portion]) {
+fn add_requests(edit requests: Set<Span>, steps: [Step]) {
   claim every span: Span {
     requests.has(span)
       == ((old requests).has(span)
-        or any portion in portions { portion.awaited() is not none and portion.span == span })
+        or any step in steps { step.offer is not none and step.span == span })
   }
 
-  for portion in portions {
-    if portion.awaited() is not none { requests.add(portion.span) }
+  for step in steps {
+    if step.offer is not none { requests.add(step.span) }
   }
 }
 

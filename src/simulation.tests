@@ -190,6 +190,14 @@ test "the part of a portion that has no substitute waits out the patience" {
     == "0 old 1-8, 0 last 9-12, 10 left 1-4, 100 old 5-8, 200 old 5-8, 300 old 5-8"
 }
 
+test "a copy that turns up while a node is behind is asked at once, and the rest waits its turn" {
+  // At 103, `last` has been asked again and hasn't yet answered.
+  (copied, asked) =
+    each(("1.02s", "30 left 9-10, 100 last 11-12"), ("1.093s", "100 last 9-12, 103 left 9-10"))
+  expect requests(lagging("last") + "at {copied} copy 9-10 from last to left")
+    == "0 old 1-8, 0 last 9-12, {asked}, 200 last 11-12, 300 last 11-12"
+}
+
 test "a node that's behind with one portion is no substitute for another" {
   expect requests(lagging("old last") + "piece 9-10 on old\ndeadline 50ms")
     == "0 old 1-8, 0 last 9-12, 10 left 1-4, 10 right 5-8"
