@@ -1070,6 +1070,35 @@ test "a search that's taken over late has only what's left of its deadline" with
   expect_checked_output(script, answers)
 }
 
+test "a search looks for a copy even if an earlier one has just looked" with scenarios {
+  script = """
+    nodes a b c
+    piece 1-4 on b
+    patience 1s
+    deadline 400ms
+    at 0s cut a from b
+    at 0s restart a
+    at 0s search via a top 1 for tofu
+    at 100ms mend a to b
+    at 500ms search via a top 1 for tofu
+    """
+  answers = """
+    search 1 at 0s via a for tofu
+      PARTIAL after 400ms: at least 0 matches, missing recipes 1-4
+      coverage of recipes 1-4:
+        1-4  MISSING  no copy was found
+
+    search 2 at 500ms via a for tofu
+      COMPLETE after 20ms: 2 matches
+        1.  #3  Mapo tofu  70 likes  tofu
+      coverage of recipes 1-4:
+        1-4  2 matches  from piece 1-4 on b
+
+    2 searches: 1 complete, 1 partial, 0 unanswered
+    """
+  expect_checked_output(script, answers)
+}
+
 const examples = embed "../examples/"
 
 test "the examples' answers agree with one machine" with scenarios {
