@@ -158,3 +158,54 @@ test "a portion is asked for again only if it's unanswered, and is late or has m
     }
   }
 }
+
+type Turn = begin | take_over | lose_or_regain | wait_a_little | wait_half_a_patience
+
+// The only piece comes and goes on `old`, which never answers a request.
+test "a search with no copy asks around unless that was done lately and since it was taken on" (
+  turns: List<Turn>,
+) {
+  cluster = Cluster { nodes: ["old"], collection: ids(1, 12), timing: Timing { deadline: 24h } }
+  var bench = Bench {
+    coordinator: Coordinator(cluster, "front", Inventory { version: 0, pieces: [] }),
+  }
+
+  var now = 1s, last_asked = 0s, is_held = false, has_newcomer = false
+  var due = Map<SearchId, Duration>()
+  for index, turn in turns {
+    var is_looking = false
+    match turn {
+      :begin | :take_over => {
+        began = if turn == :begin { now } else { 0s }
+        scope = Scope { collection: cluster.collection }
+        bench.coordinator.start(index, query_for(["egg"], 3), scope, began, now, edit bench.effects)
+        due[index] = now + 100ms
+        has_newcomer = true
+        is_looking = not is_held
+      }
+      :lose_or_regain => {
+        is_held = not is_held
+        bench.hear("old", index + 1, if is_held { [ids(1, 12)] } else { [] }, now)
+        for id in due.keys() { due[id] = now + 100ms }
+        is_looking = not is_held and not due.is_empty()
+      }
+      :wait_a_little | :wait_half_a_patience => {
+        now += if turn == :wait_a_little { 10ms } else { 50ms }
+        for id, _ in due.filter((_, at) => at <= now) {
+          bench.coordinator.review(id, now, edit bench.effects)
+          due[id] = now + 100ms
+          is_looking = true
+        }
+      }
+    }
+
+    // A search whose copy is late asks around too, but only once in a patience. A newcomer that has
+    // no copy has always asked by the time that it's due.
+    must_ask = is_looking and (now >= last_asked + 100ms or (has_newcomer and not is_held))
+    expect bench.actions().count(action => action == "inquire") == Int(must_ask)
+    if must_ask {
+      last_asked = now
+      has_newcomer = false
+    }
+  }
+}
