@@ -69,6 +69,8 @@ None.
 - A coordinator asks its own copy first for whatever recipes it holds, even if another node has a
   larger piece. The rules about late copies outrank this, and apply to its own as to any other.
   Among copies that they rank equally, its own comes first.
+- A search that still has no copy of a portion looks again once in each `patience`. Of two searches
+  that begin in the same instant with no copy, each has its coordinator ask around.
 - A coordinator always knows what its own node holds, even if that's slow or has just restarted.
 - A reply that arrives exactly at the `deadline`, or as the `patience` runs out, is in time.
 - A stretch of ids between starting pieces, in none of them and with no recipe, is unused: it's

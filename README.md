@@ -94,8 +94,11 @@ A request names a range of ids, and a node answers for just that range from any 
 of it. So an old, large piece can stand in for a small one, and several small ones for a large one.
 A search's ledger (src/ledger.stet) keeps at most one reply for each recipe. If a slow, large piece
 answers after some of its substitutes, its reply replaces theirs. Nodes announce what they hold when
-it changes, and a coordinator asks around when a portion is late or has no known copy. It asks its
-own copy first, unless that has been late.
+it changes. A coordinator asks its own copy first, unless that has been late.
+
+When a search knows of no copy of a portion, its coordinator asks around at once, unless it has
+already done so both within the last patience and since it took that search on. It also asks around
+when a portion is overdue, unless it has done so within the last patience.
 
 A piece has the recipes as they were when the run began, and never changes. The catalog
 (src/catalog.stet) numbers the changes, and each node keeps them all in a journal beside its pieces.

@@ -14,6 +14,7 @@ pub type Coordinator {
   directory: Directory,
   searches: Map<SearchId, Search> = Map(),
   next_inquiry: Duration = 0s,
+  inquiries: Int = 0,  // How many times it has asked around.
 }
   // A search that has all of its replies doesn't linger.
   claim every _, search in @searches { not search.waiting.is_empty() }
@@ -51,7 +52,7 @@ pub fn Coordinator.start(
     )
 
   deadline = began + @cluster.timing.deadline
-  started = Search(scope, query, now, deadline)
+  started = Search(scope, query, now, deadline, @inquiries)
   portions = started.waiting.size
   @searches[id] = started
   effects.push(:set_timer(deadline, :review_search(id)))
@@ -111,7 +112,7 @@ pub fn Coordinator.review(edit self, id: SearchId, now: Duration, edit effects: 
   }
 
   // There may be a better copy, whose announcement was lost.
-  if not overdue.is_empty() { @inquire(now, edit effects) }
+  if not overdue.is_empty() and now >= @next_inquiry { @inquire(now, edit effects) }
 }
 
 // Acts at once on a node's new inventory, if it has lost a portion that it was asked about, has one
@@ -302,7 +303,12 @@ fn Coordinator.assign(
   }
 
   effects.push(:set_timer(due, :review_search(id)))
-  if rest == :unasked and steps.any(step => step.offer is none) { @inquire(now, edit effects) }
+
+  // An inquiry from before the search was taken on may have been lost to a fault that's now mended.
+  has_just_asked = now < @next_inquiry and @inquiries > search.inquiries_before
+  if rest == :unasked and steps.any(step => step.offer is none) and not has_just_asked {
+    @inquire(now, edit effects)
+  }
 }
 
 spec fn asks_only_about(effect: Effect, portion: Span, id: SearchId, search: Search) -> Bool {
@@ -314,9 +320,14 @@ spec fn asks_only_about(effect: Effect, portion: Span, id: SearchId, search: Sea
     and search.requests.has(span)
 }
 
-// Asks every node what it holds, unless the replies to the last inquiry aren't due yet.
+// Asks every node what it holds.
 fn Coordinator.inquire(edit self, now: Duration, edit effects: List<Effect>) {
-  claim identical(self, Coordinator { ..old self, next_inquiry: @next_inquiry })
+  claim identical(self, Coordinator {
+    ..old self,
+    next_inquiry: @next_inquiry,
+    inquiries: @inquiries,
+  })
+
   claim effects.size >= old effects.size
   claim every i, effect in effects {
     if i < old effects.size {
@@ -326,7 +337,7 @@ fn Coordinator.inquire(edit self, now: Duration, edit effects: List<Effect>) {
     }
   }
 
-  if now < @next_inquiry { return }
+  @inquiries += 1
   @next_inquiry = now + @cluster.timing.patience
   @cluster.broadcast(:what_do_you_hold, edit effects)
 }

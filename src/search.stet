@@ -45,6 +45,8 @@ pub type Search {
   pub readonly query: Query,
   pub readonly revision: Revision,
   pub readonly deadline: Duration,
+  // How many times its coordinator had asked around when it took the search on.
+  pub readonly inquiries_before: Int,
   pub readonly ledger: Ledger,
   pub readonly waiting: List<Portion>,
   // Every span that some node has been asked about.
@@ -91,7 +93,13 @@ pub spec fn Search.has_right_parts(self, catalog: [Frozen<Recipe>]) -> Bool {
   every part in @ledger.parts { is_right(part.matches, part.span, catalog, @query) }
 }
 
-pub fn Search.new(scope: Scope, query: Query, now: Duration, deadline: Duration) -> Search {
+pub fn Search.new(
+  scope: Scope,
+  query: Query,
+  now: Duration,
+  deadline: Duration,
+  inquiries_before: Int,
+) -> Search {
   claim identical(result.query, query) and result.deadline == deadline
   claim result.ledger.collection == scope.collection and result.ledger.parts.is_empty()
   claim result.ledger.unused == scope.unused and result.revision == scope.revision
@@ -99,7 +107,7 @@ pub fn Search.new(scope: Scope, query: Query, now: Duration, deadline: Duration)
 
   ledger = Ledger(scope.collection, query.limit, scope.unused)
   waiting = ledger.missing().map(span => Portion { span, asked: none, due: now, tried: [] })
-  Search { query, revision: scope.revision, deadline, ledger, waiting }
+  Search { query, revision: scope.revision, deadline, inquiries_before, ledger, waiting }
 }
 
 // Returns the waiting portions that pass the test, each with its position.
