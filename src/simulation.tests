@@ -16,7 +16,10 @@ fn simulation_of(script: Str) -> Simulation {
 
 // Runs the script and then a search at 1s, and says when each search ended, and who answered.
 fn endings(script: Str) -> List<Text> {
-  var simulation = simulation_of("{script}\nat 1s search via front top 3 for egg")
+  endings_of(simulation_of("{script}\nat 1s search via front top 3 for egg"))
+}
+
+fn endings_of(take simulation: Simulation) -> List<Text> {
   var seen = List<Text>()
   while simulation.step() is some(observations) {
     for observation in observations {
@@ -109,6 +112,23 @@ test "a node that was slow is avoided for ten times the patience" {
   earlier = "search via front top 3 for egg"
   expect endings("{script}\nat 670ms {earlier}")[1] == "1.01s: 1-8 old, 9-12 last"
   expect endings("{script}\nat 671ms {earlier}")[1] == "1.01s: 1-4 left, 5-8 right, 9-12 last"
+}
+
+// Only `b` and `c` have the recipes, and a deadline is as long as a patience.
+fn hurried_endings(fault: Str) -> List<Text> {
+  searches = [0ms, 200ms, 400ms, 1.2s].map(at => "at {at} search via a top 3 for egg\n").join("")
+  site = "nodes a b c\nlatency 5ms to 5ms\npiece 1-12 on b c\ndeadline 100ms\nat 0s {fault}"
+  endings_of(Simulation(scenario.parse("{site}\n{twelve_recipe_lines()}\n{searches}"), 1))
+}
+
+test "a dead node is avoided even if its patience ran out at the deadline" {
+  expect hurried_endings("crash b")
+    == ["100ms: 1-12 missing", "210ms: 1-12 c", "410ms: 1-12 c", "1.3s: 1-12 missing"]
+}
+
+test "a node that replies as both its patience and the deadline run out isn't avoided" {
+  expect hurried_endings("slow b by 90ms")
+    == ["100ms: 1-12 b", "210ms: 1-12 c", "500ms: 1-12 b", "1.3s: 1-12 b"]
 }
 
 test "a coordinator knows what it holds before its own announcement arrives" {
