@@ -1,7 +1,10 @@
 # Notes
 
 ## Open questions about the spec
-None.
+- Is a node late if another has answered for its portion meanwhile, and the search goes on? The
+  ticket's "leaves a request unanswered for a whole patience" could say so, but it reports only a
+  search that ends in that instant, and other output mustn't change. So it isn't. If the other's
+  reply comes as the patience runs out, and the search ends in that instant, it is.
 
 ## Rules that must always hold
 1. A complete answer has the same recipes, in the same order, as a search on one machine would

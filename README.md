@@ -71,6 +71,10 @@ deadline comes first, the portion's row says who held it up:
 
     3-4  MISSING  no reply from b; behind on c, d
 
+A node that leaves a request unanswered for a whole patience is late, even if the search ends in
+that instant, and its coordinator prefers other copies for a while. A reply in that instant is still
+in time. A deadline shorter than the patience makes no node late.
+
 A search's first node coordinates it. If that's down, or goes down before it has answered, the next
 named node that's up takes over at once. A `restart` counts as going down, but being slow, cut off
 or behind doesn't. The new coordinator has none of the earlier replies, and asks for every portion.

@@ -2,7 +2,7 @@
 import ./directory { Directory, Inventory }
 import ./ledger { Part, covers }
 import ./piece { Query }
-import ./protocol { Cluster, Effect, Scope, SearchId }
+import ./protocol { Cluster, Effect, Scope, SearchId, Silence }
 import ./search { Rest, Search, Tried }
 import ./span { Span }
 
@@ -13,6 +13,9 @@ pub type Coordinator {
   cluster: Cluster,
   directory: Directory,
   searches: Map<SearchId, Search> = Map(),
+  // Requests whose patience runs out in this instant, and whose portions another node has just
+  // answered for. They may outlast their search, since their own replies could still come in time.
+  expiring: Map<SearchId, List<Silence>> = Map(),
   next_inquiry: Duration = 0s,
   inquiries: Int = 0,  // How many times it has asked around.
 }
@@ -59,7 +62,13 @@ pub fn Coordinator.start(
   for at in 0..portions { @assign(id, at, [], now, edit effects) }
 }
 
-pub fn Coordinator.accept(edit self, id: SearchId, take part: Part, edit effects: List<Effect>) {
+pub fn Coordinator.accept(
+  edit self,
+  id: SearchId,
+  take part: Part,
+  now: Duration,
+  edit effects: List<Effect>,
+) {
   spec span = (old part).span
 
   // The reply to any request counts, and only a complete answer ends a search early.
@@ -73,7 +82,15 @@ pub fn Coordinator.accept(edit self, id: SearchId, take part: Part, edit effects
     }
   }
 
+  @note_reply(id, part.node, part.span)
   edit search = @searches.get(id) else return  // It has already ended.
+  for portion in search.waiting {
+    if portion.due > now or not part.span.encloses(portion.span) { continue }
+    if portion.awaited() is some(node) and node != part.node {
+      @expiring.get_or_insert(id, []).push(Silence { span: portion.span, node })
+    }
+  }
+
   search.accept(part)
   if search.waiting.is_empty() { finish(edit @searches, id, edit effects) }
 }
@@ -95,16 +112,21 @@ pub fn Coordinator.review(edit self, id: SearchId, now: Duration, edit effects: 
   // Only a portion that's overdue is asked for again.
   claim before Search.divide(search, at, _, _, _, _) { search.waiting[at].due <= now }
 
-  search = @searches.get(id) else return
-  if now >= search.deadline { return finish(edit @searches, id, edit effects) }
-
+  // Ending the search in this instant excuses nobody, whether a reply or the deadline does it.
+  expired = @expiring.swap_remove(id) else []
+  search = @searches.get(id) else return @mark_late(id, expired, now, edit effects)
   overdue = search.find_portions(portion => portion.due <= now)
-  for (_, portion) in overdue {
-    node = portion.awaited() else continue
-    effects.push(:overdue(id, portion.span, node))
-    @directory.mark_slow(node, now + @cluster.timing.patience * slow_memory)
+  late = overdue.filter_map(((_, portion)) => Silence {
+    span: portion.span,
+    node: try portion.awaited(),
+  })
+
+  if now >= search.deadline {
+    @mark_late(id, expired + late, now, edit effects)
+    return finish(edit @searches, id, edit effects)
   }
 
+  @mark_late(id, late, now, edit effects)
   for done, (at, portion) in overdue {
     invariant @searches.get(id) is some(current) and current.still_has(overdue[done..])
 
@@ -113,6 +135,25 @@ pub fn Coordinator.review(edit self, id: SearchId, now: Duration, edit effects: 
 
   // There may be a better copy, whose announcement was lost.
   if not overdue.is_empty() and now >= @next_inquiry { @inquire(now, edit effects) }
+}
+
+fn Coordinator.mark_late(
+  edit self,
+  id: SearchId,
+  requests: [Silence],
+  now: Duration,
+  edit effects: List<Effect>,
+) {
+  for request in requests {
+    effects.push(:overdue(id, request.span, request.node))
+    @directory.mark_slow(request.node, now + @cluster.timing.patience * slow_memory)
+  }
+}
+
+// Any kind of reply is in time in the instant that the patience runs out.
+fn Coordinator.note_reply(edit self, id: SearchId, node: Str, span: Span) {
+  edit requests = @expiring.get(id) else return
+  requests.retain(request => request.node != node or not span.encloses(request.span))
 }
 
 // Acts at once on a node's new inventory, if it has lost a portion that it was asked about, has one
@@ -199,6 +240,7 @@ pub fn Coordinator.hear_gone(
       and (search.waiting[at].span == span or not search.requests.has(search.waiting[at].span))
   }
 
+  @note_reply(id, node, span)
   edit search = @searches.get(id) else return
   search.excuse(node, asked => asked == span)
   affected =
@@ -231,6 +273,7 @@ pub fn Coordinator.hear_behind(
       and every offer in offers { not search.behind.has(offer.node) }
   }
 
+  @note_reply(id, node, span)
   edit search = @searches.get(id) else return
   search.note_behind(node, span)
   affected =

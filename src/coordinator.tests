@@ -30,9 +30,9 @@ fn Bench.hear(edit self, node: Str, version: Int, pieces: List<Span>, now: Durat
   @coordinator.learn(node, Inventory { version, pieces }, now, edit @effects)
 }
 
-fn Bench.reply(edit self, node: Str, span: Span) {
+fn Bench.reply(edit self, node: Str, span: Span, now: Duration = 0s) {
   matches = Piece(span, twelve_recipes()).search(span, query_for(["egg"], 3), [])
-  @coordinator.accept(0, Part { span, node, piece: span, matches }, edit @effects)
+  @coordinator.accept(0, Part { span, node, piece: span, matches }, now, edit @effects)
 }
 
 fn Bench.review(edit self, now: Duration) { @coordinator.review(0, now, edit @effects) }
@@ -140,7 +140,7 @@ test "a portion is asked for again only if it's unanswered, and is late or has m
     match step {
       :answer(choice) => {
         request = sent[Int(choice) % sent.size]
-        bench.reply(request.node, request.span)
+        bench.reply(request.node, request.span, now)
         answered.push(request.span)
       }
       :wait(ms) => {

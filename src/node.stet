@@ -162,7 +162,7 @@ fn Node.receive(
   match take message {
     :ask(search, span, query, revision) =>
       @answer(Question { from, search, span, query, revision }, edit effects)
-    :found(search, part) => @coordinator.accept(search, part, edit effects)
+    :found(search, part) => @coordinator.accept(search, part, now, edit effects)
     :gone(search, span, inventory) => {
       @coordinator.learn(from, inventory, now, edit effects)
       @coordinator.hear_gone(search, from, span, now, edit effects)

@@ -233,7 +233,13 @@ test "a node that missed a change is asked until it has caught up" {
 }
 
 test "saying that it's behind doesn't make a node late, but ignoring the next request does" {
-  (script, expected) = each(("", 0), ("at 1850ms crash last", 0), ("at 1750ms crash last", 1))
+  // It's asked every 100ms, and the last request's patience runs out at the deadline.
+  (script, expected) = each(
+    ("", 0),
+    ("at 1950ms crash last", 0),
+    ("at 1850ms crash last", 1),
+    ("at 1750ms crash last", 2),
+  )
   var simulation = simulation_of("{lagging("last")}{script}\nat 1s search via front top 3 for egg")
   var times_late = 0
   while simulation.step() is some(observations) {
