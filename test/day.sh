@@ -18,15 +18,19 @@ site() {
     }'
 }
 
-# Prints this many posts, spread over the day.
+# Prints this many posts, to ids up to the second argument, at times from the third (in hours) until
+# a day later. With a fourth, each is withdrawn again a second later.
 changes() {
-  awk -v changes="$1" '
+  awk -v changes="$1" -v ids="$2" -v from="$3" -v withdraws="${4:-}" '
     function any(n) { return int(rand() * n) }
     function tag() { return "t" any(20) }
     BEGIN {
       srand(2)
-      for (c = 0; c < changes; c++)
-        printf "at %dms post %d | new dish | %d | %s %s %s\n", any(86400000), 1 + any(2000), any(1000), tag(), tag(), tag()
+      for (c = 0; c < changes; c++) {
+        at = from * 3600000 + any(86400000); id = 1 + any(ids)
+        printf "at %dms post %d | new dish | %d | %s %s %s\n", at, id, any(1000), tag(), tag(), tag()
+        if (withdraws) printf "at %dms withdraw %d\n", at + 1000, id
+      }
     }'
 }
 
@@ -49,5 +53,15 @@ expect_within_three_times() {
 }
 
 site 100000 > quiet
-{ cat quiet; changes 20000; } > posts
+{ cat quiet; changes 20000 2000 0; } > posts
 expect_within_three_times quiet posts
+
+# Whatever the changes are, and with --check too, searching among them costs little more than making
+# them all on the next day.
+site 10000 > few
+for kind in 'everywhere 2000' 'one_piece 100' 'one_recipe 1' 'withdrawn 2000 yes'; do
+  set -- $kind
+  { cat few; changes 50000 "$2" 25 "${3:-}"; } > afterwards
+  { cat few; changes 50000 "$2" 0 "${3:-}"; } > "$1"
+  expect_within_three_times afterwards "$1" --check
+done
