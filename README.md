@@ -106,8 +106,8 @@ when a portion is overdue, unless it has done so within the last patience.
 
 A piece has the recipes as they were when the run began, and never changes. The catalog
 (src/catalog.stet) numbers the changes, and each node keeps them all in a journal beside its pieces.
-A request says how many came before its search, and the node applies just those as it answers. So
-it doesn't matter where a piece has been.
+A request says how many came before its search, and the node applies just those as it answers,
+finding them by id (src/history.stet). So it doesn't matter where a piece has been.
 
 A search is told which stretches of ids lie between the starting pieces and never had a recipe.
 Nobody is asked about those, and each has a row such as `3-9  0 matches  no recipe has these ids`.
@@ -121,9 +121,10 @@ rebalancing steps. A search's cost grows with the square of the number of pieces
 seconds at 20,000, or over 20 if it lists a million matches. Memory grows with the square of the
 number of nodes, and is about 1 GB at 2,000.
 
-Each reply reads through the changes before its search. 20,000 changes take a site of 200,000
-recipes, 20 nodes and 1,000 searches from about 4 seconds to 10. With 200,000 changes, the site of
-two million takes about a minute and 1.5 GB.
+A reply takes a step for each recipe in its range that has changed, however often. With 2,000
+recipes on ten nodes, 100,000 searches take about 7 seconds, or 13 among 20,000 posts. Every node
+keeps and indexes every change, so with 200,000 of them the site of two million takes about a minute
+and 2.3 GB.
 
 ## What's proved, and what's tested
 The numbers are those of the rules in NOTES.md. Each proof covers one step, such as answering a
@@ -153,7 +154,7 @@ moment.
 **Changes (1, 6 and 9).** Proved:
 - The catalog refuses a post if and only if no starting piece has the id, and a withdrawal if and
   only if there's no such recipe. A refusal changes nothing.
-- Printing and `--check` get the recipes as they stood at whatever moment they ask for.
+- The catalog gives printing and `--check` the recipes as they stood at whatever moment they ask for.
 - A node's journal keeps every change that it's given, in the catalog's order, even if they come
   twice or out of order. No order, transfer or restart touches them.
 - Asked about a range that one of its pieces has, a node says that it's behind if it lacks any
@@ -161,8 +162,9 @@ moment.
 
 Only tested: that changes are sent and asked for, that a node puts each one that reaches it in its
 journal, that it answers as soon as it has caught up, that printing and `--check` ask for the
-search's own moment, that runs end (10), and that the catalog has no effect on a seed's answers
-unless recipes change (11).
+search's own moment, that `--check` reuses recipes only for the same moment, that runs end (10) and
+don't slow down as changes pile up, and that the catalog has no effect on a seed's answers unless
+recipes change (11).
 
 **Substitutes and deadlines (4 and 5).** Proved:
 - Given a list of copies, a coordinator divides a portion among them with no overlap. Each copy gets

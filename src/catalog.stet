@@ -1,5 +1,5 @@
 // The site's own record of its recipes. It isn't a node, never fails and answers no searches.
-import ./one_machine { last_change, revised }
+import ./one_machine { has_distinct_ids, revised }
 import ./piece { Change, Recipe, is_in_id_order }
 import ./protocol { Revision, Scope }
 import ./scenario { Scenario }
@@ -75,7 +75,7 @@ pub fn Catalog.recipe(self, id: Int, revision: Revision) -> Frozen<Recipe>? {
   if @history.get(id) is some(numbers) {
     made = numbers.partition_point(number => number < revision)
     if made > 0 {
-      proof is_last_change(@changes[..revision], numbers[made - 1])
+      proof one_machine.finds_last_change(@changes[..revision], id, numbers[made - 1])
       return @changes[numbers[made - 1]].recipe
     }
   }
@@ -84,13 +84,27 @@ pub fn Catalog.recipe(self, id: Int, revision: Revision) -> Frozen<Recipe>? {
   if original.id == id { original } else { none }
 }
 
-proof fn is_last_change(changes: [Change], number: Int) {
-  require 0 <= number < changes.size
-  require every later in number + 1..changes.size { changes[later].id != changes[number].id }
-  claim last_change(changes, changes[number].id) == changes[number]
-  decreases changes.size
+// Returns all the recipes as they stood at that revision, in no special order.
+pub fn Catalog.recipes(self, revision: Revision) -> List<Frozen<Recipe>> {
+  require revision <= @changes.size
+  claim has_distinct_ids(result)
+  claim every recipe: Frozen<Recipe> {
+    result.has(recipe) == revised(@originals, @changes[..revision]).has(recipe)
+  }
 
-  if number < changes.size - 1 { is_last_change(changes[..changes.size - 1], number) }
+  proof one_machine.last_change_decides(@originals, @changes[..revision])
+  var recipes = @originals.filter(recipe => not @history.has(recipe.id))
+  for id, _ in @history {
+    invariant has_distinct_ids(recipes)
+    invariant every recipe: Frozen<Recipe> {
+      recipes.has(recipe)
+        == (not _rest.has(recipe.id) and revised(@originals, @changes[..revision]).has(recipe))
+    }
+
+    if @recipe(id, revision) is some(recipe) { recipes.push(recipe) }
+  }
+
+  recipes
 }
 
 // What a search that begins now is about.

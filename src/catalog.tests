@@ -57,6 +57,8 @@ test "the catalog remembers each recipe as it was at every revision" (
   }
 
   for revision, recipes in moments {
+    expect catalog.recipes(revision).sorted_by(recipe => recipe.id)
+      == recipes.values().sorted_by(recipe => recipe.id)
     for id in 0..=21 { expect catalog.recipe(id, revision) == recipes.get(id) }
   }
 }

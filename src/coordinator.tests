@@ -1,4 +1,5 @@
 // These tests play the other nodes by hand.
+import ./history { History }
 import ./piece { Piece }
 import ./protocol { Timing }
 import ./samples { SmallSpan, ids, query_for, twelve_recipes }
@@ -31,7 +32,7 @@ fn Bench.hear(edit self, node: Str, version: Int, pieces: List<Span>, now: Durat
 }
 
 fn Bench.reply(edit self, node: Str, span: Span, now: Duration = 0s) {
-  matches = Piece(span, twelve_recipes()).search(span, query_for(["egg"], 3), [])
+  matches = Piece(span, twelve_recipes()).search(span, query_for(["egg"], 3), History(), 0)
   @coordinator.accept(0, Part { span, node, piece: span, matches }, now, edit @effects)
 }
 

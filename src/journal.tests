@@ -9,6 +9,6 @@ test "a journal has the changes up to the first gap, however they're repeated an
     (first, end) = (batch.span().start - 1, batch.span().end - 1)
     journal.record(first, made[first..end])
     for number in first..end { has_come[number] = true }
-    expect journal.changes == made[..has_come.find(false) else 12]
+    expect journal.history.changes == made[..has_come.find(false) else 12]
   }
 }

@@ -1,9 +1,10 @@
+import ./history { History }
 import ./one_machine
 import ./piece { Piece }
 import ./samples { SmallSpan, ids, query_for, twelve_recipes }
 
 fn reply_for(span: Span) -> Part {
-  matches = Piece(span, twelve_recipes()).search(span, query_for(["egg"], 3), [])
+  matches = Piece(span, twelve_recipes()).search(span, query_for(["egg"], 3), History(), 0)
   Part { span, node: "osaka", piece: span, matches }
 }
 

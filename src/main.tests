@@ -609,6 +609,35 @@ test "a piece from a node that's behind is up to date, and a restart fetches wha
   expect_checked_output(script, answers)
 }
 
+test "each search sees its own version of a recipe that has changed again since" with scenarios {
+  script = """
+    nodes a b
+    piece 1-4 on b
+    at 0s slow a by 50ms
+    at 1s post 1 | Nabe | 90 | tofu
+    at 1s search via a top 3 for tofu
+    at 1010ms post 1 | Tama | 95 | egg
+    at 1010ms search via a top 3 for tofu
+    at 1020ms post 1 | Yudo | 10 | tofu
+    at 1020ms search via a top 3 for tofu
+    at 1030ms withdraw 1
+    at 1030ms search via a top 3 for tofu
+    at 1040ms post 1 | Agedashi | 99 | tofu
+    """
+  with_tool(() => {
+    run = run_command("- --check", input: "{tofu_recipes}\n{script}")
+    expect run.exit_code == 0
+    expect run.stdout.lines().filter(line => line.contains("#")).map(line => line.trim()) == [
+      "1.  #1  Nabe       90 likes  tofu",
+      "2.  #3  Mapo tofu  70 likes  tofu",
+      "1.  #3  Mapo tofu  70 likes  tofu",
+      "1.  #3  Mapo tofu  70 likes  tofu",
+      "2.  #1  Yudo       10 likes  tofu",
+      "1.  #3  Mapo tofu  70 likes  tofu",
+    ]
+  })
+}
+
 test "a refused change does nothing, and the collection keeps a withdrawn id" with scenarios {
   script = """
     nodes a b

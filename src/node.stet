@@ -144,7 +144,7 @@ fn Node.reply(self, question: Question) -> Message {
 
   Question { search, span, query, revision, .. } = question
   if revision <= @journal.revision() {
-    @shelf.reply(search, span, query, @journal.changes[..revision])
+    @shelf.reply(search, span, query, @journal.history, revision)
   } else if @shelf.can_answer(span) {
     :behind(search, span)
   } else {

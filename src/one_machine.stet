@@ -18,6 +18,16 @@ pub spec fn last_change(changes: [Change], id: Int) -> Change? {
   if last.id == id { last } else { last_change(changes[..changes.size - 1], id) }
 }
 
+// The number is that of the id's last change, or -1 if it has had none.
+pub proof fn finds_last_change(changes: [Change], id: Int, number: Int) {
+  require -1 <= number < changes.size, number == -1 or changes[number].id == id
+  require every later in number + 1..changes.size { changes[later].id != id }
+  claim last_change(changes, id) == changes.get(number)
+  decreases changes.size
+
+  if number < changes.size - 1 { finds_last_change(changes[..changes.size - 1], id, number) }
+}
+
 // Only an id's last change counts. So a withdrawn recipe stays gone until it's posted again, and an
 // edit is never lost.
 pub proof fn last_change_decides(originals: [Frozen<Recipe>], changes: [Change]) {

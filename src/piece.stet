@@ -3,7 +3,9 @@
 // A piece has the recipes as they were when the run began, and is searched together with the
 // changes since. So it's never out of date itself, wherever it has been.
 import unicode
+import ./history { History }
 import ./one_machine { is_match, is_right, last_change, ranks_all, revised, tags_matched }
+import ./protocol { Revision }
 import ./ranking { Hit, RecipeId, is_ranked, ranks_before }
 import ./span { Span }
 
@@ -108,14 +110,21 @@ pub fn Piece.cut(self, span: Span) -> Piece {
 }
 
 // Searches only `span`, so that a large piece can stand in for a small one without counting the
-// recipes that other pieces answer for. It finds them as they stand after the changes.
-pub fn Piece.search(self, span: Span, query: Query, changes: [Change]) -> Matches {
-  require @span.encloses(span)
+// recipes that other pieces answer for. It finds them as they stood at the revision.
+pub fn Piece.search(
+  self,
+  span: Span,
+  query: Query,
+  history: History,
+  revision: Revision,
+) -> Matches {
+  require @span.encloses(span), revision <= history.changes.size
+  spec changes = history.changes[..revision]
   claim every originals: [Frozen<Recipe>] {
     if @is_from(originals) { is_right(result, span, revised(originals, changes), query) }
   }
 
-  var hits = @revised_hits(span, query, changes)
+  var hits = @revised_hits(span, query, history, revision)
   hits.sort_with((a, b) => ranks_before(a, b))
   prove every originals: [Frozen<Recipe>] {
     every everything: [Hit] {
@@ -131,24 +140,32 @@ pub fn Piece.search(self, span: Span, query: Query, changes: [Change]) -> Matche
 }
 
 // The index answers for the recipes that never changed, and the rest are read one by one.
-fn Piece.revised_hits(self, span: Span, query: Query, changes: [Change]) -> List<Hit> {
+fn Piece.revised_hits(
+  self,
+  span: Span,
+  query: Query,
+  history: History,
+  revision: Revision,
+) -> List<Hit> {
+  require revision <= history.changes.size
+  spec changes = history.changes[..revision]
   claim every hit: Hit {
     result.has(hit) == (span.has(hit.id) and is_revised_match(hit, @recipes, changes, query))
   }
 
   claim are_distinct(result)
 
-  latest = latest_changes(span, changes)
   var hits = @hits(span, query)
-  if latest.is_empty() { return hits }
+  if revision == 0 { return hits }
 
-  hits.retain(hit => not latest.has(hit.id))
-  for _, change in latest {
+  hits.retain(hit => not history.has_changed(hit.id, revision))
+  posts = history.candidates(span, query.tags.keys(), revision)
+  for at, change in posts {
     invariant are_distinct(hits)
     invariant every hit: Hit {
       hits.has(hit)
         == (span.has(hit.id)
-          and not _rest.has(hit.id)
+          and (every later in posts[at..] { later.id != hit.id })
           and is_revised_match(hit, @recipes, changes, query))
     }
 
@@ -160,20 +177,6 @@ fn Piece.revised_hits(self, span: Span, query: Query, changes: [Change]) -> List
   }
 
   hits
-}
-
-// Returns the last change to each of the span's ids that has had any.
-fn latest_changes(span: Span, changes: [Change]) -> Map<Int, Change> {
-  claim every id: Int {
-    result.get(id) == if span.has(id) { last_change(changes, id) } else { none }
-  }
-
-  var latest = Map<Int, Change>()
-  for change in changes {
-    if span.has(change.id) { latest[change.id] = change }
-  }
-
-  latest
 }
 
 // Returns the span's matches before any change, in the order of their ids.

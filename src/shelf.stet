@@ -5,10 +5,11 @@
 // lets go of just the copy that it sent. If the same piece has come back meanwhile, that's another
 // copy and it stays, since the other node may have let go of its own on the strength of it.
 import ./directory { Inventory }
+import ./history { History }
 import ./ledger { Part }
 import ./one_machine { is_right, revised }
-import ./piece { Change, Piece, Query, Recipe }
-import ./protocol { Effect, Message, Order, Refusal, SearchId, Wait }
+import ./piece { Piece, Query, Recipe }
+import ./protocol { Effect, Message, Order, Refusal, Revision, SearchId, Wait }
 import ./span { Span }
 
 // After this many tries with no reply, a node keeps its piece and stops sending it.
@@ -101,12 +102,21 @@ pub fn Shelf.can_answer(self, span: Span) -> Bool { @piece_enclosing(span) is no
 
 // A node answers for all of a span or none of it. Any piece that has it all will do, even if it
 // isn't the one that the coordinator had in mind.
-pub fn Shelf.reply(self, search: SearchId, span: Span, query: Query, changes: [Change]) -> Message {
+pub fn Shelf.reply(
+  self,
+  search: SearchId,
+  span: Span,
+  query: Query,
+  history: History,
+  revision: Revision,
+) -> Message {
+  require revision <= history.changes.size
   claim if result is :found(_, part) { part.span == span and part.piece.encloses(span) }
   claim (result is :found(_, _)) == any held in @held { held.piece.span.encloses(span) }
   claim every originals: [Frozen<Recipe>] {
     if @is_from(originals) and result is :found(asker, part) {
-      asker == search and is_right(part.matches, span, revised(originals, changes), query)
+      asker == search
+        and is_right(part.matches, span, revised(originals, history.changes[..revision]), query)
     }
   }
 
@@ -115,7 +125,7 @@ pub fn Shelf.reply(self, search: SearchId, span: Span, query: Query, changes: [C
     span,
     node: @node,
     piece: piece.span,
-    matches: piece.search(span, query, changes),
+    matches: piece.search(span, query, history, revision),
   })
 }
 

@@ -2,7 +2,7 @@
 import ./catalog { Catalog }
 import ./ledger { Answer }
 import ./one_machine
-import ./protocol { SearchId }
+import ./protocol { Revision, SearchId }
 import ./simulation { Observation, Request }
 import ./piece { Query, Recipe }
 
@@ -12,19 +12,23 @@ pub data Tally {
   partial: Int = 0,
   unanswered: Int = 0,
   wrong: List<SearchId> = [],
+  // The recipes that the last answer was checked against, since the next often has the same moment.
+  revision: Revision = 0,
+  recipes: List<Frozen<Recipe>> = [],
 }
 
 pub fn Tally.add(edit self, seen: Observation, catalog: Catalog) {
   if seen is :abandoned(_) { @unanswered += 1 }
   :answered(request, outcome) = seen else return
   if outcome.answer.is_complete() { @complete += 1 } else { @partial += 1 }
-  if @is_checking and not is_right(outcome.answer, request, catalog) { @wrong.push(request.id) }
+  if @is_checking and not @is_right(outcome.answer, request, catalog) { @wrong.push(request.id) }
 }
 
-fn is_right(answer: Answer, request: Request, catalog: Catalog) -> Bool {
-  changes = catalog.changes[..request.scope.revision]
-  if changes.is_empty() { return agrees_with(answer, request.query, catalog.originals) }
-  agrees_with(answer, request.query, one_machine.recipes_after(catalog.originals, changes))
+fn Tally.is_right(edit self, answer: Answer, request: Request, catalog: Catalog) -> Bool {
+  revision = request.scope.revision
+  if revision == 0 { return agrees_with(answer, request.query, catalog.originals) }
+  if replace(edit @revision, revision) != revision { @recipes = catalog.recipes(revision) }
+  agrees_with(answer, request.query, @recipes)
 }
 
 fn agrees_with(answer: Answer, query: Query, recipes: [Frozen<Recipe>]) -> Bool {

@@ -1,3 +1,4 @@
+import ./history { History }
 import ./ledger { Ledger, Part }
 import ./lineup { Lineup }
 import ./piece { Piece }
@@ -10,7 +11,7 @@ import ./span { Span }
 // An answer from a node that says that it searched `claimed`, but really searched `searched`.
 fn answered(id: SearchId, claimed: Span, searched: Span) -> Observation {
   query = query_for(["egg"], 3)
-  matches = Piece(searched, twelve_recipes()).search(searched, query, [])
+  matches = Piece(searched, twelve_recipes()).search(searched, query, History(), 0)
   var ledger = Ledger(ids(1, 12), 3)
   _ = ledger.record(Part { span: claimed, node: "a", piece: claimed, matches })
   :answered(
