@@ -170,10 +170,11 @@ recipes change (11).
 - Given a list of copies, a coordinator divides a portion among them with no overlap. Each copy gets
   only ids that it's listed as having, and an id is left out only if no listed copy has it.
 - A search waits for exactly the recipes that it has no reply for. It asks again for a portion only
-  if that's overdue, its node says that it's behind or no longer has it, or nobody had been asked.
-  It then asks about nothing outside that portion.
+  if that's overdue, its node has said that it's behind or no longer has it, or nobody had been
+  asked. It then asks about nothing outside that portion.
 - When a node says that it's behind, the substitutes that are asked at once aren't on that node, or
-  on any other that the search remembers as behind.
+  on any other that the search remembers as behind. If news from another node brings a request for
+  a portion that's held up, it goes to that node, which isn't remembered as behind either.
 - A reply to one of the coordinator's own requests leaves none of its range missing, however late it
   comes, so long as that node is still running the search.
 - A reply ends a search if and only if it completes the answer. A search sets a timer for its
@@ -182,7 +183,9 @@ recipes change (11).
 
 It isn't proved that a search finds a copy that could answer it. Only tested:
 - Every copy that the coordinator knows of is listed, and its own is preferred.
-- Substitutes really are asked, in the right order and after the right wait.
+- Substitutes really are asked, in the right order and after the right wait, or at once if they
+  turn up while a node is behind.
+- A coordinator asks around when it should, and the right nodes are late and avoided.
 - A search remembers each node that said it was behind, and doesn't take that for being late.
 - A missing portion is blamed on the right nodes.
 - Timers fire on time, and after any reply that arrives in the same instant.
@@ -215,8 +218,8 @@ carried out at all.
   together with the new copy.
 
 Only tested: that it's shown the real pieces, less those being moved, that it checks again when a
-move is confirmed, that it keeps giving all four kinds of order, and that a dropped piece is also on
-two nodes that are up.
+move is confirmed, that it keeps giving all four kinds of order, that room for posts doesn't make it
+cut many more pieces, and that a dropped piece is also on two nodes that are up.
 
 **Also only tested:** reading a scenario, ignoring the case and width of tags, the simulated
 network, printing, and that `--check` notices a wrong answer and exits with 1 (8). No known scenario

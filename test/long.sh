@@ -29,3 +29,26 @@ awk 'BEGIN {
 timeout 30 "$PROGRAM" relay > out
 [ "$(grep -c '^  taken over by' out)" = 499 ]
 grep -q '^  COMPLETE after 499ms: 1 match$' out
+
+# Three hours of rebalancing take about three seconds, even if a piece leaves room for posts.
+cat > roomy <<'END'
+nodes a b c d e f
+recipe 1 | Miso | 50 | tofu
+recipe 120 | Mapo | 70 | tofu
+piece 1-100000 on a b c
+at 0s rebalance every 30ms until 3h
+at 3h search via a top 3 for tofu
+END
+timeout 30 "$PROGRAM" roomy > out
+grep -q '^  COMPLETE after .*: 2 matches$' out
+
+# A site that's filled by posts has no more coverage rows than one with a recipe at each end.
+awk 'BEGIN {
+  print "nodes a b c d e f\nrecipe 1 | dish | 0 | tofu\npiece 1-10000 on a b c"
+  for (id = 2; id <= 10000; id++) print "at 0s post", id, "| dish | 0 | tofu"
+  print "at 0s rebalance every 30ms until 1h"
+  for (s = 1; s <= 1000; s++) print "at " s * 3600 "ms search via a top 3 for tofu"
+}' > growing
+{ cat growing; echo 'recipe 10000 | dish | 0 | tofu'; } > grown
+timeout 30 "$PROGRAM" growing > out
+timeout 30 "$PROGRAM" grown | cmp - out
