@@ -95,7 +95,6 @@ pub fn Catalog.recipes(self, revision: Revision) -> List<Frozen<Recipe>> {
   proof one_machine.last_change_decides(@originals, @changes[..revision])
   var recipes = @originals.filter(recipe => not @history.has(recipe.id))
   for id, _ in @history {
-    invariant has_distinct_ids(recipes)
     invariant every recipe: Frozen<Recipe> {
       recipes.has(recipe)
         == (not _rest.has(recipe.id) and revised(@originals, @changes[..revision]).has(recipe))

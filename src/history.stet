@@ -80,15 +80,7 @@ pub fn History.candidates(self, span: Span, tags: [Text], revision: Revision) ->
   newest = @newest_in(span)
   for at, entry in newest {
     invariant every change in found {
-      span.has(change.id) and last_change(changes, change.id) == change
-    }
-
-    invariant every change in found {
       every i in at..newest.size { change.id < newest[i].0 }
-    }
-
-    invariant every j in 0..found.size {
-      every i in 0..j { found[i].id < found[j].id }
     }
 
     invariant every i in 0..at {
@@ -145,12 +137,7 @@ fn History.as_of(self, revision: Revision, id: Int, newest: Int) -> Int {
   claim last_change(@changes[..revision], id) == @changes.get(result)
 
   var number = newest
-  while number >= revision {
-    invariant is_last_before(@changes, max(number + 1, revision), id, number)
-
-    number = @previous[number]
-  }
-
+  while number >= revision { number = @previous[number] }
   proof one_machine.finds_last_change(@changes[..revision], id, number)
   number
 }
