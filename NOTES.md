@@ -1,11 +1,5 @@
 # Notes
 
-## Open questions about the spec
-- Is a node late if another has answered for its portion meanwhile, and the search goes on? The
-  ticket's "leaves a request unanswered for a whole patience" could say so, but it reports only a
-  search that ends in that instant, and other output mustn't change. So it isn't. If the other's
-  reply comes as the patience runs out, and the search ends in that instant, it is.
-
 ## Rules that must always hold
 1. A complete answer has the same recipes, in the same order, as a search on one machine would
    have given when the search began. So no id that has a recipe is ever passed over as unused, and
@@ -32,77 +26,72 @@
     while coordinating it. It never goes back to a node that it has left or passed over.
 
 ## Other rules that a user would notice
-- A recipe matches if it has any of the search's tags. A best match has the most of them, then the
-  most likes, then the lowest id.
-- A portion is a range of ids. A search's collection runs from the lowest id that has had a recipe
-  by its start to the highest, withdrawn or not. An answer that lacks a portion is partial even if
-  that happens to hold no match.
-- A recipe that's in no starting piece can be withdrawn, but not replaced or posted again. A
-  scenario needs a `recipe` line, even if it posts some.
-- `slow` delays what a node sends to the catalog too. Nothing cuts a node off from the catalog, and
-  a node named `catalog` is an ordinary node.
+These are the ones that neither SPEC.md nor README.md gives.
+
+### Scenarios and the network
+- A scenario needs a `recipe` line, even if it posts some. If a setting is given twice, the last
+  counts.
+- A node may be named `or`, `top` or `catalog`. In a search, a word's position says which is meant.
+- In a recipe, `|` ends a word as a space does, so `0 |# none` has a comment and no tags. A
+  full-width `＃` never begins a comment.
+- Tags ignore case and character width, but hiragana, katakana and kanji spellings are different.
+- A node's messages to itself are never lost, and are delayed only by `slow`. That also delays what
+  it sends to the catalog, from which nothing cuts it off.
+- Simulated time stops at about 36,000 years.
+
+### Answers
+- A search's collection runs from the lowest id that has had a recipe by its start to the highest,
+  withdrawn or not. Every id in it needs a reply, even if it has no recipe or no match, unless it's
+  unused. A stretch between the starting pieces that has had even one recipe is missing as a whole.
+- A partial answer is given only at the deadline, since a missing piece may still turn up. A reply
+  that arrives in that very instant is in time.
+- A missing range's row names only nodes that the search's last coordinator asked about some of that
+  range, and each row is judged by itself. A node that said that it was behind is under `behind on`,
+  even if it has since gone down or lost the piece. Any other that left a request unanswered is under
+  `no reply from`, and to say that it lacks the range is to answer. Only a row with nobody to name
+  says `no copy was found`.
+
+### Choosing a copy
+- For each recipe, a coordinator ranks the copies that it knows of by these rules, in this order.
+  They all outrank a piece's size.
+  1. Copies that have been late or behind with this portion come last, and take turns: each waits
+     until every other known copy has had a turn since. A new piece on the same node is a new copy.
+  2. A node that has been late with anything is avoided for ten times the `patience`, even if it's
+     the coordinator's own.
+  3. The coordinator's own copy comes first. It always knows what its node holds, even if that's
+     slow or has just restarted.
+  4. Nodes that have told this search that they're behind come after those that haven't.
+- When a node says that it's behind, copies on nodes that haven't said so are asked at once, even
+  ones that were late. If there are none, the next is asked one `patience` after the last request,
+  unless the node loses the piece or a new copy turns up. If it says so only after a substitute has
+  been asked, nobody more is asked. Saying so doesn't make a node late, but ignoring a later request
+  does.
+- A portion waits only on nodes that are behind if the last node that was asked for it has said in
+  this search that it's behind, even if an earlier one was late and never replied. A copy is newly
+  heard of if the coordinator's last list of that node's pieces didn't have it.
+- A search that still has no copy of a portion looks again once in each `patience`.
+
+### Catching up and crashing
 - A request that finds a node behind makes it ask the catalog, even if it doesn't hold the range.
   The catalog replies with one message that has every change from the first that the node lacks, or
   with nothing if there's none. If either is lost, the node waits for another request or restart.
 - A node that catches up answers each range of a search once for each coordinator that asked,
-  however often. It sends nothing if no one piece has all of that range any more. A crash makes it
-  forget what it was asked.
-- When a node says that it's behind, the copies that are asked at once may be ones that were late.
-  If there are none, the next is asked one `patience` after the last request, unless the node loses
-  the piece or a new copy turns up. Copies that are behind take turns with those that were late. If
-  a node says so only after a substitute has been asked, nobody more is asked.
-- A portion waits only on nodes that are behind if the last node that was asked for it has said in
-  this search that it's behind, even if an earlier one was late and never replied. A copy is newly
-  heard of if the coordinator's last list of that node's pieces didn't have it.
-- Among other nodes' copies that lateness ranks equally, a search prefers those on nodes that
-  haven't told it that they're behind.
-- A node that said that it was behind is late if it ignores a later request. It's named under
-  `behind on` even if it has since gone down or lost the piece. Each missing range is judged by
-  itself, so a node may be `behind on` one row and under `no reply from` on another.
-- A search asks one copy of a portion per `patience`.
-- `drop` stands for a lost disk, so it may lose the last copy. A copy that's being moved doesn't
-  count as one: if a scripted move's new copy is dropped before it's confirmed, both go.
-- A copy that has been late with a portion gets its next turn only after every other known copy has
-  had one since, one `patience` apart, or when a node says that it's behind. A new piece on the same
-  node is a new copy.
-- A missing range says `no reply from` each node that left a request about any of it unanswered,
-  even if the rest of the range has no copy. A node that says that it lacks what it was asked for
-  has answered. With nobody to name, it says `no copy was found`.
-- A coordinator prefers other copies to a late node's for ten times its `patience`.
-- A coordinator asks its own copy first for whatever recipes it holds, even if another node has a
-  larger piece. The rules about late copies outrank this, and apply to its own as to any other.
-  Among copies that they rank equally, its own comes first.
-- A search that still has no copy of a portion looks again once in each `patience`. Of two searches
-  that begin in the same instant with no copy, each has its coordinator ask around.
-- A coordinator always knows what its own node holds, even if that's slow or has just restarted.
-- A reply that arrives exactly at the `deadline`, or as the `patience` runs out, is in time.
-- A stretch of ids between starting pieces, in none of them and with no recipe, is unused: it's
-  never asked for, waited for or named as missing. A stretch that has had even one recipe is missing
-  as a whole. An id inside a piece needs a reply, whether or not a recipe has it.
-- A partial answer is given only at the deadline, since a missing piece may still turn up.
-- A crash hands each search that the node was coordinating to its next node that's up, or ends it if
-  there's none. The node's pieces and unfinished moves survive. Restarting a node that's up crashes
-  it first.
-- A search that's taken over just before its deadline may be partial, even on a healthy network.
+  however often. It sends nothing if no one piece has all of that range any more.
+- A crash makes a node forget what it was asked. Its pieces and unfinished moves survive.
 - A crash at the very deadline comes before the answer, so the search is taken over even then. A
   node that takes a search over gets its line even if it goes down in the same instant.
-- A missing range's row names only the nodes that the search's last coordinator asked.
-- A node may be named `or` or `top`. In a search, a word's position says which is meant.
+
+### Moving and rebalancing
 - A move or a copy is sent ten times, one `patience` apart, and then given up. The sender keeps its
   piece, and the other node may have it too.
 - A piece that's being moved can't be moved again, split or dropped. A refused order is reported,
   and the run goes on.
-- The rebalancer drops a piece only if two other nodes that are up have each of its recipes. It
-  never joins pieces.
+- A copy that's being moved doesn't count as one. The rebalancer leaves it out, and if a scripted
+  move's new copy is dropped before it's confirmed, both go.
+- The rebalancer drops a piece only if two other nodes that are up have each of its recipes.
 - The rebalancer halves a piece only if it's wider than a quarter of a node's even share of the ids,
   counting any room that the starting pieces leave at either end. If it's only that room that makes
-  every starting piece too narrow, the widest are still halved, once.
+  every starting piece too narrow, the widest are still halved, once. It never joins pieces.
 - The rebalancer copies a piece where moving it would leave a recipe short. It counts again when a
   move is confirmed, and if there are too few copies then, the sender keeps its piece, and `--trace`
-  says so. A copy that's being moved isn't counted.
-- In a recipe, `|` ends a word as a space does, so `0 |# none` has a comment and no tags. A
-  full-width `＃` never begins a comment.
-- Tags ignore case and character width, but hiragana, katakana and kanji spellings are different.
-- A node's messages to itself are never lost, and are delayed only by `slow`.
-- Actions at the same time happen in the file's order. If a setting is given twice, the last counts.
-- Simulated time stops at about 36,000 years.
+  says so.

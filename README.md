@@ -73,7 +73,9 @@ deadline comes first, the portion's row says who held it up:
 
 A node that leaves a request unanswered for a whole patience is late, even if the search ends in
 that instant, and its coordinator prefers other copies for a while. A reply in that instant is still
-in time. A deadline shorter than the patience makes no node late.
+in time. A node isn't late if another has answered for its portion, unless that reply comes just as
+the patience runs out and the search ends in that instant. A deadline shorter than the patience
+makes no node late.
 
 A search's first node coordinates it. If that's down, or goes down before it has answered, the next
 named node that's up takes over at once. A `restart` counts as going down, but being slow, cut off
