@@ -1,5 +1,5 @@
 // These tests run the real main on a simulated machine.
-import server/scenarios { CommandResult, run_command }
+import server/scenarios { CommandResult, run_command, write_file }
 import ./ledger { Ledger }
 import ./one_machine
 import ./printout { PrintedAnswer }
@@ -475,10 +475,16 @@ const tofu_recipes = """
   latency 5ms to 5ms
   """
 
-fn expect_checked_output(script: Str, answers: Str) {
+const two_recipes = """
+  recipe 1 | Miso | 50 | tofu
+  recipe 4 | Mapo | 70 | tofu
+  latency 5ms to 5ms
+  """
+
+fn expect_checked_output(script: Str, answers: Str, recipes: Str = tofu_recipes) {
   stdout = "{answers}\nEvery answer agrees with one machine on the recipes that it covers.\n"
   with_tool(() => {
-    expect run_command("- --check", input: "{tofu_recipes}\n{script}") == CommandResult { stdout }
+    expect run_command("- --check", input: "{recipes}\n{script}") == CommandResult { stdout }
   })
 }
 
@@ -1126,6 +1132,230 @@ test "a search looks for a copy even if an earlier one has just looked" with sce
     2 searches: 1 complete, 1 partial, 0 unanswered
     """
   expect_checked_output(script, answers)
+}
+
+test "both halves answer for a piece that's split while it's being asked" with scenarios {
+  script = """
+    nodes a b
+    piece 1-4 on b
+    at 1s search via a top 3 for tofu
+    at 1002ms split 1-4 on b at 3
+    """
+  answers = """
+    search 1 at 1s via a for tofu
+      COMPLETE after 17ms: 2 matches
+        1.  #4  Mapo  70 likes  tofu
+        2.  #1  Miso  50 likes  tofu
+      coverage of recipes 1-4:
+        1-2  1 match  from piece 1-2 on b
+        3-4  1 match  from piece 3-4 on b
+
+    1 search: 1 complete, 0 partial, 0 unanswered
+    """
+  expect_checked_output(script, answers, two_recipes)
+}
+
+test "a piece still answers after refused orders and a move that's given up" with scenarios {
+  script = """
+    nodes a b
+    piece 1-4 on a
+    at 0s crash b
+    at 0s drop 1-4 from b
+    at 0s move 1-2 from a to b
+    at 0s move 1-4 from a to b
+    at 0s drop 1-4 from a
+    at 2s search via a top 3 for tofu
+    """
+  answers = """
+    at 0s, couldn't drop 1-4 from b: b is down
+
+    at 0s, couldn't move 1-2 from a to b: a has no such piece
+
+    at 0s, couldn't drop 1-4 from a: a is already moving that piece
+
+    at 1s, a gave up sending 1-4 to b
+
+    search 1 at 2s via a for tofu
+      COMPLETE after 0s: 2 matches
+        1.  #4  Mapo  70 likes  tofu
+        2.  #1  Miso  50 likes  tofu
+      coverage of recipes 1-4:
+        1-4  2 matches  from piece 1-4 on a
+
+    1 search: 1 complete, 0 partial, 0 unanswered
+    """
+  expect_checked_output(script, answers, two_recipes)
+}
+
+test "the trace shows a node that's behind catching up and answering" with scenarios {
+  script = """
+    nodes a b
+    piece 1-4 on b
+    at 0s lag b by 20ms
+    at 0s withdraw 1
+    at 0s search via a top 3 for tofu
+    """
+  stdout = """
+         0.000ms  * lag b by 20ms
+         0.000ms  * withdraw 1
+         0.000ms  * search via a top 3 for tofu
+         5.000ms  the catalog -> a: here is change 1
+         5.000ms  a -> b: search 1: look in 1-4
+        10.000ms  b -> a: search 1: I'm behind, so 1-4 has to wait
+        10.000ms  b -> the catalog: send any changes from number 1
+        25.000ms  the catalog -> b: here is change 1
+        30.000ms  b -> a: search 1: found 1 in 1-4
+    search 1 at 0s via a for tofu
+      COMPLETE after 30ms: 1 match
+        1.  #4  Mapo  70 likes  tofu
+      coverage of recipes 1-4:
+        1-4  1 match  from piece 1-4 on b
+
+        35.000ms  the catalog -> b: here is change 1
+    1 search: 1 complete, 0 partial, 0 unanswered
+
+    """
+  with_tool(() => {
+    expect run_command("- --trace", input: "{two_recipes}\n{script}") == CommandResult { stdout }
+  })
+}
+
+test "a node is late if another's reply ends the search just as its patience runs out"
+    with scenarios {
+  script = """
+    nodes a b c d
+    piece 1-4 on b c d
+    at 0s slow b by 190ms
+    at 0s crash c
+    at 0s search via a top 3 for tofu
+    at 500ms search via a top 3 for tofu
+    """
+  answers = """
+    search 1 at 0s via a for tofu
+      COMPLETE after 200ms: 2 matches
+        1.  #4  Mapo  70 likes  tofu
+        2.  #1  Miso  50 likes  tofu
+      coverage of recipes 1-4:
+        1-4  2 matches  from piece 1-4 on b
+
+    search 2 at 500ms via a for tofu
+      COMPLETE after 10ms: 2 matches
+        1.  #4  Mapo  70 likes  tofu
+        2.  #1  Miso  50 likes  tofu
+      coverage of recipes 1-4:
+        1-4  2 matches  from piece 1-4 on d
+
+    2 searches: 2 complete, 0 partial, 0 unanswered
+    """
+  expect_checked_output(script, answers, two_recipes)
+}
+
+test "a node isn't late if another has answered for its portion and the search goes on"
+    with scenarios {
+  script = """
+    nodes a b c d e
+    piece 1-2 on b c d
+    piece 3-4 on e
+    at 0s slow b by 190ms
+    at 0s slow e by 240ms
+    at 0s crash c
+    at 0s search via a top 3 for tofu
+    at 400ms slow e by 0s
+    at 400ms restart c
+    at 500ms search via a top 3 for tofu
+    """
+  answers = """
+    search 1 at 0s via a for tofu
+      COMPLETE after 250ms: 2 matches
+        1.  #4  Mapo  70 likes  tofu
+        2.  #1  Miso  50 likes  tofu
+      coverage of recipes 1-4:
+        1-2  1 match  from piece 1-2 on b
+        3-4  1 match  from piece 3-4 on e
+
+    search 2 at 500ms via a for tofu
+      COMPLETE after 10ms: 2 matches
+        1.  #4  Mapo  70 likes  tofu
+        2.  #1  Miso  50 likes  tofu
+      coverage of recipes 1-4:
+        1-2  1 match  from piece 1-2 on c
+        3-4  1 match  from piece 3-4 on e
+
+    2 searches: 2 complete, 0 partial, 0 unanswered
+    """
+  expect_checked_output(script, answers, two_recipes)
+}
+
+test "a deadline shorter than the patience makes no node late" with scenarios {
+  script = """
+    nodes a b c
+    piece 1-4 on b c
+    deadline 99ms
+    at 0s crash b
+    at 0s search via a top 3 for tofu
+    at 200ms search via a top 3 for tofu
+    at 400ms search via a top 3 for tofu
+    """
+  answers = """
+    search 1 at 0s via a for tofu
+      PARTIAL after 99ms: at least 0 matches, missing recipes 1-4
+      coverage of recipes 1-4:
+        1-4  MISSING  no reply from b
+
+    search 2 at 200ms via a for tofu
+      COMPLETE after 10ms: 2 matches
+        1.  #4  Mapo  70 likes  tofu
+        2.  #1  Miso  50 likes  tofu
+      coverage of recipes 1-4:
+        1-4  2 matches  from piece 1-4 on c
+
+    search 3 at 400ms via a for tofu
+      PARTIAL after 99ms: at least 0 matches, missing recipes 1-4
+      coverage of recipes 1-4:
+        1-4  MISSING  no reply from b
+
+    3 searches: 1 complete, 2 partial, 0 unanswered
+    """
+  expect_checked_output(script, answers, two_recipes)
+}
+
+test "a file with a byte order mark may name nodes `or` and `top`, and spell tags in any case"
+    with scenarios {
+  text = """
+    nodes or top
+    recipe 1 | Miso | 50 | Tofu
+    recipe 2 | Yudo | 50 | ｔｏｆｕ
+    recipe 3 | Nabe | 10 | tofu leek
+    recipe 4 | Negi | 20 | LEEK
+    piece 1-4 on top
+    at 0s crash or
+    at 0s search via or or top top 3 for TOFU leek tofu
+    at 1s search via top top 0 for leek
+
+    """
+  stdout = """
+    search 1 at 0s via or or top for tofu leek
+      taken over by top at 0s
+      COMPLETE after 0s: 4 matches
+        1.  #3  Nabe  10 likes  tofu leek
+        2.  #1  Miso  50 likes  tofu
+        3.  #2  Yudo  50 likes  tofu
+      coverage of recipes 1-4:
+        1-4  4 matches  from piece 1-4 on top
+
+    search 2 at 1s via top for leek
+      COMPLETE after 0s: 2 matches
+      coverage of recipes 1-4:
+        1-4  2 matches  from piece 1-4 on top
+
+    2 searches: 2 complete, 0 partial, 0 unanswered
+    Every answer agrees with one machine on the recipes that it covers.
+
+    """
+  with_tool(() => {
+    write_file("site.txt", "\u{feff}{text.replace("\n", "\r\n")}")
+    expect run_command("site.txt --check") == CommandResult { stdout }
+  })
 }
 
 const examples = embed "../examples/"
