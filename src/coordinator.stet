@@ -2,9 +2,11 @@
 import ./directory { Directory, Inventory }
 import ./ledger { Part, covers }
 import ./piece { Query }
+import ./portion { Portion }
 import ./protocol { Cluster, Effect, Scope, SearchId, Silence }
-import ./search { Rest, Search, Tried }
+import ./search { Search }
 import ./span { Span }
+import ./substitution { Cause }
 
 // How many times its patience a coordinator goes on avoiding a node that was slow.
 const slow_memory = 10
@@ -55,11 +57,9 @@ pub fn Coordinator.start(
     )
 
   deadline = began + @cluster.timing.deadline
-  started = Search(scope, query, now, deadline, @inquiries)
-  portions = started.waiting.size
-  @searches[id] = started
+  @searches[id] = Search(scope, query, now, deadline, @inquiries)
   effects.push(:set_timer(deadline, :review_search(id)))
-  for at in 0..portions { @assign(id, at, [], now, edit effects) }
+  @find_copies(id, :due(now), now, edit effects)
 }
 
 pub fn Coordinator.accept(
@@ -115,7 +115,7 @@ pub fn Coordinator.review(edit self, id: SearchId, now: Duration, edit effects: 
   // Ending the search in this instant excuses nobody, whether a reply or the deadline does it.
   expired = @expiring.swap_remove(id) else []
   search = @searches.get(id) else return @mark_late(id, expired, now, edit effects)
-  overdue = search.find_portions(portion => portion.due <= now)
+  overdue = Cause.due(now).portions(search)
   late = overdue.filter_map(((_, portion)) => Silence {
     span: portion.span,
     node: try portion.awaited(),
@@ -127,11 +127,7 @@ pub fn Coordinator.review(edit self, id: SearchId, now: Duration, edit effects: 
   }
 
   @mark_late(id, late, now, edit effects)
-  for done, (at, portion) in overdue {
-    invariant @searches.get(id) is some(current) and current.still_has(overdue[done..])
-
-    @assign(id, at, portion.tried_after_turn(), now, edit effects)
-  }
+  @assign_all(id, overdue, :due(now), now, edit effects)
 
   // There may be a better copy, whose announcement was lost.
   if not overdue.is_empty() and now >= @next_inquiry { @inquire(now, edit effects) }
@@ -167,14 +163,14 @@ pub fn Coordinator.learn(
 ) {
   // A portion is asked for again only if its node no longer has it, or nobody had been asked, or
   // its node is behind. In that case only this node is asked, and the rest goes on waiting.
-  claim before Search.divide(search, at, offers, _, _, rest) {
+  claim before Search.divide(search, at, offers, _, _, cause) {
     match search.waiting[at].asked {
       some(asked) if asked == node => every piece in inventory.pieces {
         not piece.encloses(search.waiting[at].span)
       }
       some(asked) => search.behind.has(asked)
         and not search.behind.has(node)
-        and rest == :unchanged
+        and cause is :new_copies(_, _)
         and every offer in offers { offer.node == node }
       none => true
     }
@@ -185,16 +181,7 @@ pub fn Coordinator.learn(
     @use_new_copies(id, node, earlier, inventory.pieces, now, edit effects)
     edit search = @searches.get(id) else panic("assigning a portion ends no search")
     search.excuse(node, span => not inventory.can_answer(span))
-    affected = search.find_portions(portion => match portion.asked {
-      some(asked) => asked == node and not inventory.can_answer(portion.span)
-      none => inventory.pieces.any(piece => piece.overlaps(portion.span))
-    })
-
-    for done, (at, portion) in affected {
-      invariant @searches.get(id) is some(current) and current.still_has(affected[done..])
-
-      @assign(id, at, portion.tried, now, edit effects)
-    }
+    @find_copies(id, :holding(node, inventory), now, edit effects)
   }
 }
 
@@ -213,14 +200,7 @@ fn Coordinator.use_new_copies(
   if search.behind.is_empty() or search.behind.has(node) { return }
   known = Set.of(earlier)
   fresh = pieces.filter(piece => not known.has(piece))
-  affected = search.find_portions(
-    portion => search.is_held_up(portion) and fresh.any(piece => piece.overlaps(portion.span))
-  )
-  for done, (at, portion) in affected {
-    invariant @searches.get(id) is some(current) and current.still_has(affected[done..])
-
-    @assign(id, at, portion.tried_after_turn(), now, edit effects, :only(node, fresh))
-  }
+  @find_copies(id, :new_copies(node, fresh), now, edit effects)
 }
 
 // Asks again for a span that the node has turned away, if the search is still waiting for it there.
@@ -243,17 +223,7 @@ pub fn Coordinator.hear_gone(
   @note_reply(id, node, span)
   edit search = @searches.get(id) else return
   search.excuse(node, asked => asked == span)
-  affected =
-    search.find_portions(portion => portion.asked == node and search.is_from_request(portion, span))
-  for done, (at, portion) in affected {
-    invariant @searches.get(id) is some(current) and current.still_has(affected[done..])
-    invariant every i in done..affected.size {
-      affected[i].1.span == span or not @searches[id].requests.has(affected[i].1.span)
-    }
-
-    prove every i in done + 1..affected.size { not portion.span.overlaps(affected[i].1.span) }
-    @assign(id, at, portion.tried, now, edit effects)
-  }
+  @find_copies(id, :gone(node, span), now, edit effects)
 }
 
 // Looks for substitutes at once, for whatever of the span the search was awaiting from that node.
@@ -276,30 +246,56 @@ pub fn Coordinator.hear_behind(
   @note_reply(id, node, span)
   edit search = @searches.get(id) else return
   search.note_behind(node, span)
-  affected =
-    search.find_portions(portion => span.encloses(portion.span) and portion.awaited() == node)
-  for done, (at, portion) in affected {
-    invariant @searches.get(id) is some(current)
-      and current.still_has(affected[done..])
-      and current.behind.has(node)
+  @find_copies(id, :behind(node, span), now, edit effects)
+}
 
-    @assign(id, at, portion.tried_after_turn(), now, edit effects, :not_behind)
+// Asks for each of the search's portions that the cause affects.
+fn Coordinator.find_copies(
+  edit self,
+  id: SearchId,
+  cause: Cause,
+  now: Duration,
+  edit effects: List<Effect>,
+) {
+  search = @searches.get(id) else panic("only a running search has portions")
+  @assign_all(id, cause.portions(search), cause, now, edit effects)
+}
+
+fn Coordinator.assign_all(
+  edit self,
+  id: SearchId,
+  affected: [(Int, Portion)],
+  cause: Cause,
+  now: Duration,
+  edit effects: List<Effect>,
+) {
+  proved require @searches.get(id) is some(running) and running.still_has(affected)
+
+  spec was = @searches[id]
+  for done, (at, _) in affected {
+    invariant @searches.get(id) is some(current) and current.still_has(affected[done..])
+    invariant identical(@searches[id].behind, was.behind)
+    invariant every i in done..affected.size {
+      was.requests.has(affected[i].1.span) or not @searches[id].requests.has(affected[i].1.span)
+    }
+
+    prove every i in done + 1..affected.size {
+      not affected[done].1.span.overlaps(affected[i].1.span)
+    }
+
+    @assign(id, at, cause, now, edit effects)
   }
 }
 
-// Which of the known copies may be asked. With any but `all`, what they lack is left until the
-// portion is due.
-type Copies = all | not_behind | only(node: Str, pieces: [Span])
-
-// Divides a waiting portion among the best of those copies, and asks each about its share.
+// Divides a waiting portion among the best copies that the cause allows, and asks each about its
+// share.
 fn Coordinator.assign(
   edit self,
   id: SearchId,
   at: Int,
-  tried: Tried,
+  cause: Cause,
   now: Duration,
   edit effects: List<Effect>,
-  copies: Copies = :all,
 ) {
   spec was = (old @searches)[id]
   proved require @searches.get(id) is some(running) and 0 <= at < running.waiting.size
@@ -323,22 +319,13 @@ fn Coordinator.assign(
   }
 
   edit search = @searches.get(id) else panic("only a running search has portions")
+  tried = cause.tried(search.waiting[at])
   var offers =
     @directory.offers(search.waiting[at].span, tried, id, now, node => search.behind.has(node))
-  rest: Rest = match copies {
-    :all => :unasked
-    :not_behind => {
-      offers.retain(offer => not search.behind.has(offer.node))
-      :deferred
-    }
-    :only(node, pieces) => {
-      offers.retain(offer => offer.node == node and pieces.has(offer.piece))
-      :unchanged
-    }
-  }
+  cause.narrow(edit offers, search)
 
   due = now + @cluster.timing.patience
-  steps = search.divide(at, offers, tried, due, rest)
+  steps = search.divide(at, offers, tried, due, cause)
   for step in steps {
     if step.offer is some(offer) {
       effects.push(:send(offer.node, :ask(id, step.span, search.query, search.revision)))
@@ -349,9 +336,7 @@ fn Coordinator.assign(
 
   // An inquiry from before the search was taken on may have been lost to a fault that's now mended.
   has_just_asked = now < @next_inquiry and @inquiries > search.inquiries_before
-  if rest == :unasked and steps.any(step => step.offer is none) and not has_just_asked {
-    @inquire(now, edit effects)
-  }
+  if cause.finds_no_copy(steps) and not has_just_asked { @inquire(now, edit effects) }
 }
 
 spec fn asks_only_about(effect: Effect, portion: Span, id: SearchId, search: Search) -> Bool {

@@ -7,39 +7,11 @@ import ./ledger { Ledger, Part, covers, has_true_parts, is_one_machines }
 import ./one_machine { has_distinct_ids, is_right, ranks_all }
 import ./piece { Query, Recipe }
 import ./planner { Offer, Step }
+import ./portion { Portion, Tried }
 import ./protocol { Outcome, Revision, Scope, Silence }
 import ./ranking { Hit }
 import ./span { Span, names }
-
-// The nodes that were late or behind with a portion, each once, with the most recent last.
-pub type Tried = List<Text>
-
-// A part of the collection that has no reply yet. Nobody is `asked` if no copy of it is known.
-// It's deferred if the node that was asked has said that it's behind.
-pub data Portion {
-  span: Span,
-  asked: Text?,
-  due: Duration,
-  tried: Tried,
-  is_deferred: Bool = false,
-}
-
-// The node that will be late if it hasn't replied when the portion is due.
-pub fn Portion.awaited(self) -> Text? {
-  if @is_deferred { none } else { @asked }
-}
-
-// Sends the node that was asked to the back of the line.
-pub fn Portion.tried_after_turn(self) -> Tried {
-  asked = @asked else return @tried
-  @tried.filter(node => node != asked) + [asked]
-}
-
-// When a portion is divided, what becomes of the part that has no offer.
-pub type Rest =
-  | unasked   // It waits for a copy to turn up.
-  | deferred  // It waits for the node that was asked, which has just said that it's behind.
-  | unchanged
+import ./substitution { Cause }
 
 pub type Search {
   pub readonly query: Query,
@@ -125,11 +97,6 @@ pub fn Search.find_portions(self, test: fn(Portion) -> Bool) -> List<(Int, Porti
   found
 }
 
-// Whether the portion is waiting on a node that has said in this search that it's behind.
-pub fn Search.is_held_up(self, portion: Portion) -> Bool {
-  portion.asked is some(node) and @behind.has(node)
-}
-
 // Whether the portion stands for a request about the span, or for what's still awaited of one after
 // a new copy was asked about the rest.
 pub fn Search.is_from_request(self, portion: Portion, span: Span) -> Bool {
@@ -152,7 +119,7 @@ pub fn Search.divide(
   offers: [Offer],
   tried: Tried,
   due: Duration,
-  rest: Rest,
+  cause: Cause,
 ) -> List<Step> {
   require 0 <= at < @waiting.size
   spec divided = (old @waiting)[at].span
@@ -173,17 +140,7 @@ pub fn Search.divide(
 
   whole = @waiting[at]
   steps = planner.plan(whole.span, offers)
-  shares = steps.map(step => match rest {
-    :deferred if step.offer is none => Portion {
-      ..whole,
-      span: step.span,
-      tried,
-      is_deferred: true,
-    }
-    :unchanged if step.offer is none => Portion { ..whole, span: step.span }
-    else => Portion { span: step.span, asked: step.offer.map(offer => offer.node), due, tried }
-  })
-
+  shares = steps.map(step => cause.share(whole, step, tried, due))
   prove awaits(@waiting, divided.start) and awaits(@waiting, divided.end - 1)
   prove @ledger.collection.encloses(divided)
   prove are_apart(shares)
