@@ -164,7 +164,7 @@ pub fn Coordinator.learn(
   // A portion is asked for again only if its node no longer has it, or nobody had been asked, or
   // its node is behind. In that case only this node is asked, and the rest goes on waiting.
   claim before Search.divide(search, at, offers, _, _, cause) {
-    match search.waiting[at].asked {
+    match search.waiting[at].asked() {
       some(asked) if asked == node => every piece in inventory.pieces {
         not piece.encloses(search.waiting[at].span)
       }
@@ -215,7 +215,7 @@ pub fn Coordinator.hear_gone(
 ) {
   // Only what was turned away is asked for again.
   claim before Search.divide(search, at, _, _, _, _) {
-    search.waiting[at].asked == node
+    search.waiting[at].asked() == node
       and span.encloses(search.waiting[at].span)
       and (search.waiting[at].span == span or not search.requests.has(search.waiting[at].span))
   }
@@ -238,7 +238,7 @@ pub fn Coordinator.hear_behind(
   // Only what the node is behind with is asked for again, and not from any node that has said so.
   claim before Search.divide(search, at, offers, _, _, _) {
     span.encloses(search.waiting[at].span)
-      and search.waiting[at].asked == node
+      and search.waiting[at].asked() == node
       and search.behind.has(node)
       and every offer in offers { not search.behind.has(offer.node) }
   }

@@ -26,7 +26,7 @@ pub type Node {
   coordinator: Coordinator,
   // The questions that found it behind, by the revision that they need. A repeat is kept once, but
   // a node that takes a search over needs a reply of its own.
-  deferred: SortedMap<Revision, Map<(Text, SearchId, Span), Question>> = SortedMap(),
+  pending_questions: SortedMap<Revision, Map<(Text, SearchId, Span), Question>> = SortedMap(),
 }
 
 pub fn Node.new(cluster: Cluster, take shelf: Shelf) -> Node {
@@ -69,9 +69,9 @@ pub fn Node.handle(edit self, take event: Event, now: Duration) -> List<Effect> 
     }
     :keep(handoff) => @shelf.keep(handoff)
     :restart => {
-      // Its searches, its directory and the questions that it put off were only in memory.
+      // Its searches, its directory and its pending questions were only in memory.
       @coordinator = Coordinator(@cluster, @shelf.node, @shelf.inventory())
-      @deferred.clear()
+      @pending_questions.clear()
       @cluster.broadcast(:what_do_you_hold, edit effects)
       effects.push(:ask_catalog(@journal.revision()))
       @shelf.resume(now, edit effects)
@@ -99,12 +99,12 @@ pub fn Node.catch_up(edit self, first: Revision, changes: [Change]) -> List<Effe
 
   @journal.record(first, changes)
   var effects = List<Effect>()
-  while @deferred.first() is some(next) and next.key <= @journal.revision() {
+  while @pending_questions.first() is some(next) and next.key <= @journal.revision() {
     for _, question in next.value {
       if @shelf.can_answer(question.span) { effects.push(:send(question.from, @reply(question))) }
     }
 
-    _ = @deferred.pop_first()
+    _ = @pending_questions.pop_first()
   }
 
   effects
@@ -113,7 +113,7 @@ pub fn Node.catch_up(edit self, first: Revision, changes: [Change]) -> List<Effe
 fn Node.answer(edit self, question: Question, edit effects: List<Effect>) {
   reply = @reply(question)
   if reply is :behind(_, _) {
-    edit waiting = @deferred.get_or_insert(question.revision, Map())
+    edit waiting = @pending_questions.get_or_insert(question.revision, Map())
     waiting[(question.from, question.search, question.span)] = question
   }
 

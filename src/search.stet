@@ -43,6 +43,9 @@ pub type Search {
       request.encloses(portion.span) or not request.overlaps(portion.span)
     }
   }
+  claim every portion in @waiting {
+    if portion.status is :left_over(_) { not @requests.has(portion.span) }
+  }
   claim every request in @requests { @ledger.collection.encloses(request) }
   // Nobody is asked about an unused id.
   claim every request in @requests {
@@ -78,7 +81,7 @@ pub fn Search.new(
   claim names(scope.unused, scope.collection.start) or not result.waiting.is_empty()
 
   ledger = Ledger(scope.collection, query.limit, scope.unused)
-  waiting = ledger.missing().map(span => Portion { span, asked: none, due: now, tried: [] })
+  waiting = ledger.missing().map(span => Portion { span, status: :unasked, due: now, tried: [] })
   Search { query, revision: scope.revision, deadline, inquiries_before, ledger, waiting }
 }
 
@@ -95,13 +98,6 @@ pub fn Search.find_portions(self, test: fn(Portion) -> Bool) -> List<(Int, Porti
   }
 
   found
-}
-
-// Whether the portion stands for a request about the span, or for what's still awaited of one after
-// a new copy was asked about the rest.
-pub fn Search.is_from_request(self, portion: Portion, span: Span) -> Bool {
-  portion.span == span
-    or (span.encloses(portion.span) and not portion.is_deferred and not @requests.has(portion.span))
 }
 
 // Whether each of these portions is at its position, and they're in order.

@@ -18,18 +18,20 @@ pub type Cause =
 pub fn Cause.portions(self, search: Search) -> List<(Int, Portion)> {
   match self {
     :due(now) => search.find_portions(portion => portion.due <= now)
-    :holding(node, inventory) => search.find_portions(portion => match portion.asked {
+    :holding(node, inventory) => search.find_portions(portion => match portion.asked() {
       some(asked) => asked == node and not inventory.can_answer(portion.span)
       none => inventory.pieces.any(piece => piece.overlaps(portion.span))
     })
     :new_copies(_, pieces) => search.find_portions(portion => {
-      portion.asked is some(asked)
+      portion.asked() is some(asked)
         and search.behind.has(asked)
         and pieces.any(piece => piece.overlaps(portion.span))
     })
-    :gone(node, span) => search.find_portions(
-      portion => portion.asked == node and search.is_from_request(portion, span)
-    )
+    :gone(node, span) => search.find_portions(portion => match portion.status {
+      :requested(asked) | :promised(asked) => span == portion.span and asked == node
+      :left_over(asked) => span.encloses(portion.span) and asked == node
+      :unasked => false
+    })
     :behind(node, span) =>
       search.find_portions(portion => span.encloses(portion.span) and portion.awaited() == node)
   }
@@ -66,10 +68,13 @@ pub fn Cause.tried(self, portion: Portion) -> Tried {
 // that's behind, or else for a copy to turn up.
 pub fn Cause.share(self, whole: Portion, step: Step, tried: Tried, due: Duration) -> Portion {
   span = step.span
-  if step.offer is some(offer) { return Portion { span, asked: offer.node, due, tried } }
+  if step.offer is some(offer) {
+    return Portion { span, status: :requested(offer.node), due, tried }
+  }
+
   match self {
-    :due(_) | :holding(_, _) | :gone(_, _) => Portion { span, asked: none, due, tried }
-    :new_copies(_, _) => Portion { ..whole, span }
-    :behind(_, _) => Portion { ..whole, span, tried, is_deferred: true }
+    :due(_) | :holding(_, _) | :gone(_, _) => Portion { span, status: :unasked, due, tried }
+    :new_copies(_, _) => whole.narrowed_to(span)
+    :behind(node, _) => Portion { span, status: :promised(node), due: whole.due, tried }
   }
 }
