@@ -1,7 +1,9 @@
 // The rules that a node follows for the searches that it coordinates.
 import ./directory { Directory, Inventory }
+import ./inquiries { Inquiries }
 import ./ledger { Part, covers }
 import ./piece { Query }
+import ./planner
 import ./portion { Portion }
 import ./protocol { Cluster, Effect, Scope, SearchId, Silence }
 import ./search { Search }
@@ -18,8 +20,7 @@ pub type Coordinator {
   // Requests whose patience runs out in this instant, and whose portions another node has just
   // answered for. They may outlast their search, since their own replies could still come in time.
   expiring: Map<SearchId, List<Silence>> = Map(),
-  next_inquiry: Duration = 0s,
-  inquiries: Int = 0,  // How many times it has asked around.
+  inquiries: Inquiries = Inquiries(),
 }
   // A search that has all of its replies doesn't linger.
   claim every _, search in @searches { not search.waiting.is_empty() }
@@ -57,7 +58,8 @@ pub fn Coordinator.start(
     )
 
   deadline = began + @cluster.timing.deadline
-  @searches[id] = Search(scope, query, now, deadline, @inquiries)
+  @searches[id] = Search(scope, query, now, deadline)
+  @inquiries.note_start(id)
   effects.push(:set_timer(deadline, :review_search(id)))
   @find_copies(id, :due(now), now, edit effects)
 }
@@ -92,7 +94,7 @@ pub fn Coordinator.accept(
   }
 
   search.accept(part)
-  if search.waiting.is_empty() { finish(edit @searches, id, edit effects) }
+  if search.waiting.is_empty() { finish(edit @searches, edit @inquiries, id, edit effects) }
 }
 
 // Ends the search at its deadline, and until then finds substitutes for its overdue portions. The
@@ -123,14 +125,12 @@ pub fn Coordinator.review(edit self, id: SearchId, now: Duration, edit effects: 
 
   if now >= search.deadline {
     @mark_late(id, expired + late, now, edit effects)
-    return finish(edit @searches, id, edit effects)
+    return finish(edit @searches, edit @inquiries, id, edit effects)
   }
 
   @mark_late(id, late, now, edit effects)
   @assign_all(id, overdue, :due(now), now, edit effects)
-
-  // There may be a better copy, whose announcement was lost.
-  if not overdue.is_empty() and now >= @next_inquiry { @inquire(now, edit effects) }
+  if not overdue.is_empty() { @inquiries.ask_if_due(:overdue, @cluster, now, edit effects) }
 }
 
 fn Coordinator.mark_late(
@@ -283,12 +283,15 @@ fn Coordinator.assign_all(
       not affected[done].1.span.overlaps(affected[i].1.span)
     }
 
-    @assign(id, at, cause, now, edit effects)
+    plan = @assign(id, at, cause, now, edit effects)
+    if cause.finds_no_copy(plan) {
+      @inquiries.ask_if_due(:no_copy(id), @cluster, now, edit effects)
+    }
   }
 }
 
 // Divides a waiting portion among the best copies that the cause allows, and asks each about its
-// share.
+// share. Returns the plan.
 fn Coordinator.assign(
   edit self,
   id: SearchId,
@@ -296,7 +299,7 @@ fn Coordinator.assign(
   cause: Cause,
   now: Duration,
   edit effects: List<Effect>,
-) {
+) -> List<planner.Step> {
   spec was = (old @searches)[id]
   proved require @searches.get(id) is some(running) and 0 <= at < running.waiting.size
 
@@ -333,10 +336,7 @@ fn Coordinator.assign(
   }
 
   effects.push(:set_timer(due, :review_search(id)))
-
-  // An inquiry from before the search was taken on may have been lost to a fault that's now mended.
-  has_just_asked = now < @next_inquiry and @inquiries > search.inquiries_before
-  if cause.finds_no_copy(steps) and not has_just_asked { @inquire(now, edit effects) }
+  steps
 }
 
 spec fn asks_only_about(effect: Effect, portion: Span, id: SearchId, search: Search) -> Bool {
@@ -348,29 +348,13 @@ spec fn asks_only_about(effect: Effect, portion: Span, id: SearchId, search: Sea
     and search.requests.has(span)
 }
 
-// Asks every node what it holds.
-fn Coordinator.inquire(edit self, now: Duration, edit effects: List<Effect>) {
-  claim identical(self, Coordinator {
-    ..old self,
-    next_inquiry: @next_inquiry,
-    inquiries: @inquiries,
-  })
-
-  claim effects.size >= old effects.size
-  claim every i, effect in effects {
-    if i < old effects.size {
-      identical(effect, (old effects)[i])
-    } else {
-      effect is :send(_, :what_do_you_hold)
-    }
-  }
-
-  @inquiries += 1
-  @next_inquiry = now + @cluster.timing.patience
-  @cluster.broadcast(:what_do_you_hold, edit effects)
-}
-
-fn finish(edit searches: Map<SearchId, Search>, id: SearchId, edit effects: List<Effect>) {
+fn finish(
+  edit searches: Map<SearchId, Search>,
+  edit inquiries: Inquiries,
+  id: SearchId,
+  edit effects: List<Effect>,
+) {
   search = searches.swap_remove(id) else panic("a search ends only once")
+  inquiries.note_end(id)
   effects.push(:finish(id, search.outcome()))
 }

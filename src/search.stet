@@ -17,8 +17,6 @@ pub type Search {
   pub readonly query: Query,
   pub readonly revision: Revision,
   pub readonly deadline: Duration,
-  // How many times its coordinator had asked around when it took the search on.
-  pub readonly inquiries_before: Int,
   pub readonly ledger: Ledger,
   pub readonly waiting: List<Portion>,
   // Every span that some node has been asked about.
@@ -68,13 +66,7 @@ pub spec fn Search.has_right_parts(self, catalog: [Frozen<Recipe>]) -> Bool {
   every part in @ledger.parts { is_right(part.matches, part.span, catalog, @query) }
 }
 
-pub fn Search.new(
-  scope: Scope,
-  query: Query,
-  now: Duration,
-  deadline: Duration,
-  inquiries_before: Int,
-) -> Search {
+pub fn Search.new(scope: Scope, query: Query, now: Duration, deadline: Duration) -> Search {
   claim identical(result.query, query) and result.deadline == deadline
   claim result.ledger.collection == scope.collection and result.ledger.parts.is_empty()
   claim result.ledger.unused == scope.unused and result.revision == scope.revision
@@ -82,7 +74,7 @@ pub fn Search.new(
 
   ledger = Ledger(scope.collection, query.limit, scope.unused)
   waiting = ledger.missing().map(span => Portion { span, status: :unasked, due: now, tried: [] })
-  Search { query, revision: scope.revision, deadline, inquiries_before, ledger, waiting }
+  Search { query, revision: scope.revision, deadline, ledger, waiting }
 }
 
 // Returns the waiting portions that pass the test, each with its position.
