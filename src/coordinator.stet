@@ -1,25 +1,21 @@
 // The rules that a node follows for the searches that it coordinates.
 import ./directory { Directory, Inventory }
 import ./inquiries { Inquiries }
+import ./lateness { Lateness }
 import ./ledger { Part, covers }
 import ./piece { Query }
 import ./planner
 import ./portion { Portion }
-import ./protocol { Cluster, Effect, Scope, SearchId, Silence }
+import ./protocol { Cluster, Effect, Scope, SearchId }
 import ./search { Search }
 import ./span { Span }
 import ./substitution { Cause }
-
-// How many times its patience a coordinator goes on avoiding a node that was slow.
-const slow_memory = 10
 
 pub type Coordinator {
   cluster: Cluster,
   directory: Directory,
   searches: Map<SearchId, Search> = Map(),
-  // Requests whose patience runs out in this instant, and whose portions another node has just
-  // answered for. They may outlast their search, since their own replies could still come in time.
-  expiring: Map<SearchId, List<Silence>> = Map(),
+  lateness: Lateness,
   inquiries: Inquiries = Inquiries(),
 }
   // A search that has all of its replies doesn't linger.
@@ -29,7 +25,7 @@ pub type Coordinator {
 pub fn Coordinator.new(cluster: Cluster, home: Str, inventory: Inventory) -> Coordinator {
   var directory = Directory(cluster.nodes, home)
   _ = directory.learn(home, inventory)
-  Coordinator { cluster, directory }
+  Coordinator { cluster, directory, lateness: Lateness(cluster.timing.patience) }
 }
 
 // The search `began` earlier than now if this node is taking it over.
@@ -64,6 +60,12 @@ pub fn Coordinator.start(
   @find_copies(id, :due(now), now, edit effects)
 }
 
+// Takes note of a reply of any kind, before it's handled.
+pub fn Coordinator.note_reply(edit self, id: SearchId, node: Str, span: Span) {
+  @lateness.note_reply(id, node, span)
+}
+
+// Takes a node's matches, and ends the search if they complete its answer.
 pub fn Coordinator.accept(
   edit self,
   id: SearchId,
@@ -84,15 +86,8 @@ pub fn Coordinator.accept(
     }
   }
 
-  @note_reply(id, part.node, part.span)
   edit search = @searches.get(id) else return  // It has already ended.
-  for portion in search.waiting {
-    if portion.due > now or not part.span.encloses(portion.span) { continue }
-    if portion.awaited() is some(node) and node != part.node {
-      @expiring.get_or_insert(id, []).push(Silence { span: portion.span, node })
-    }
-  }
-
+  @lateness.note_covered(id, search.waiting, part, now)
   search.accept(part)
   if search.waiting.is_empty() { finish(edit @searches, edit @inquiries, id, edit effects) }
 }
@@ -114,42 +109,17 @@ pub fn Coordinator.review(edit self, id: SearchId, now: Duration, edit effects: 
   // Only a portion that's overdue is asked for again.
   claim before Search.divide(search, at, _, _, _, _) { search.waiting[at].due <= now }
 
-  // Ending the search in this instant excuses nobody, whether a reply or the deadline does it.
-  expired = @expiring.swap_remove(id) else []
-  search = @searches.get(id) else return @mark_late(id, expired, now, edit effects)
-  overdue = Cause.due(now).portions(search)
-  late = overdue.filter_map(((_, portion)) => Silence {
-    span: portion.span,
-    node: try portion.awaited(),
-  })
-
-  if now >= search.deadline {
-    @mark_late(id, expired + late, now, edit effects)
+  search: read Search? = @searches.get(id)
+  overdue = if search is some(running) { Cause.due(now).portions(running) } else { [] }
+  is_over = if search is some(running) { now >= running.deadline } else { true }
+  @lateness.judge(id, overdue, is_over, now, edit effects)
+  if search is none { return }  // It has already ended.
+  if is_over {
     return finish(edit @searches, edit @inquiries, id, edit effects)
   }
 
-  @mark_late(id, late, now, edit effects)
   @assign_all(id, overdue, :due(now), now, edit effects)
   if not overdue.is_empty() { @inquiries.ask_if_due(:overdue, @cluster, now, edit effects) }
-}
-
-fn Coordinator.mark_late(
-  edit self,
-  id: SearchId,
-  requests: [Silence],
-  now: Duration,
-  edit effects: List<Effect>,
-) {
-  for request in requests {
-    effects.push(:overdue(id, request.span, request.node))
-    @directory.mark_slow(request.node, now + @cluster.timing.patience * slow_memory)
-  }
-}
-
-// Any kind of reply is in time in the instant that the patience runs out.
-fn Coordinator.note_reply(edit self, id: SearchId, node: Str, span: Span) {
-  edit requests = @expiring.get(id) else return
-  requests.retain(request => request.node != node or not span.encloses(request.span))
 }
 
 // Acts at once on a node's new inventory, if it has lost a portion that it was asked about, has one
@@ -220,7 +190,6 @@ pub fn Coordinator.hear_gone(
       and (search.waiting[at].span == span or not search.requests.has(search.waiting[at].span))
   }
 
-  @note_reply(id, node, span)
   edit search = @searches.get(id) else return
   search.excuse(node, asked => asked == span)
   @find_copies(id, :gone(node, span), now, edit effects)
@@ -243,7 +212,6 @@ pub fn Coordinator.hear_behind(
       and every offer in offers { not search.behind.has(offer.node) }
   }
 
-  @note_reply(id, node, span)
   edit search = @searches.get(id) else return
   search.note_behind(node, span)
   @find_copies(id, :behind(node, span), now, edit effects)
@@ -323,8 +291,13 @@ fn Coordinator.assign(
 
   edit search = @searches.get(id) else panic("only a running search has portions")
   tried = cause.tried(search.waiting[at])
-  var offers =
-    @directory.offers(search.waiting[at].span, tried, id, now, node => search.behind.has(node))
+  var offers = @directory.offers(
+    search.waiting[at].span,
+    tried,
+    id,
+    node => @lateness.is_avoided(node, now),
+    node => search.behind.has(node),
+  )
   cause.narrow(edit offers, search)
 
   due = now + @cluster.timing.patience

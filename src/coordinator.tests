@@ -93,8 +93,8 @@ test "a copy that was late still waits its turn after the portion has moved" {
   expect bench.actions().filter(action => action.ends_with(" 1-4"))
     == ["ask left 1-4", "ask right 1-4"]
 
-  // All of these have been slow lately, but only `last` hasn't had a turn at 1-4.
-  bench.coordinator.directory.mark_slow("last", 1s)
+  // All of these are being avoided, but only `last` hasn't had a turn at 1-4.
+  bench.coordinator.lateness.avoid("last", 1s)
   bench.hear("last", 2, [ids(1, 4)], 210ms)
   bench.hear("right", 3, [ids(5, 8)], 220ms)
   expect bench.actions() == ["ask last 1-4"]

@@ -12,7 +12,6 @@ pub type Directory {
   nodes: List<Text>,
   home: Text,  // The coordinator's own node.
   inventories: Map<Text, Inventory> = Map(),
-  slow_until: Map<Text, Duration> = Map(),
 }
 
 pub fn Directory.new(nodes: [Text], home: Str) -> Directory {
@@ -26,10 +25,8 @@ pub fn Directory.learn(edit self, node: Str, inventory: Inventory) -> List<Span>
   earlier.pieces
 }
 
-pub fn Directory.mark_slow(edit self, node: Str, until: Duration) { @slow_until[node] = until }
-
 // Returns the copies that have any of the portion. The nodes in `tried` were late or behind with
-// it, and come last, in that order. Of the others, a node that was slow lately comes last. Among
+// it, and come last, in that order. Of the others, a node that's being avoided comes last. Among
 // equals the coordinator's own node is first and those that are behind are last, and `turn` rotates
 // the rest to spread the load.
 pub fn Directory.offers(
@@ -37,15 +34,14 @@ pub fn Directory.offers(
   portion: Span,
   tried: [Text],
   turn: Size,
-  now: Duration,
+  is_avoided: fn(Str) -> Bool,
   is_behind: fn(Str) -> Bool,
 ) -> List<Offer> {
   var offers = List<Offer>()
   for index in 0..@nodes.size {
     node = @nodes[(turn + index) % @nodes.size]
     inventory = @inventories.get(node) else continue
-    is_slow = @slow_until.get(node) is some(until) and now < until
-    lateness = if tried.find(node) is some(place) { 2 + place } else { Int(is_slow) }
+    lateness = if tried.find(node) is some(place) { 2 + place } else { Int(is_avoided(node)) }
     tie_break = if node == @home { 0 } else if is_behind(node) { 2 } else { 1 }
     cost = 3 * lateness + tie_break
     for piece in inventory.pieces {

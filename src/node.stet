@@ -159,6 +159,7 @@ fn Node.receive(
   now: Duration,
   edit effects: List<Effect>,
 ) {
+  if message.in_reply_to() is some((search, span)) { @coordinator.note_reply(search, from, span) }
   match take message {
     :ask(search, span, query, revision) =>
       @answer(Question { from, search, span, query, revision }, edit effects)

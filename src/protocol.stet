@@ -22,6 +22,15 @@ pub type Message =
   | transfer(handoff: Int, piece: Frozen<Piece>)
   | received(handoff: Int, span: Span)
 
+// If this is a reply to an `ask`, returns that request's search and span.
+pub fn Message.in_reply_to(self) -> (SearchId, Span)? {
+  match self {
+    :found(search, part) => (search, part.span)
+    :gone(search, span, _) | :behind(search, span) => (search, span)
+    :ask(_, _, _, _) | :what_do_you_hold | :holding(_) | :transfer(_, _) | :received(_, _) => none
+  }
+}
+
 // What passes between a node and the catalog. A change is never altered once it's made, so those on
 // their way are given by their numbers, and a long backlog isn't copied for each request.
 pub type Mail =

@@ -91,7 +91,7 @@ test "a copy that answers in exactly the patience isn't late" {
   expect endings(script) == ["1.1s: 1-8 old, 9-12 last", "1.6s: 1-8 old, 9-12 last"]
 }
 
-test "a later search avoids the node that was slow" {
+test "a later search avoids the node that was late" {
   expect endings("at 0s crash old\nat 500ms search via front top 3 for egg")
     == ["610ms: 1-4 left, 5-8 right, 9-12 last", "1.01s: 1-4 left, 5-8 right, 9-12 last"]
 }
@@ -107,7 +107,7 @@ test "a coordinator that knows of no copy asks around once in each patience" {
   expect endings("{script}\nat 1.04s mend front to last") == ["1.08s: 1-8 old, 9-12 last"]
 }
 
-test "a node that was slow is avoided for ten times the patience" {
+test "a node that was late is avoided for ten times the patience" {
   script = "patience 30ms\nat 0s slow old by 1s\nat 800ms slow old by 0s"
   earlier = "search via front top 3 for egg"
   expect endings("{script}\nat 670ms {earlier}")[1] == "1.01s: 1-8 old, 9-12 last"
