@@ -25,10 +25,22 @@ pub fn Directory.learn(edit self, node: Str, inventory: Inventory) -> List<Span>
   earlier.pieces
 }
 
-// Returns the copies that have any of the portion. The nodes in `tried` were late or behind with
-// it, and come last, in that order. Of the others, a node that's being avoided comes last. Among
-// equals the coordinator's own node is first and those that are behind are last, and `turn` rotates
-// the rest to spread the load.
+// How a node has done lately, best first. One that's `tried` was late or behind with this very
+// portion, and one that's `avoided` was late with anything.
+type Record = clean | avoided | tried
+
+// Which comes first of nodes that have done equally well.
+type TieBreak = own_node | other_node | behind
+
+// Packs the three into one number that sorts by record, then by place in the line of nodes that
+// were tried, and then by tie-break. The planner compares a number faster than it would a tuple.
+fn cost_of(record: Record, place_in_line: Int, tie_break: TieBreak) -> Int {
+  rank = Int(record) + place_in_line  // Only the last record has places, so ranks don't collide.
+  rank * TieBreak.all.size + Int(tie_break)
+}
+
+// Returns the copies that have any of the portion, each with its cost. The earliest wins a tie, so
+// `turn` rotates the nodes to spread the load.
 pub fn Directory.offers(
   self,
   portion: Span,
@@ -41,9 +53,24 @@ pub fn Directory.offers(
   for index in 0..@nodes.size {
     node = @nodes[(turn + index) % @nodes.size]
     inventory = @inventories.get(node) else continue
-    lateness = if tried.find(node) is some(place) { 2 + place } else { Int(is_avoided(node)) }
-    tie_break = if node == @home { 0 } else if is_behind(node) { 2 } else { 1 }
-    cost = 3 * lateness + tie_break
+    place = tried.find(node)
+    record: Record = if place is not none {
+      :tried
+    } else if is_avoided(node) {
+      :avoided
+    } else {
+      :clean
+    }
+
+    tie_break: TieBreak = if node == @home {
+      :own_node
+    } else if is_behind(node) {
+      :behind
+    } else {
+      :other_node
+    }
+
+    cost = cost_of(record, place else 0, tie_break)
     for piece in inventory.pieces {
       if piece.overlaps(portion) { offers.push(Offer { node, piece, cost }) }
     }
