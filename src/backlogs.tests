@@ -1,6 +1,7 @@
 // Follows the messages of storms in which recipes change, to check what nodes say and when. It
 // works out who is behind from what was delivered, and looks at no node's journal.
 import ./protocol { Outcome }
+import ./runs
 import ./scenario
 import ./simulation { Observation, Request, Simulation }
 import ./span { Span }
@@ -103,12 +104,12 @@ fn watched_storm(storm: Str, seed: Int) -> Watcher {
   text = storm.lines().filter(line => not line.contains("slow")).join("\n")
   var simulation = Simulation(scenario.parse("{text}\nlatency 0s to 0s"), seed)
   var watcher = Watcher {}
-  while simulation.step() is some(observations) {
+  runs.follow(edit simulation, (observations, current) => {
     for seen in observations {
-      watcher.follow(seen, simulation)
-      if said(seen) is some(words) { watcher.actual.add((simulation.now, words)) }
+      watcher.follow(seen, current)
+      if said(seen) is some(words) { watcher.actual.add((current.now, words)) }
     }
-  }
+  })
 
   watcher
 }

@@ -1,7 +1,6 @@
 // Works out who should be late from a search's messages alone. Every time is a multiple of 50ms, so
 // a patience often runs out just as a reply comes or the search ends.
-import ./scenario
-import ./simulation { Simulation }
+import ./runs { Run }
 
 type Ticks = Int where 0 <= it <= 6
 type Health = down | slow(Ticks) | behind(Ticks)
@@ -27,24 +26,18 @@ test "a node is late and avoided just if it ignores a request for a whole patien
   healths: [Health; 3],
   extra: Ticks,
 ) {
-  var simulation = Simulation(scenario.parse(site(healths, (1 + extra) * 50ms)), 1), ended = 0s
+  run = Run(site(healths, (1 + extra) * 50ms))
   var requests = List<(Text, Duration)>(), replies = List<(Text, Duration)>()
-  var late = List<(Text, Duration)>(), asked_next = List<Text>()
-  while simulation.step() is some(observations) {
-    now = simulation.now
-    for seen in observations {
-      match seen {
-        :delivered(_, node, :ask(search, _, _, _))
-          | :lost(_, node, :ask(search, _, _, _)) => if search == 1 {
-            requests.push((node, now - 25ms))
-          } else {
-            asked_next.push(node)
-          }
-        :delivered(node, _, :found(1, _) | :behind(1, _)) => replies.push((node, now))
-        :overdue(1, _, node) => late.push((node, now))
-        :answered(request, _) if request.id == 1 => ended = now
-        else => {}
+  var late = List<(Text, Duration)>(), asked_next = List<Text>(), ended = 0s
+  for (now, seen) in run.log {
+    match seen {
+      :delivered(_, node, :ask(search, _, _, _)) | :lost(_, node, :ask(search, _, _, _)) => {
+        if search == 1 { requests.push((node, now - 25ms)) } else { asked_next.push(node) }
       }
+      :delivered(node, _, :found(1, _) | :behind(1, _)) => replies.push((node, now))
+      :overdue(1, _, node) => late.push((node, now))
+      :answered(request, _) if request.id == 1 => ended = now
+      else => {}
     }
   }
 

@@ -1,3 +1,4 @@
+import ./runs { OrderCounts, Run }
 import ./samples { ids, twelve_recipe_lines }
 
 // Every message takes 5ms. An old piece has 1-8, two newer ones share those, and `last` has 9-12.
@@ -10,28 +11,21 @@ const layout = """
   piece 9-12 on last
   """
 
-fn simulation_of(script: Str) -> Simulation {
-  Simulation(scenario.parse("{layout}\n{twelve_recipe_lines()}\n{script}"), 1)
-}
+fn run_of(script: Str) -> Run { Run("{layout}\n{twelve_recipe_lines()}\n{script}") }
 
 // Runs the script and then a search at 1s, and says when each search ended, and who answered.
 fn endings(script: Str) -> List<Text> {
-  endings_of(simulation_of("{script}\nat 1s search via front top 3 for egg"))
+  endings_of(run_of("{script}\nat 1s search via front top 3 for egg"))
 }
 
-fn endings_of(take simulation: Simulation) -> List<Text> {
-  var seen = List<Text>()
-  while simulation.step() is some(observations) {
-    for observation in observations {
-      if observation is :abandoned(_) { seen.push("{simulation.now}: abandoned") }
-      :answered(_, outcome) = observation else continue
-      parts = outcome.answer.parts.map(part => "{part.span} {part.node}")
-      gaps = outcome.answer.missing.map(gap => "{gap} missing")
-      seen.push("{simulation.now}: {(parts + gaps).join(", ")}")
-    }
-  }
-
-  seen
+fn endings_of(run: Run) -> List<Text> {
+  run.log.filter_map(((at, seen)) => {
+    if seen is :abandoned(_) { return "{at}: abandoned" }
+    :answered(_, outcome) = seen else return none
+    parts = outcome.answer.parts.map(part => "{part.span} {part.node}")
+    gaps = outcome.answer.missing.map(gap => "{gap} missing")
+    "{at}: {(parts + gaps).join(", ")}"
+  })
 }
 
 test "with no faults, a search takes one round trip" {
@@ -118,7 +112,7 @@ test "a node that was late is avoided for ten times the patience" {
 fn hurried_endings(fault: Str) -> List<Text> {
   searches = [0ms, 200ms, 400ms, 1.2s].map(at => "at {at} search via a top 3 for egg\n").join("")
   site = "nodes a b c\nlatency 5ms to 5ms\npiece 1-12 on b c\ndeadline 100ms\nat 0s {fault}"
-  endings_of(Simulation(scenario.parse("{site}\n{twelve_recipe_lines()}\n{searches}"), 1))
+  endings_of(Run("{site}\n{twelve_recipe_lines()}\n{searches}"))
 }
 
 test "a dead node is avoided even if its patience ran out at the deadline" {
@@ -182,13 +176,11 @@ fn lagging(nodes: Str) -> Text {
 
 // Says when each request of a search at 1s was sent to another node, and to which.
 fn requests(script: Str) -> Text {
-  var simulation = simulation_of("deadline 350ms\n{script}\nat 1s search via front top 3 for egg")
+  run = run_of("deadline 350ms\n{script}\nat 1s search via front top 3 for egg")
   var sent = List<Text>()
-  while simulation.step() is some(observations) {
-    for seen in observations {
-      if seen is :delivered(_, to, :ask(_, span, _, _)) | :lost(_, to, :ask(_, span, _, _)) {
-        sent.push("{(simulation.now - 1005ms).ms()} {to} {span}")
-      }
+  for (at, seen) in run.log {
+    if seen is :delivered(_, to, :ask(_, span, _, _)) | :lost(_, to, :ask(_, span, _, _)) {
+      sent.push("{(at - 1005ms).ms()} {to} {span}")
     }
   }
 
@@ -240,20 +232,13 @@ test "saying that it's behind doesn't make a node late, but ignoring the next re
     ("at 1850ms crash last", 1),
     ("at 1750ms crash last", 2),
   )
-  var simulation = simulation_of("{lagging("last")}{script}\nat 1s search via front top 3 for egg")
-  var times_late = 0
-  while simulation.step() is some(observations) {
-    times_late += observations.count(seen => seen is :overdue(_, _, _))
-  }
-
-  expect times_late == expected
+  run = run_of("{lagging("last")}{script}\nat 1s search via front top 3 for egg")
+  expect run.times(seen => seen is :overdue(_, _, _)).size == expected
 }
 
 // Runs the script to its end, and says what `left` and `last` then hold.
 fn holdings(script: Str) -> Text {
-  var simulation = simulation_of(script)
-  while simulation.step() is not none {}
-  simulation.nodes
+  run_of(script).site.nodes
     .filter((name, _) => name == "left" or name == "last")
     .map((name, node) => "{name} {node.shelf.inventory().pieces}")
     .join(", ")
@@ -284,24 +269,17 @@ test "a move that's never confirmed leaves the piece where it was" {
 test "a move is sent ten times, one patience apart, even if a restart sets its timer again" {
   script =
     "patience 30ms\nat 0s crash left\nat 0s move 9-12 from last to left\nat 40ms restart last"
-  var simulation = simulation_of(script), sent = List<Duration>(), gave_up = List<Duration>()
-  while simulation.step() is some(observations) {
-    for seen in observations {
-      if seen is :lost(_, _, :transfer(_, _)) { sent.push(simulation.now - 5ms) }
-      if seen is :gave_up(_, _, _) { gave_up.push(simulation.now) }
-    }
-  }
-
+  run = run_of(script)
+  sent = run.times(seen => seen is :lost(_, _, :transfer(_, _))).map(arrived => arrived - 5ms)
+  gave_up = run.times(seen => seen is :gave_up(_, _, _))
   expect sent == List.filled_by(10, turn => turn * 30ms) and gave_up == [300ms]
 }
 
 test "the rebalancer doesn't count on a node that's down" {
   // Only `left` and `right` are up, so no recipe is ever on two other nodes that are.
   script = "piece 1-12 on front old last\nat 0s crash front\nat 0s crash old\nat 0s crash last"
-  var simulation = simulation_of("{script}\nat 0s rebalance every 10ms until 1s")
-  while simulation.step() is some(observations) {
-    expect not observations.any(seen => seen is :acted(:order(_, :drop(_))) | :refused(_, _, _))
-  }
+  run = run_of("{script}\nat 0s rebalance every 10ms until 1s")
+  expect run.times(seen => seen is :acted(:order(_, :drop(_))) | :refused(_, _, _)).is_empty()
 }
 
 test "a piece that comes back before its move is confirmed isn't lost" {
@@ -333,27 +311,19 @@ test "a repeated transfer doesn't bring back a piece that has moved on" {
 }
 
 test "rebalancing gives orders of every kind, which can all be carried out, until its time is up" {
-  var simulation = simulation_of("at 0s rebalance every 10ms until 2s"), orders = List<Order>()
-  while simulation.step() is some(observations) {
-    for seen in observations {
-      expect seen is not :refused(_, _, _)
-      if seen is :acted(:order(_, order)) { orders.push(order) }
-    }
-  }
-
-  expect orders.size == 200
-  expect orders.any(order => order is :move(_, _))
-    and orders.any(order => order is :replicate(_, _))
-  expect orders.any(order => order is :split(_, _)) and orders.any(order => order is :drop(_))
+  run = run_of("at 0s rebalance every 10ms until 2s")
+  expect run.times(seen => seen is :refused(_, _, _)).is_empty()
+  expect run.orders().size == 200
+  expect OrderCounts(run.orders()).of_rarest_kind() > 0
 }
 
 // Runs the scenario, and returns the fewest nodes that ever had the recipe.
 fn fewest_copies(text: Str, id: Int, seed: Int = 1) -> Int {
   var simulation = Simulation(scenario.parse(text), seed), fewest = simulation.nodes.size
-  while simulation.step() is not none {
-    copies = simulation.nodes.count((_, node) => node.shelf.inventory().can_answer(ids(id, id)))
+  runs.follow(edit simulation, (_, current) => {
+    copies = current.nodes.count((_, node) => node.shelf.inventory().can_answer(ids(id, id)))
     fewest = min(fewest, copies)
-  }
+  })
 
   fewest
 }

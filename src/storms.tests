@@ -6,6 +6,7 @@ import ./lineup { Takeover }
 import ./one_machine
 import ./piece { Recipe }
 import ./protocol { Order }
+import ./runs { OrderCounts }
 import ./scenario { Cue, Scenario }
 import ./simulation { Observation, Request, Simulation }
 import ./span { Span }
@@ -253,13 +254,13 @@ pub fn checked_endings(text: Str, seed: Int) -> List<Ending> {
   at_first = snapshot_for(1, parsed)
   unused = List.filled_by(70, id => id).filter(id => at_first.is_unused(id))
   var must_survive = List.filled_by(70, id => id).filter(id => is_held(simulation, id))
-  while simulation.step() is some(observations) {
-    at = simulation.now
+  runs.follow(edit simulation, (observations, current) => {
+    at = current.now
 
     // Only a scripted drop may lose a recipe, and only if it leaves no copy that's staying put.
     if order_obeyed(observations) is some((node, :drop(piece)))
         and parsed.script.has(Cue { at, action: :order(node, :drop(piece)) }) {
-      must_survive.retain(id => not piece.has(id) or is_settled(simulation, id))
+      must_survive.retain(id => not piece.has(id) or is_settled(current, id))
     }
 
     for seen in observations {
@@ -271,7 +272,7 @@ pub fn checked_endings(text: Str, seed: Int) -> List<Ending> {
         }
         // A node announces each change to its shelf, so these are the times to look for a loss.
         :delivered(from, to, :holding(_)) if from == to => {
-          expect must_survive.all(id => is_held(simulation, id))
+          expect must_survive.all(id => is_held(current, id))
         }
         :taken_over(search, node) => traced.get_or_insert(search, []).push(Takeover { node, at })
         :abandoned(request) => {
@@ -292,7 +293,7 @@ pub fn checked_endings(text: Str, seed: Int) -> List<Ending> {
         else => {}
       }
     }
-  }
+  })
 
   expect ended.size == 12
   expect must_survive.all(id => is_held(simulation, id))
@@ -345,16 +346,13 @@ test "those storms carry out every kind of order, and complete some searches at 
     })
 
     var simulation = Simulation(parsed, seed)
-    while simulation.step() is some(observations) {
+    runs.follow(edit simulation, (observations, _) => {
       if order_obeyed(observations) is some((_, order)) { orders.push(order) }
-    }
+    })
   }
 
   expect just_in_time >= 2
-  expect orders.count(order => order is :move(_, _)) >= 20
-  expect orders.count(order => order is :replicate(_, _)) >= 20
-  expect orders.count(order => order is :split(_, _)) >= 20
-  expect orders.count(order => order is :drop(_)) >= 20
+  expect OrderCounts(orders).of_rarest_kind() >= 20
 }
 
 // A few recipes, and short pieces that overlap, touch or leave stretches between them.
@@ -530,10 +528,10 @@ fn checked_rebalancing(text: Str, seed: Int) -> List<Order> {
 
   // A node numbers its moves and copies from 0. This says which of them were scripted.
   var handoffs = Map<Text, List<Bool>>()
-  while simulation.step() is some(observations) {
+  runs.follow(edit simulation, (observations, current) => {
     var is_scripted = false
     if order_obeyed(observations) is some((node, order)) {
-      is_scripted = parsed.script.has(Cue { at: simulation.now, action: :order(node, order) })
+      is_scripted = parsed.script.has(Cue { at: current.now, action: :order(node, order) })
       if not is_scripted { orders.push(order) }
       if order is :move(_, _) | :replicate(_, _) {
         handoffs.get_or_insert(node, []).push(is_scripted)
@@ -546,12 +544,12 @@ fn checked_rebalancing(text: Str, seed: Int) -> List<Order> {
       }
     }
 
-    versions = simulation.nodes.map((_, node) => node.shelf.version).sum()
-    if replace(edit changes, versions) == versions { continue }
-    after = copies(simulation)
+    versions = current.nodes.map((_, node) => node.shelf.version).sum()
+    if replace(edit changes, versions) == versions { return }
+    after = copies(current)
     for id, count in after { expect is_scripted or count >= min(before[id], at_start[id]) }
     before = after
-  }
+  })
 
   orders
 }
@@ -590,11 +588,10 @@ test "with three copies to keep, pieces still move, and spare ones are still dro
     at 0s rebalance every 30ms until 10s
     """
 
-  // These are from the second half, when any slack that there was at first is used up.
   orders = checked_rebalancing(site, seed)
-  expect orders.any(order => order is :split(_, _))
-  late = orders[orders.size / 2..]
-  expect late.count(order => order is :move(_, _)) >= 5
-  expect late.count(order => order is :replicate(_, _)) >= 5
-  expect late.count(order => order is :drop(_)) >= 5
+  expect OrderCounts(orders).splits > 0
+
+  // These are from the second half, when any slack that there was at first is used up.
+  later = OrderCounts(orders[orders.size / 2..])
+  expect later.moves >= 5 and later.copies >= 5 and later.drops >= 5
 }
