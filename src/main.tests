@@ -1497,10 +1497,10 @@ test "what's printed in a storm is true, and is what the nodes answered" (seed: 
     }
 
     complete = answers.count(printed => printed.verdict.is_complete)
-    (partial, unanswered) = (answers.size - complete, 12 - answers.size)
+    (partial, unanswered) = (answers.size - complete, storms.search_count - answers.size)
     expect run.stdout.count("NO ANSWER") == unanswered
     expect run.stdout.lines().last()
-      == "12 searches: {complete} complete, {partial} partial, {unanswered} unanswered"
+      == "{storms.search_count} searches: {complete} complete, {partial} partial, {unanswered} unanswered"
   })
 }
 

@@ -14,6 +14,12 @@ import ./span { Span }
 const tags: List<Text> = ["卵", "豆腐", "ねぎ", "味噌"]
 const node_count = 4
 
+// Every storm has this many searches.
+pub const search_count = 12
+
+// Every id in a storm is below this, since a piece begins at 40 at most and has at most 30 ids.
+pub const id_limit = 70
+
 fn any_node(edit rng: Rng) -> Text { "n{rng.below(node_count)}" }
 
 fn any_two_nodes(edit rng: Rng) -> (Text, Text) {
@@ -44,7 +50,7 @@ fn any_collection(edit rng: Rng) -> Text {
 
 fn any_searches(edit rng: Rng) -> Text {
   List
-    .filled_by(12, _ => {
+    .filled_by(search_count, _ => {
       "at {rng.below(1500)}ms search via {any_node(edit rng)} top {rng.below(8)} for {any_tags(edit rng)}\n"
     })
     .join("")
@@ -160,7 +166,7 @@ fn Snapshot.needs_reply(self, id: Int) -> Bool { @collection().has(id) and not @
 
 fn expect_true_answer(answer: Answer, request: Request, scenario: Scenario) {
   snapshot = snapshot_for(request.id, scenario)
-  for id in 0..70 {
+  for id in 0..id_limit {
     mentions =
       answer.parts.count(part => part.span.has(id)) + answer.missing.count(gap => gap.has(id))
     expect mentions == Int(snapshot.needs_reply(id))
@@ -236,7 +242,7 @@ fn expect_timely(ending: Ending, replies: [Reply], scenario: Scenario) {
   )
   var last_needed = ending.request.at
   snapshot = snapshot_for(ending.request.id, scenario)
-  for id in 0..70 {
+  for id in 0..id_limit {
     if not snapshot.needs_reply(id) { continue }
     first = in_time.first_where(reply => reply.span.has(id))
     expect ending.answer.missing.any(gap => gap.has(id)) == (first is none)
@@ -246,14 +252,14 @@ fn expect_timely(ending: Ending, replies: [Reply], scenario: Scenario) {
   expect ending.at == last_needed
 }
 
-// Runs a scenario that has 12 searches, checks every rule, and returns the answers as they came.
+// Runs a scenario that has a storm's searches, checks every rule, and returns the answers in order.
 pub fn checked_endings(text: Str, seed: Int) -> List<Ending> {
   parsed = scenario.parse(text)
   var simulation = Simulation(parsed, seed), endings = List<Ending>()
   var ended = Set<Int>(), replies = List<Reply>(), traced = Map<Int, List<Takeover>>()
   at_first = snapshot_for(1, parsed)
-  unused = List.filled_by(70, id => id).filter(id => at_first.is_unused(id))
-  var must_survive = List.filled_by(70, id => id).filter(id => is_held(simulation, id))
+  unused = List.filled_by(id_limit, id => id).filter(id => at_first.is_unused(id))
+  var must_survive = List.filled_by(id_limit, id => id).filter(id => is_held(simulation, id))
   runs.follow(edit simulation, (observations, current) => {
     at = current.now
 
@@ -295,7 +301,7 @@ pub fn checked_endings(text: Str, seed: Int) -> List<Ending> {
     }
   })
 
-  expect ended.size == 12
+  expect ended.size == search_count
   expect must_survive.all(id => is_held(simulation, id))
   for ending in endings { expect_timely(ending, replies, parsed) }
   endings
@@ -317,7 +323,9 @@ test "every rule holds through rebalancing and every kind of fault" (seed: Int) 
 }
 
 test "those storms end in both complete and partial answers" {
-  answers = List.filled_by(12, seed => seed).flat_map(seed => checked_answers(storm(seed), seed))
+  storm_count = 12
+  answers =
+    List.filled_by(storm_count, seed => seed).flat_map(seed => checked_answers(storm(seed), seed))
   expect answers.count(answer => answer.is_complete() and answer.parts.size > 1) >= 20
   expect answers.count(answer => not answer.is_complete() and answer.matches.count > 0) >= 20
 }
@@ -385,7 +393,7 @@ fn any_changes(text: Str, edit rng: Rng) -> Text {
   favorites = List.filled_by(4, _ => rng.below(50))
   var changes = ""
   for _ in 0..rng.between(1, 20) {
-    at = if rng.chance(0.3) { searches[rng.below(12)].at } else { rng.below(1600) * 1ms }
+    at = if rng.chance(0.3) { searches[rng.below(search_count)].at } else { rng.below(1600) * 1ms }
     id = if rng.chance(0.5) { favorites[rng.below(4)] } else { rng.below(50) }
     post = "post {id} | dish{rng.below(1000)} | {rng.below(5)} | {any_tags(edit rng)}"
     changes += if rng.chance(0.4) { "at {at} withdraw {id}\n" } else { "at {at} {post}\n" }
@@ -457,32 +465,34 @@ test "every rule holds while searches are taken over" (seed: Int) {
 }
 
 test "those storms answer some searches after one takeover or several, and lose some" {
-  endings =
-    List.filled_by(24, seed => seed).flat_map(seed => checked_endings(takeover_storm(seed), seed))
+  storm_count = 24
+  endings = List
+    .filled_by(storm_count, seed => seed)
+    .flat_map(seed => checked_endings(takeover_storm(seed), seed))
   taken_over = endings.filter(ending => not ending.request.via.takeovers.is_empty())
   expect taken_over.count(ending => ending.answer.is_complete()) >= 10
   expect taken_over.count(ending => not ending.answer.is_complete()) >= 10
   expect taken_over.count(ending => ending.request.via.takeovers.size > 1) >= 10
-  expect 24 * 12 - endings.size >= 10
+  expect storm_count * search_count - endings.size >= 10
 }
 
 test "a search that names a node that stays up is always answered" (seed: Int) {
   lines = takeover_storm(seed).lines().map(line => line.replace(" top ", " or steady top "))
-  expect checked_answers("nodes steady\n{lines.join("\n")}", seed).size == 12
+  expect checked_answers("nodes steady\n{lines.join("\n")}", seed).size == search_count
 }
 
 test "changes and rebalancing on a healthy network never make an answer partial" (seed: Int) {
   var rng = random.new(seed)
   text = any_collection(edit rng) + "piece 0-50 on n0\n" + any_searches(edit rng) + rebalancing
   answers = checked_answers(any_changes(text, edit rng) + text, seed)
-  expect answers.size == 12 and answers.all(answer => answer.is_complete())
+  expect answers.size == search_count and answers.all(answer => answer.is_complete())
 }
 
 test "rebalancing alone never makes an answer partial" (seed: Int) {
   var rng = random.new(seed)
   text = any_collection(edit rng) + "piece 1-40 on n0\n" + any_searches(edit rng) + rebalancing
   answers = checked_answers(text, seed)
-  expect answers.size == 12 and answers.all(answer => answer.is_complete())
+  expect answers.size == search_count and answers.all(answer => answer.is_complete())
 }
 
 test "with some nodes down, just the recipes that no other node has are missing" (seed: Int) {
@@ -512,10 +522,10 @@ test "a lone piece survives being moved back and forth on a bad network" (seed: 
   _ = checked_answers(text + any_searches(edit rng) + any_faults(edit rng), seed)
 }
 
-// For each id up to 70, how many nodes have it, whether they're up or down.
+// For each id, how many nodes have it, whether they're up or down.
 fn copies(simulation: Simulation) -> List<Int> {
   held = simulation.nodes.map((_, node) => node.shelf.inventory().pieces)
-  List.filled_by(70, id => held.count(pieces => pieces.any(piece => piece.has(id))))
+  List.filled_by(id_limit, id => held.count(pieces => pieces.any(piece => piece.has(id))))
 }
 
 // Rule 7. Whenever a recipe loses a node, either it still has as many as it started with, or that
