@@ -2,10 +2,12 @@
 import server/scenarios { CommandResult, run_command, write_file }
 import ./ledger { Ledger }
 import ./one_machine
-import ./printout { PrintedAnswer }
+import ./storms/printout { PrintedAnswer }
 import ./protocol { Outcome }
 import ./samples { ids }
-import ./storms { Ending, Snapshot }
+import ./storms { Ending }
+import ./storms/generators
+import ./storms/models { Snapshot }
 
 const lunch = """
   nodes tokyo osaka
@@ -1473,10 +1475,10 @@ fn expect_true_printout(printed: PrintedAnswer, ending: Ending, site: Snapshot) 
 test "what's printed in a storm is true, and is what the nodes answered" (seed: u32)
     with scenarios {
   text = each(
-    storms.scripted_storm(seed),
-    storms.sparse_storm(seed),
-    storms.changing_storm(seed),
-    storms.takeover_storm(seed),
+    generators.scripted_storm(seed),
+    generators.sparse_storm(seed),
+    generators.changing_storm(seed),
+    generators.takeover_storm(seed),
   )
   site = scenario.parse(text)
   endings = storms.checked_endings(text, seed)
@@ -1487,7 +1489,7 @@ test "what's printed in a storm is true, and is what the nodes answered" (seed: 
     expect answers.size == endings.size
     for index, printed in answers {
       ending = endings[index]
-      expect_true_printout(printed, ending, storms.snapshot_for(printed.search, site))
+      expect_true_printout(printed, ending, models.snapshot_for(printed.search, site))
       expect printed.search == ending.request.id
       expect printed.verdict.took == "{ending.at - ending.request.at}"
       expect printed.verdict.missing == ending.answer.missing
@@ -1497,16 +1499,16 @@ test "what's printed in a storm is true, and is what the nodes answered" (seed: 
     }
 
     complete = answers.count(printed => printed.verdict.is_complete)
-    (partial, unanswered) = (answers.size - complete, storms.search_count - answers.size)
+    (partial, unanswered) = (answers.size - complete, generators.search_count - answers.size)
     expect run.stdout.count("NO ANSWER") == unanswered
     expect run.stdout.lines().last()
-      == "{storms.search_count} searches: {complete} complete, {partial} partial, {unanswered} unanswered"
+      == "{generators.search_count} searches: {complete} complete, {partial} partial, {unanswered} unanswered"
   })
 }
 
 test "each search in a storm is printed once, with its nodes and its takeovers" (seed: u32)
     with scenarios {
-  text = storms.takeover_storm(seed)
+  text = generators.takeover_storm(seed)
   site = scenario.parse(text)
   endings = storms.checked_endings(text, seed)
   searches = site.script.sorted_by(cue => cue.at).filter(cue => cue.action is :search(_, _))
@@ -1516,7 +1518,7 @@ test "each search in a storm is printed once, with its nodes and its takeovers" 
       :search(via, query) = cue.action else panic("these are the searches")
       (id, nodes, tags) = (index + 1, via.keys(), query.tags.keys().join(" "))
       answered_at = endings.first_where(ending => ending.request.id == id)?.at
-      turns = storms.turns_for(id, answered_at else 1h, site)
+      turns = models.turns_for(id, answered_at else 1h, site)
 
       var expected = "search {id} at {cue.at} via {nodes.join(" or ")} for {tags}\n"
       for takeover in turns.takeovers {

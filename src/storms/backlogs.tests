@@ -1,11 +1,11 @@
 // Follows the messages of storms in which recipes change, to check what nodes say and when. It
 // works out who is behind from what was delivered, and looks at no node's journal.
-import ./protocol { Outcome }
-import ./runs
-import ./scenario
-import ./simulation { Observation, Request, Simulation }
-import ./span { Span }
-import ./storms
+import ../protocol { Outcome }
+import ../runs
+import ../scenario
+import ../simulation { Observation, Request, Simulation }
+import ../span { Span }
+import ./generators { changing_storm, takeover_storm }
 
 // A coordinator's request to a node.
 data Asked { by: Text, node: Text, search: Int, span: Span }
@@ -115,12 +115,12 @@ fn watched_storm(storm: Str, seed: Int) -> Watcher {
 }
 
 test "a node says that it's behind just when it is, and answers as soon as it isn't" (seed: Int) {
-  watcher = watched_storm(each(storms.changing_storm(seed), storms.takeover_storm(seed)), seed)
+  watcher = watched_storm(each(changing_storm(seed), takeover_storm(seed)), seed)
   expect watcher.actual == watcher.expected
 }
 
 test "in those storms, some nodes catch up and some leave a gap" {
-  watchers = List.filled_by(24, seed => watched_storm(storms.changing_storm(seed), seed))
+  watchers = List.filled_by(24, seed => watched_storm(changing_storm(seed), seed))
   expect watchers.sum(watcher => watcher.kept_promises) >= 100
   expect watchers.sum(watcher => watcher.gaps_behind) >= 10
 }

@@ -1,5 +1,5 @@
 // Reads the command's output back as a user would, so that tests can check what it really says.
-import ./span { Span }
+import ../span { Span }
 
 // A line of the statement of coverage.
 pub type Row = found(span: Span, count: Int, piece: Span, node: Text) | missing(Span) | unused(Span)
