@@ -5,7 +5,7 @@ import ./one_machine
 import ./storms/printout { PrintedAnswer }
 import ./protocol { Outcome }
 import ./samples { ids }
-import ./storms { Ending }
+import ./storms/checks { Ending, checked_endings }
 import ./storms/generators
 import ./storms/models { Snapshot }
 
@@ -1481,7 +1481,7 @@ test "what's printed in a storm is true, and is what the nodes answered" (seed: 
     generators.takeover_storm(seed),
   )
   site = scenario.parse(text)
-  endings = storms.checked_endings(text, seed)
+  endings = checked_endings(text, seed)
   with_tool(() => {
     run = run_command("- --seed {seed}", input: text)
     expect run.exit_code == 0 and run.stderr == ""
@@ -1510,7 +1510,7 @@ test "each search in a storm is printed once, with its nodes and its takeovers" 
     with scenarios {
   text = generators.takeover_storm(seed)
   site = scenario.parse(text)
-  endings = storms.checked_endings(text, seed)
+  endings = checked_endings(text, seed)
   searches = site.script.sorted_by(cue => cue.at).filter(cue => cue.action is :search(_, _))
   with_tool(() => {
     stdout = run_command("- --seed {seed}", input: text).stdout
