@@ -9,7 +9,7 @@ import ./storms/checks { Ending, checked_endings }
 import ./storms/generators
 import ./storms/models { Snapshot }
 
-const lunch = """
+pub const lunch = """
   nodes tokyo osaka
   latency 5ms to 5ms
   recipe 1 | 親子丼 | 80 | 鶏肉 卵
@@ -21,13 +21,34 @@ const lunch = """
   at 1s search via tokyo top 3 for 卵 鶏肉
   """
 
-fn run_lunch(more: Str, options: Str = "") -> CommandResult {
+pub const tofu_recipes = """
+  recipe 1 | Miso soup | 50 | tofu leek
+  recipe 2 | Omelette | 40 | egg
+  recipe 3 | Mapo tofu | 70 | tofu pork
+  recipe 4 | Egg rice | 30 | egg rice
+  latency 5ms to 5ms
+  """
+
+pub const two_recipes = """
+  recipe 1 | Miso | 50 | tofu
+  recipe 4 | Mapo | 70 | tofu
+  latency 5ms to 5ms
+  """
+
+pub fn with_tool(scene: fn()) {
+  files = [("lunch", lunch), ("marked", "\u{feff}{lunch.replace("\n", "\r\n")}")]
+  scenarios.run(main, autostart: false, files: files.map(x => (x.0, x.1.bytes)), scene)
+}
+
+pub fn run_lunch(more: Str, options: Str = "") -> CommandResult {
   run_command("- {options}", input: "{lunch}\n{more}")
 }
 
-fn with_tool(scene: fn()) {
-  files = [("lunch", lunch), ("marked", "\u{feff}{lunch.replace("\n", "\r\n")}")]
-  scenarios.run(main, autostart: false, files: files.map(x => (x.0, x.1.bytes)), scene)
+pub fn expect_checked_output(script: Str, answers: Str, recipes: Str = tofu_recipes) {
+  stdout = "{answers}\nEvery answer agrees with one machine on the recipes that it covers.\n"
+  with_tool(() => {
+    expect run_command("- --check", input: "{recipes}\n{script}") == CommandResult { stdout }
+  })
 }
 
 test "a complete answer lists its matches and its coverage" with scenarios {
@@ -230,14 +251,9 @@ test "the trace words each action as the scenario does" with scenarios {
 }
 
 test "a coordinator with a copy doesn't wait for dead nodes" with scenarios {
-  input = """
+  script = """
     nodes a b c
-    recipe 1 | Miso soup | 50 | tofu leek
-    recipe 2 | Omelette | 40 | egg
-    recipe 3 | Mapo tofu | 70 | tofu pork
-    recipe 4 | Egg rice | 30 | egg rice
     piece 1-4 on a b c
-    latency 5ms to 5ms
     patience 500ms
     at 0s crash b
     at 0s crash c
@@ -255,21 +271,16 @@ test "a coordinator with a copy doesn't wait for dead nodes" with scenarios {
 
     """
   with_tool(() => {
-    expect run_command("-", input: input) == CommandResult { stdout }
+    expect run_command("-", input: "{tofu_recipes}\n{script}") == CommandResult { stdout }
   })
 }
 
 test "a coordinator's own piece comes before a larger one, for as long as it's there"
     with scenarios {
-  input = """
+  script = """
     nodes a b
-    recipe 1 | Miso soup | 50 | tofu leek
-    recipe 2 | Omelette | 40 | egg
-    recipe 3 | Mapo tofu | 70 | tofu pork
-    recipe 4 | Egg rice | 30 | egg rice
     piece 1-2 on a
     piece 1-4 on b
-    latency 5ms to 5ms
     at 0s search via a top 3 for tofu
     at 1s move 1-2 from a to b
     at 2s search via a top 3 for tofu
@@ -294,19 +305,14 @@ test "a coordinator's own piece comes before a larger one, for as long as it's t
 
     """
   with_tool(() => {
-    expect run_command("-", input: input) == CommandResult { stdout }
+    expect run_command("-", input: "{tofu_recipes}\n{script}") == CommandResult { stdout }
   })
 }
 
 test "a coordinator whose own copy is late asks another" with scenarios {
-  input = """
+  script = """
     nodes a b
-    recipe 1 | Miso soup | 50 | tofu leek
-    recipe 2 | Omelette | 40 | egg
-    recipe 3 | Mapo tofu | 70 | tofu pork
-    recipe 4 | Egg rice | 30 | egg rice
     piece 1-4 on a b
-    latency 5ms to 5ms
     at 0s slow a by 400ms
     at 0s search via a top 3 for tofu
     """
@@ -322,7 +328,7 @@ test "a coordinator whose own copy is late asks another" with scenarios {
 
     """
   with_tool(() => {
-    expect run_command("-", input: input) == CommandResult { stdout }
+    expect run_command("-", input: "{tofu_recipes}\n{script}") == CommandResult { stdout }
   })
 }
 
@@ -466,27 +472,6 @@ test "a comment after a statement changes nothing, and a title or a tag may stil
     """
   with_tool(() => {
     expect run_command("-", input: input) == CommandResult { stdout }
-  })
-}
-
-const tofu_recipes = """
-  recipe 1 | Miso soup | 50 | tofu leek
-  recipe 2 | Omelette | 40 | egg
-  recipe 3 | Mapo tofu | 70 | tofu pork
-  recipe 4 | Egg rice | 30 | egg rice
-  latency 5ms to 5ms
-  """
-
-const two_recipes = """
-  recipe 1 | Miso | 50 | tofu
-  recipe 4 | Mapo | 70 | tofu
-  latency 5ms to 5ms
-  """
-
-fn expect_checked_output(script: Str, answers: Str, recipes: Str = tofu_recipes) {
-  stdout = "{answers}\nEvery answer agrees with one machine on the recipes that it covers.\n"
-  with_tool(() => {
-    expect run_command("- --check", input: "{recipes}\n{script}") == CommandResult { stdout }
   })
 }
 
