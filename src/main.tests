@@ -1,13 +1,9 @@
-// These tests run the real main on a simulated machine.
+// Runs the real main on a simulated machine, to test its input, its options and its exit codes. The
+// tests in cases/ and storms/ use these helpers for what it prints.
 import server/scenarios { CommandResult, run_command, write_file }
 import ./ledger { Ledger }
-import ./one_machine
-import ./storms/printout { PrintedAnswer }
 import ./protocol { Outcome }
 import ./samples { ids }
-import ./storms/checks { Ending, checked_endings }
-import ./storms/generators
-import ./storms/models { Snapshot }
 
 pub const lunch = """
   nodes tokyo osaka
@@ -48,131 +44,6 @@ pub fn expect_checked_output(script: Str, answers: Str, recipes: Str = tofu_reci
   stdout = "{answers}\nEvery answer agrees with one machine on the recipes that it covers.\n"
   with_tool(() => {
     expect run_command("- --check", input: "{recipes}\n{script}") == CommandResult { stdout }
-  })
-}
-
-test "a complete answer lists its matches and its coverage" with scenarios {
-  stdout = """
-    search 1 at 1s via tokyo for 卵 鶏肉
-      COMPLETE after 10ms: 3 matches
-        1.  #1  親子丼  80 likes  卵 鶏肉
-        2.  #3  卵焼き  90 likes  卵
-        3.  #4  焼き鳥    1 like  鶏肉
-      coverage of recipes 1-4:
-        1-2  1 match    from piece 1-2 on tokyo
-        3-4  2 matches  from piece 3-4 on osaka
-
-    1 search: 1 complete, 0 partial, 0 unanswered
-
-    """
-  with_tool(() => {
-    expect run_command("lunch") == CommandResult { stdout }
-    expect run_command("marked") == CommandResult { stdout }
-  })
-}
-
-test "a partial answer names what's missing, and why" with scenarios {
-  stdout = """
-    search 1 at 1s via tokyo for 卵 鶏肉
-      PARTIAL after 1s: at least 2 matches, missing recipes 3-4, 7-9
-        1.  #1  親子丼    80 likes  卵 鶏肉
-        2.  #5  茶碗蒸し   7 likes  卵
-      coverage of recipes 1-9:
-        1-2  1 match  from piece 1-2 on tokyo
-        3-4  MISSING  no reply from osaka
-        5-6  1 match  from piece 5-6 on tokyo
-        7-9  MISSING  no copy was found
-
-    1 search: 0 complete, 1 partial, 0 unanswered
-
-    """
-  more =
-    "recipe 5 | 茶碗蒸し | 7 | 卵\nrecipe 9 | 白湯 | 0 |\npiece 5-6 on tokyo\nat 0s crash osaka"
-  with_tool(() => { expect run_lunch(more) == CommandResult { stdout } })
-}
-
-test "a gap names everyone who was asked about any of it, and a match all of its tags"
-    with scenarios {
-  input = """
-    nodes tokyo osaka nara kobe
-    recipe 1 | 親子丼 | 80 | 鶏肉 卵 ねぎ だし
-    recipe 3 | 卵焼き | 90 | 卵
-    piece 1-1 on tokyo
-    piece 2-2 on osaka nara
-    piece 3-3 on kobe
-    at 0s crash osaka
-    at 0s crash nara
-    at 0s crash kobe
-    at 1s search via tokyo top 3 for 卵 豆腐 鶏肉 ねぎ
-    """
-  with_tool(() => {
-    expect run_command("-", input: input).stdout.lines()[1..6] == [
-      "  PARTIAL after 1s: at least 1 match, missing recipes 2-3",
-      "    1.  #1  親子丼  80 likes  卵 鶏肉 ねぎ",
-      "  coverage of recipes 1-3:",
-      "    1-1  1 match  from piece 1-1 on tokyo",
-      "    2-3  MISSING  no reply from osaka, nara, kobe",
-    ]
-  })
-}
-
-test "a node that said, however late, that a piece is gone isn't blamed for it" with scenarios {
-  with_tool(() => {
-    printed = run_lunch("at 1s slow osaka by 150ms\nat 1s drop 3-4 from osaka").stdout
-    expect printed.lines().first_where(line => line.contains("MISSING"))
-      == "    3-4  MISSING  no copy was found"
-  })
-}
-
-test "a search whose coordinator is down has no answer" with scenarios {
-  stdout = """
-    search 1 at 1s via tokyo for 卵 鶏肉
-      NO ANSWER: tokyo went down
-
-    1 search: 0 complete, 0 partial, 1 unanswered
-
-    """
-  with_tool(() => {
-    expect run_lunch("at 0s crash tokyo") == CommandResult { stdout }
-  })
-}
-
-test "the trace shows actions, messages and lateness" with scenarios {
-  with_tool(() => {
-    lines = run_lunch("at 0s crash osaka", "--trace").stdout
-    expect lines.lines().first_items(6) == [
-      "     0.000ms  * crash osaka",
-      "  1000.000ms  * search via tokyo top 3 for 卵 鶏肉",
-      "  1000.000ms  tokyo -> tokyo: search 1: look in 1-2",
-      "  1000.000ms  tokyo -> tokyo: search 1: found 1 in 1-2",
-      "  1005.000ms  tokyo -> osaka LOST: search 1: look in 3-4",
-      "  1100.000ms  search 1: osaka is late with 3-4",
-    ]
-  })
-}
-
-test "the trace shows the catalog's messages, apart from a node of that name" with scenarios {
-  script = """
-    nodes catalog
-    at 2s crash catalog
-    at 2s withdraw 1
-    at 2s withdraw 2
-    at 3s restart catalog
-    at 4s restart catalog
-    """
-  with_tool(() => {
-    lines = run_lunch(script, "--trace").stdout
-    expect lines.lines().filter(line => line.contains("the catalog")) == [
-      "  2005.000ms  the catalog -> tokyo: here is change 1",
-      "  2005.000ms  the catalog -> osaka: here is change 1",
-      "  2005.000ms  the catalog -> catalog LOST: here is change 1",
-      "  2005.000ms  the catalog -> tokyo: here is change 2",
-      "  2005.000ms  the catalog -> osaka: here is change 2",
-      "  2005.000ms  the catalog -> catalog LOST: here is change 2",
-      "  3005.000ms  catalog -> the catalog: send any changes from number 1",
-      "  3010.000ms  the catalog -> catalog: here are changes 1-2",
-      "  4005.000ms  catalog -> the catalog: send any changes from number 3",
-    ]
   })
 }
 
@@ -226,27 +97,6 @@ test "an order that can't be carried out is reported" with scenarios {
       "at 2s, couldn't split 1-2 on tokyo at 2: tokyo is already moving that piece",
       "at 3s, tokyo gave up sending 1-2 to osaka",
     ]
-  })
-}
-
-test "the trace words each action as the scenario does" with scenarios {
-  action = each(
-    "search via osaka or tokyo top 3 for 卵",
-    "move 1-2 from tokyo to osaka",
-    "copy 1-1 from tokyo to osaka",
-    "split 1-2 on tokyo at 2",
-    "drop 3-4 from osaka",
-    "rebalance every 500ms until 2s",
-    "slow osaka by 1.5s",
-    "restart osaka",
-    "cut tokyo from osaka",
-    "mend tokyo to osaka",
-    "post 2 | 湯豆腐 | 40 | 豆腐 昆布",
-    "withdraw 2",
-    "lag osaka by 2s",
-  )
-  with_tool(() => {
-    expect run_lunch("at 0s {action}", "--trace").stdout.starts_with("     0.000ms  * {action}\n")
   })
 }
 
@@ -363,77 +213,6 @@ test "each node answers from its own copy, which rebalancing has left it" with s
         1-1  1 match  from piece 1-1 on c
 
     3 searches: 3 complete, 0 partial, 0 unanswered
-
-    """
-  with_tool(() => {
-    expect run_command("-", input: input) == CommandResult { stdout }
-  })
-}
-
-test "ids between pieces that have no recipe get a row of their own, and aren't missing"
-    with scenarios {
-  input = """
-    nodes a b
-    recipe 1 | Miso soup | 50 | tofu leek
-    recipe 2 | Omelette | 40 | egg
-    recipe 10 | Mapo tofu | 70 | tofu pork
-    piece 1-2 on a
-    piece 10-10 on b
-    latency 5ms to 5ms
-    at 0s search via a top 3 for tofu
-    at 1s crash b
-    at 1s search via a top 3 for tofu
-    """
-  stdout = """
-    search 1 at 0s via a for tofu
-      COMPLETE after 10ms: 2 matches
-        1.  #10  Mapo tofu  70 likes  tofu
-        2.   #1  Miso soup  50 likes  tofu
-      coverage of recipes 1-10:
-          1-2  1 match    from piece 1-2 on a
-          3-9  0 matches  no recipe has these ids
-        10-10  1 match    from piece 10-10 on b
-
-    search 2 at 1s via a for tofu
-      PARTIAL after 1s: at least 1 match, missing recipes 10-10
-        1.  #1  Miso soup  50 likes  tofu
-      coverage of recipes 1-10:
-          1-2  1 match    from piece 1-2 on a
-          3-9  0 matches  no recipe has these ids
-        10-10  MISSING    no reply from b
-
-    2 searches: 1 complete, 1 partial, 0 unanswered
-    Every answer agrees with one machine on the recipes that it covers.
-
-    """
-  with_tool(() => {
-    expect run_command("- --check", input: input) == CommandResult { stdout }
-  })
-}
-
-test "a stretch between pieces that has even one recipe is missing as a whole" with scenarios {
-  input = """
-    nodes a b
-    recipe 1 | Miso soup | 50 | tofu leek
-    recipe 2 | Omelette | 40 | egg
-    recipe 10 | Mapo tofu | 70 | tofu pork
-    recipe 5 | Egg rice | 30 | egg rice
-    piece 1-2 on a
-    piece 10-10 on b
-    latency 5ms to 5ms
-    at 0s search via a top 3 for tofu
-    """
-  stdout = """
-    search 1 at 0s via a for tofu
-      PARTIAL after 1s: at least 2 matches, missing recipes 3-9
-        1.  #10  Mapo tofu  70 likes  tofu
-        2.   #1  Miso soup  50 likes  tofu
-      coverage of recipes 1-10:
-          1-2  1 match  from piece 1-2 on a
-          3-9  MISSING  no copy was found
-        10-10  1 match  from piece 10-10 on b
-
-    1 search: 0 complete, 1 partial, 0 unanswered
 
     """
   with_tool(() => {
@@ -1045,29 +824,6 @@ test "an old coordinator's late request doesn't take the reply that the new one 
   expect_checked_output(script, answers)
 }
 
-test "the trace shows each takeover as it happens" with scenarios {
-  script = """
-    nodes nara kobe
-    at 2s crash nara
-    at 2s search via nara or tokyo or kobe top 3 for 卵
-    at 2004ms crash tokyo
-    at 2004ms crash kobe
-    """
-  with_tool(() => {
-    printed = run_lunch(script, "--trace").stdout
-    expect printed.lines().filter(line => line.contains("taken over") or line.contains("* crash"))
-      == [
-        "  2000.000ms  * crash nara",
-        "  2000.000ms  search 2: taken over by tokyo",
-        "  2004.000ms  * crash tokyo",
-        "  2004.000ms  search 2: taken over by kobe",
-        "  2004.000ms  * crash kobe",
-        "  taken over by tokyo at 2s",
-        "  taken over by kobe at 2.004s",
-      ]
-  })
-}
-
 test "a search that's taken over late has only what's left of its deadline" with scenarios {
   script = """
     nodes a b c
@@ -1172,39 +928,6 @@ test "a piece still answers after refused orders and a move that's given up" wit
     1 search: 1 complete, 0 partial, 0 unanswered
     """
   expect_checked_output(script, answers, two_recipes)
-}
-
-test "the trace shows a node that's behind catching up and answering" with scenarios {
-  script = """
-    nodes a b
-    piece 1-4 on b
-    at 0s lag b by 20ms
-    at 0s withdraw 1
-    at 0s search via a top 3 for tofu
-    """
-  stdout = """
-         0.000ms  * lag b by 20ms
-         0.000ms  * withdraw 1
-         0.000ms  * search via a top 3 for tofu
-         5.000ms  the catalog -> a: here is change 1
-         5.000ms  a -> b: search 1: look in 1-4
-        10.000ms  b -> a: search 1: I'm behind, so 1-4 has to wait
-        10.000ms  b -> the catalog: send any changes from number 1
-        25.000ms  the catalog -> b: here is change 1
-        30.000ms  b -> a: search 1: found 1 in 1-4
-    search 1 at 0s via a for tofu
-      COMPLETE after 30ms: 1 match
-        1.  #4  Mapo  70 likes  tofu
-      coverage of recipes 1-4:
-        1-4  1 match  from piece 1-4 on b
-
-        35.000ms  the catalog -> b: here is change 1
-    1 search: 1 complete, 0 partial, 0 unanswered
-
-    """
-  with_tool(() => {
-    expect run_command("- --trace", input: "{two_recipes}\n{script}") == CommandResult { stdout }
-  })
 }
 
 test "a node is late if another's reply ends the search just as its patience runs out"
@@ -1424,100 +1147,4 @@ test "output that's lost to a full disk exits with 3, unless a wrong answer was 
       expect run.exit_code == exit_code
     },
   )
-}
-
-// Rules 1 to 3, from what's printed alone.
-fn expect_true_printout(printed: PrintedAnswer, ending: Ending, site: Snapshot) {
-  (verdict, query) = (printed.verdict, ending.request.query)
-  expected =
-    one_machine.search(site.recipes, query, id => not verdict.missing.any(gap => gap.has(id)))
-  expect verdict.count == expected.count and printed.best == expected.best.map(hit => Int(hit.id))
-  for rank, id in printed.best {
-    recipe = site.recipes.first_where(recipe => recipe.id == id) else panic("one machine found it")
-    tags = query.tags.keys().filter(tag => recipe.tags.has(tag)).join(" ")
-    expect printed.details[rank]
-      == "{recipe.title} {recipe.likes.with_noun("like", "likes")} {tags}"
-  }
-
-  // The coverage runs through the whole collection, with each recipe on one line.
-  expect printed.collection == site.collection()
-  var next = site.collection().start
-  for row in printed.coverage {
-    expect row.span().start == next
-    for id in next..row.span().end { expect site.is_unused(id) == (row is :unused(_)) }
-    next = row.span().end
-    :found(span, count, piece, _) = row else continue
-    expect piece.encloses(span)
-    expect count == one_machine.search(site.recipes, query, id => span.has(id)).count
-  }
-
-  expect next == site.collection().end
-  expect verdict.missing
-    == printed.coverage.filter(row => row is :missing(_)).map(row => row.span())
-  expect verdict.is_complete == verdict.missing.is_empty()
-}
-
-test "what's printed in a storm is true, and is what the nodes answered" (seed: u32)
-    with scenarios {
-  text = each(
-    generators.scripted_storm(seed),
-    generators.sparse_storm(seed),
-    generators.changing_storm(seed),
-    generators.takeover_storm(seed),
-  )
-  site = scenario.parse(text)
-  endings = checked_endings(text, seed)
-  with_tool(() => {
-    run = run_command("- --seed {seed}", input: text)
-    expect run.exit_code == 0 and run.stderr == ""
-    answers = printout.answers_in(run.stdout)
-    expect answers.size == endings.size
-    for index, printed in answers {
-      ending = endings[index]
-      expect_true_printout(printed, ending, models.snapshot_for(printed.search, site))
-      expect printed.search == ending.request.id
-      expect printed.verdict.took == "{ending.at - ending.request.at}"
-      expect printed.verdict.missing == ending.answer.missing
-      expect printed.coverage.filter(row => row is :found(_, _, _, _)) == ending.answer.parts.map(
-        part => printout.Row.found(part.span, part.matches.count, part.piece, part.node)
-      )
-    }
-
-    complete = answers.count(printed => printed.verdict.is_complete)
-    (partial, unanswered) = (answers.size - complete, generators.search_count - answers.size)
-    expect run.stdout.count("NO ANSWER") == unanswered
-    expect run.stdout.lines().last()
-      == "{generators.search_count} searches: {complete} complete, {partial} partial, {unanswered} unanswered"
-  })
-}
-
-test "each search in a storm is printed once, with its nodes and its takeovers" (seed: u32)
-    with scenarios {
-  text = generators.takeover_storm(seed)
-  site = scenario.parse(text)
-  endings = checked_endings(text, seed)
-  searches = site.script.sorted_by(cue => cue.at).filter(cue => cue.action is :search(_, _))
-  with_tool(() => {
-    stdout = run_command("- --seed {seed}", input: text).stdout
-    for index, cue in searches {
-      :search(via, query) = cue.action else panic("these are the searches")
-      (id, nodes, tags) = (index + 1, via.keys(), query.tags.keys().join(" "))
-      answered_at = endings.first_where(ending => ending.request.id == id)?.at
-      turns = models.turns_for(id, answered_at else 1h, site)
-
-      var expected = "search {id} at {cue.at} via {nodes.join(" or ")} for {tags}\n"
-      for takeover in turns.takeovers {
-        expected += "  taken over by {takeover.node} at {takeover.at}\n"
-      }
-
-      verdicts: List<Text> = if answered_at is none {
-        ["  NO ANSWER: {nodes.join(", ")} went down\n\n"]
-      } else {
-        ["  COMPLETE after ", "  PARTIAL after "]
-      }
-
-      expect stdout.count("search {id} at ") == 1
-      expect verdicts.any(verdict => stdout.contains(expected + verdict))
-    }
-  })
 }
