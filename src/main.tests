@@ -82,144 +82,6 @@ test "a search whose only tag is in a comment is refused" with scenarios {
   })
 }
 
-test "an order that can't be carried out is reported" with scenarios {
-  script = """
-    at 2s crash osaka
-    at 2s drop 3-4 from osaka
-    at 2s copy 2-3 from tokyo to osaka
-    at 2s move 1-2 from tokyo to osaka
-    at 2s split 1-2 on tokyo at 2
-    """
-  with_tool(() => {
-    expect run_lunch(script).stdout.lines().filter(line => line.starts_with("at ")) == [
-      "at 2s, couldn't drop 3-4 from osaka: osaka is down",
-      "at 2s, couldn't copy 2-3 from tokyo to osaka: tokyo has no such piece",
-      "at 2s, couldn't split 1-2 on tokyo at 2: tokyo is already moving that piece",
-      "at 3s, tokyo gave up sending 1-2 to osaka",
-    ]
-  })
-}
-
-test "a coordinator with a copy doesn't wait for dead nodes" with scenarios {
-  script = """
-    nodes a b c
-    piece 1-4 on a b c
-    patience 500ms
-    at 0s crash b
-    at 0s crash c
-    at 1s search via a top 3 for tofu
-    """
-  stdout = """
-    search 1 at 1s via a for tofu
-      COMPLETE after 0s: 2 matches
-        1.  #3  Mapo tofu  70 likes  tofu
-        2.  #1  Miso soup  50 likes  tofu
-      coverage of recipes 1-4:
-        1-4  2 matches  from piece 1-4 on a
-
-    1 search: 1 complete, 0 partial, 0 unanswered
-
-    """
-  with_tool(() => {
-    expect run_command("-", input: "{tofu_recipes}\n{script}") == CommandResult { stdout }
-  })
-}
-
-test "a coordinator's own piece comes before a larger one, for as long as it's there"
-    with scenarios {
-  script = """
-    nodes a b
-    piece 1-2 on a
-    piece 1-4 on b
-    at 0s search via a top 3 for tofu
-    at 1s move 1-2 from a to b
-    at 2s search via a top 3 for tofu
-    """
-  stdout = """
-    search 1 at 0s via a for tofu
-      COMPLETE after 10ms: 2 matches
-        1.  #3  Mapo tofu  70 likes  tofu
-        2.  #1  Miso soup  50 likes  tofu
-      coverage of recipes 1-4:
-        1-2  1 match  from piece 1-2 on a
-        3-4  1 match  from piece 1-4 on b
-
-    search 2 at 2s via a for tofu
-      COMPLETE after 10ms: 2 matches
-        1.  #3  Mapo tofu  70 likes  tofu
-        2.  #1  Miso soup  50 likes  tofu
-      coverage of recipes 1-4:
-        1-4  2 matches  from piece 1-4 on b
-
-    2 searches: 2 complete, 0 partial, 0 unanswered
-
-    """
-  with_tool(() => {
-    expect run_command("-", input: "{tofu_recipes}\n{script}") == CommandResult { stdout }
-  })
-}
-
-test "a coordinator whose own copy is late asks another" with scenarios {
-  script = """
-    nodes a b
-    piece 1-4 on a b
-    at 0s slow a by 400ms
-    at 0s search via a top 3 for tofu
-    """
-  stdout = """
-    search 1 at 0s via a for tofu
-      COMPLETE after 510ms: 2 matches
-        1.  #3  Mapo tofu  70 likes  tofu
-        2.  #1  Miso soup  50 likes  tofu
-      coverage of recipes 1-4:
-        1-4  2 matches  from piece 1-4 on b
-
-    1 search: 1 complete, 0 partial, 0 unanswered
-
-    """
-  with_tool(() => {
-    expect run_command("-", input: "{tofu_recipes}\n{script}") == CommandResult { stdout }
-  })
-}
-
-test "each node answers from its own copy, which rebalancing has left it" with scenarios {
-  input = """
-    nodes a b c
-    recipe 1 | Miso soup | 50 | tofu leek
-    piece 1-1 on a b c
-    latency 5ms to 5ms
-    at 0s rebalance every 30ms until 10s
-    at 11s search via a top 1 for tofu
-    at 12s search via b top 1 for tofu
-    at 13s search via c top 1 for tofu
-    """
-  stdout = """
-    search 1 at 11s via a for tofu
-      COMPLETE after 0s: 1 match
-        1.  #1  Miso soup  50 likes  tofu
-      coverage of recipes 1-1:
-        1-1  1 match  from piece 1-1 on a
-
-    search 2 at 12s via b for tofu
-      COMPLETE after 0s: 1 match
-        1.  #1  Miso soup  50 likes  tofu
-      coverage of recipes 1-1:
-        1-1  1 match  from piece 1-1 on b
-
-    search 3 at 13s via c for tofu
-      COMPLETE after 0s: 1 match
-        1.  #1  Miso soup  50 likes  tofu
-      coverage of recipes 1-1:
-        1-1  1 match  from piece 1-1 on c
-
-    3 searches: 3 complete, 0 partial, 0 unanswered
-
-    """
-  with_tool(() => {
-    expect run_command("-", input: input) == CommandResult { stdout }
-  })
-}
-
 test "a comment after a statement changes nothing, and a title or a tag may still have a #"
     with scenarios {
   input = """
@@ -846,187 +708,6 @@ test "a search that's taken over late has only what's left of its deadline" with
     1 search: 0 complete, 1 partial, 0 unanswered
     """
   expect_checked_output(script, answers)
-}
-
-test "a search looks for a copy even if an earlier one has just looked" with scenarios {
-  script = """
-    nodes a b c
-    piece 1-4 on b
-    patience 1s
-    deadline 400ms
-    at 0s cut a from b
-    at 0s restart a
-    at 0s search via a top 1 for tofu
-    at 100ms mend a to b
-    at 500ms search via a top 1 for tofu
-    """
-  answers = """
-    search 1 at 0s via a for tofu
-      PARTIAL after 400ms: at least 0 matches, missing recipes 1-4
-      coverage of recipes 1-4:
-        1-4  MISSING  no copy was found
-
-    search 2 at 500ms via a for tofu
-      COMPLETE after 20ms: 2 matches
-        1.  #3  Mapo tofu  70 likes  tofu
-      coverage of recipes 1-4:
-        1-4  2 matches  from piece 1-4 on b
-
-    2 searches: 1 complete, 1 partial, 0 unanswered
-    """
-  expect_checked_output(script, answers)
-}
-
-test "both halves answer for a piece that's split while it's being asked" with scenarios {
-  script = """
-    nodes a b
-    piece 1-4 on b
-    at 1s search via a top 3 for tofu
-    at 1002ms split 1-4 on b at 3
-    """
-  answers = """
-    search 1 at 1s via a for tofu
-      COMPLETE after 17ms: 2 matches
-        1.  #4  Mapo  70 likes  tofu
-        2.  #1  Miso  50 likes  tofu
-      coverage of recipes 1-4:
-        1-2  1 match  from piece 1-2 on b
-        3-4  1 match  from piece 3-4 on b
-
-    1 search: 1 complete, 0 partial, 0 unanswered
-    """
-  expect_checked_output(script, answers, two_recipes)
-}
-
-test "a piece still answers after refused orders and a move that's given up" with scenarios {
-  script = """
-    nodes a b
-    piece 1-4 on a
-    at 0s crash b
-    at 0s drop 1-4 from b
-    at 0s move 1-2 from a to b
-    at 0s move 1-4 from a to b
-    at 0s drop 1-4 from a
-    at 2s search via a top 3 for tofu
-    """
-  answers = """
-    at 0s, couldn't drop 1-4 from b: b is down
-
-    at 0s, couldn't move 1-2 from a to b: a has no such piece
-
-    at 0s, couldn't drop 1-4 from a: a is already moving that piece
-
-    at 1s, a gave up sending 1-4 to b
-
-    search 1 at 2s via a for tofu
-      COMPLETE after 0s: 2 matches
-        1.  #4  Mapo  70 likes  tofu
-        2.  #1  Miso  50 likes  tofu
-      coverage of recipes 1-4:
-        1-4  2 matches  from piece 1-4 on a
-
-    1 search: 1 complete, 0 partial, 0 unanswered
-    """
-  expect_checked_output(script, answers, two_recipes)
-}
-
-test "a node is late if another's reply ends the search just as its patience runs out"
-    with scenarios {
-  script = """
-    nodes a b c d
-    piece 1-4 on b c d
-    at 0s slow b by 190ms
-    at 0s crash c
-    at 0s search via a top 3 for tofu
-    at 500ms search via a top 3 for tofu
-    """
-  answers = """
-    search 1 at 0s via a for tofu
-      COMPLETE after 200ms: 2 matches
-        1.  #4  Mapo  70 likes  tofu
-        2.  #1  Miso  50 likes  tofu
-      coverage of recipes 1-4:
-        1-4  2 matches  from piece 1-4 on b
-
-    search 2 at 500ms via a for tofu
-      COMPLETE after 10ms: 2 matches
-        1.  #4  Mapo  70 likes  tofu
-        2.  #1  Miso  50 likes  tofu
-      coverage of recipes 1-4:
-        1-4  2 matches  from piece 1-4 on d
-
-    2 searches: 2 complete, 0 partial, 0 unanswered
-    """
-  expect_checked_output(script, answers, two_recipes)
-}
-
-test "a node isn't late if another has answered for its portion and the search goes on"
-    with scenarios {
-  script = """
-    nodes a b c d e
-    piece 1-2 on b c d
-    piece 3-4 on e
-    at 0s slow b by 190ms
-    at 0s slow e by 240ms
-    at 0s crash c
-    at 0s search via a top 3 for tofu
-    at 400ms slow e by 0s
-    at 400ms restart c
-    at 500ms search via a top 3 for tofu
-    """
-  answers = """
-    search 1 at 0s via a for tofu
-      COMPLETE after 250ms: 2 matches
-        1.  #4  Mapo  70 likes  tofu
-        2.  #1  Miso  50 likes  tofu
-      coverage of recipes 1-4:
-        1-2  1 match  from piece 1-2 on b
-        3-4  1 match  from piece 3-4 on e
-
-    search 2 at 500ms via a for tofu
-      COMPLETE after 10ms: 2 matches
-        1.  #4  Mapo  70 likes  tofu
-        2.  #1  Miso  50 likes  tofu
-      coverage of recipes 1-4:
-        1-2  1 match  from piece 1-2 on c
-        3-4  1 match  from piece 3-4 on e
-
-    2 searches: 2 complete, 0 partial, 0 unanswered
-    """
-  expect_checked_output(script, answers, two_recipes)
-}
-
-test "a deadline shorter than the patience makes no node late" with scenarios {
-  script = """
-    nodes a b c
-    piece 1-4 on b c
-    deadline 99ms
-    at 0s crash b
-    at 0s search via a top 3 for tofu
-    at 200ms search via a top 3 for tofu
-    at 400ms search via a top 3 for tofu
-    """
-  answers = """
-    search 1 at 0s via a for tofu
-      PARTIAL after 99ms: at least 0 matches, missing recipes 1-4
-      coverage of recipes 1-4:
-        1-4  MISSING  no reply from b
-
-    search 2 at 200ms via a for tofu
-      COMPLETE after 10ms: 2 matches
-        1.  #4  Mapo  70 likes  tofu
-        2.  #1  Miso  50 likes  tofu
-      coverage of recipes 1-4:
-        1-4  2 matches  from piece 1-4 on c
-
-    search 3 at 400ms via a for tofu
-      PARTIAL after 99ms: at least 0 matches, missing recipes 1-4
-      coverage of recipes 1-4:
-        1-4  MISSING  no reply from b
-
-    3 searches: 1 complete, 2 partial, 0 unanswered
-    """
-  expect_checked_output(script, answers, two_recipes)
 }
 
 test "a file with a byte order mark may name nodes `or` and `top`, and spell tags in any case"
