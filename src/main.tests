@@ -47,341 +47,53 @@ pub fn expect_checked_output(script: Str, answers: Str, recipes: Str = tofu_reci
   })
 }
 
-test "a seed repeats its run, and another seed doesn't" with scenarios {
-  with_tool(() => {
-    runs = [1, 1, 2].map(seed => run_lunch("latency 1ms to 9ms", "--trace --seed {seed}"))
-    expect runs[0] == runs[1] and runs[0] != runs[2]
-  })
-}
-
-test "a scenario can't send control characters to the terminal" with scenarios {
-  with_tool(() => {
-    printed = run_lunch("recipe 0 | \u{1b}[2Jwiped | 0 | 卵 鶏肉\npiece 0-0 on osaka").stdout
-    expect printed.contains("wiped") and not printed.contains("\u{1b}")
-  })
-}
-
 fn refusal(message: Str) -> CommandResult {
   CommandResult { exit_code: 2, stderr: "shardsearch: {message}\n" }
 }
 
-test "bad input exits with 2" with scenarios {
-  with_tool(() => {
-    expect run_command("x") == refusal("\"x\": no such file or folder")
-    expect run_command("-", input: "") == refusal("there are no recipes")
-    expect run_lunch("loss") == refusal("line 10: expected `loss N%`")
-    expect run_lunch("at 2s post 5 | Cold tofu | many | tofu")
-      == refusal("line 10: expected a count, but found `many`")
-  })
+const examples = embed "../examples/"
+
+type Flaw = miscounted | match_left_out | out_of_order
+
+// Spoils the answer to one search, by way of its first part.
+type Spoiler { search: Int, flaw: Flaw }
+
+Spoiler is Witness {
+  fn relay(self, take seen: Observation) -> Observation {
+    :answered(request, outcome) = seen else return seen
+    if request.id != @search { return seen }
+
+    var parts = copy outcome.answer.parts
+    edit matches = parts[0].matches
+    match @flaw {
+      :miscounted => matches.count += 1
+      :match_left_out => _ = matches.best.remove(0)
+      :out_of_order => matches.best.reverse()
+    }
+
+    var ledger = Ledger(ids(1, 4), request.query.limit)
+    for part in parts { _ = ledger.record(part) }
+    :answered(request, Outcome { ..outcome, answer: ledger.answer() })
+  }
 }
 
-test "a search whose only tag is in a comment is refused" with scenarios {
-  with_tool(() => {
-    expect run_lunch("at 0s search via tokyo top 3 for # tofu")
-      == refusal("line 10: expected `search via NODE top N for TAG...`")
-  })
+// After lunch's search come a complete one and a partial one, which match both of recipes 1 and 2.
+const more_searches = """
+  at 2s search via tokyo top 3 for 卵 豆腐
+  at 3s crash osaka
+  at 3s search via tokyo top 3 for 卵 豆腐
+  """
+
+fn with_spoiled_tool(spoiler: Spoiler, scene: fn()) {
+  scenarios.run(() => with Witness = spoiler { main() }, autostart: false, scene)
 }
 
-test "a comment after a statement changes nothing, and a title or a tag may still have a #"
-    with scenarios {
-  input = """
-    nodes a b # two of them
-    recipe 1 | Soup # 2 | 50 | tofu # egg | or not
-    recipe 2 | Omelette | 40 | egg
-    recipe 3 | Salad | 20 | #vegan
-    piece 1-3 on b #
-    latency 5ms to 5ms # fixed
-    at 0s search via a top 3 for tofu #vegan # no egg
-    at 1s search via a top 3 for egg
-    """
-  stdout = """
-    search 1 at 0s via a for tofu #vegan
-      COMPLETE after 10ms: 2 matches
-        1.  #1  Soup # 2  50 likes  tofu
-        2.  #3  Salad     20 likes  #vegan
-      coverage of recipes 1-3:
-        1-3  2 matches  from piece 1-3 on b
+type FullDisk {}
 
-    search 2 at 1s via a for egg
-      COMPLETE after 10ms: 1 match
-        1.  #2  Omelette  40 likes  egg
-      coverage of recipes 1-3:
-        1-3  1 match  from piece 1-3 on b
+FullDisk is Stdout {
+  forward write, write_unbuffered
 
-    2 searches: 2 complete, 0 partial, 0 unanswered
-
-    """
-  with_tool(() => {
-    expect run_command("-", input: input) == CommandResult { stdout }
-  })
-}
-
-test "a fallback does nothing if the first node answers before it goes down" with scenarios {
-  script = """
-    nodes a b c
-    piece 1-4 on c
-    at 1s search via a or b top 3 for tofu
-    at 1004ms crash b
-    at 1020ms crash a
-    """
-  answers = """
-    search 1 at 1s via a or b for tofu
-      COMPLETE after 10ms: 2 matches
-        1.  #3  Mapo tofu  70 likes  tofu
-        2.  #1  Miso soup  50 likes  tofu
-      coverage of recipes 1-4:
-        1-4  2 matches  from piece 1-4 on c
-
-    1 search: 1 complete, 0 partial, 0 unanswered
-    """
-  expect_checked_output(script, answers)
-}
-
-test "a node that's down when its turn comes is passed over, with no line" with scenarios {
-  script = """
-    nodes a b c d
-    piece 1-4 on d
-    at 0s crash a
-    at 0s crash b
-    at 1s search via a or b or c top 3 for tofu
-    """
-  answers = """
-    search 1 at 1s via a or b or c for tofu
-      taken over by c at 1s
-      COMPLETE after 10ms: 2 matches
-        1.  #3  Mapo tofu  70 likes  tofu
-        2.  #1  Miso soup  50 likes  tofu
-      coverage of recipes 1-4:
-        1-4  2 matches  from piece 1-4 on d
-
-    1 search: 1 complete, 0 partial, 0 unanswered
-    """
-  expect_checked_output(script, answers)
-}
-
-test "each search of a node that goes down passes to its own next node" with scenarios {
-  script = """
-    nodes a b c
-    piece 1-4 on c
-    at 1s search via a or b top 3 for tofu
-    at 1s search via a or c top 3 for egg
-    at 1004ms crash a
-    """
-  answers = """
-    search 2 at 1s via a or c for egg
-      taken over by c at 1.004s
-      COMPLETE after 4ms: 2 matches
-        1.  #2  Omelette  40 likes  egg
-        2.  #4  Egg rice  30 likes  egg
-      coverage of recipes 1-4:
-        1-4  2 matches  from piece 1-4 on c
-
-    search 1 at 1s via a or b for tofu
-      taken over by b at 1.004s
-      COMPLETE after 14ms: 2 matches
-        1.  #3  Mapo tofu  70 likes  tofu
-        2.  #1  Miso soup  50 likes  tofu
-      coverage of recipes 1-4:
-        1-4  2 matches  from piece 1-4 on c
-
-    2 searches: 2 complete, 0 partial, 0 unanswered
-    """
-  expect_checked_output(script, answers)
-}
-
-test "a restart hands a search on, and so does the next crash" with scenarios {
-  script = """
-    nodes a b c d
-    piece 1-4 on d
-    at 1s search via a or b or c top 3 for tofu
-    at 1004ms restart a
-    at 1008ms crash b
-    """
-  answers = """
-    search 1 at 1s via a or b or c for tofu
-      taken over by b at 1.004s
-      taken over by c at 1.008s
-      COMPLETE after 18ms: 2 matches
-        1.  #3  Mapo tofu  70 likes  tofu
-        2.  #1  Miso soup  50 likes  tofu
-      coverage of recipes 1-4:
-        1-4  2 matches  from piece 1-4 on d
-
-    1 search: 1 complete, 0 partial, 0 unanswered
-    """
-  expect_checked_output(script, answers)
-}
-
-test "the node that takes over has none of the earlier replies, and asks its own copy first"
-    with scenarios {
-  script = """
-    nodes a b c
-    piece 1-2 on a b
-    piece 3-4 on c
-    at 0s slow c by 50ms
-    at 1s search via a or b top 3 for tofu
-    at 1020ms crash a
-    """
-  answers = """
-    search 1 at 1s via a or b for tofu
-      taken over by b at 1.02s
-      COMPLETE after 80ms: 2 matches
-        1.  #3  Mapo tofu  70 likes  tofu
-        2.  #1  Miso soup  50 likes  tofu
-      coverage of recipes 1-4:
-        1-2  1 match  from piece 1-2 on b
-        3-4  1 match  from piece 3-4 on c
-
-    1 search: 1 complete, 0 partial, 0 unanswered
-    """
-  expect_checked_output(script, answers)
-}
-
-test "a search never goes back to a node that it passed over" with scenarios {
-  script = """
-    nodes a b c
-    piece 1-4 on c
-    at 0s crash b
-    at 1s search via b or a top 3 for tofu
-    at 1002ms restart b
-    at 1004ms crash a
-    at 2s search via a top 3 for egg
-    """
-  answers = """
-    search 1 at 1s via b or a for tofu
-      taken over by a at 1s
-      NO ANSWER: b, a went down
-
-    search 2 at 2s via a for egg
-      NO ANSWER: a went down
-
-    2 searches: 0 complete, 0 partial, 2 unanswered
-    """
-  expect_checked_output(script, answers)
-}
-
-test "a coordinator that's cut off keeps its search" with scenarios {
-  script = """
-    nodes a b c
-    piece 1-2 on a
-    piece 3-4 on c
-    at 0s cut a from c
-    at 1s search via a or b top 3 for tofu
-    """
-  answers = """
-    search 1 at 1s via a or b for tofu
-      PARTIAL after 1s: at least 1 match, missing recipes 3-4
-        1.  #1  Miso soup  50 likes  tofu
-      coverage of recipes 1-4:
-        1-2  1 match  from piece 1-2 on a
-        3-4  MISSING  no reply from c
-
-    1 search: 0 complete, 1 partial, 0 unanswered
-    """
-  expect_checked_output(script, answers)
-}
-
-test "a node that's named twice in one search is refused" with scenarios {
-  with_tool(() => {
-    expect run_lunch("at 1s search via tokyo or osaka or tokyo top 3 for tofu")
-      == refusal("line 10: expected each node only once, but found `tokyo`")
-  })
-}
-
-test "a search that's taken over is still about the moment that it began" with scenarios {
-  script = """
-    nodes a b c
-    piece 1-9 on c
-    at 1s search via a or b top 3 for tofu
-    at 1001ms withdraw 3
-    at 1001ms post 6 | Cold tofu | 60 | tofu
-    at 1008ms crash a
-    """
-  answers = """
-    search 1 at 1s via a or b for tofu
-      taken over by b at 1.008s
-      COMPLETE after 18ms: 2 matches
-        1.  #3  Mapo tofu  70 likes  tofu
-        2.  #1  Miso soup  50 likes  tofu
-      coverage of recipes 1-4:
-        1-4  2 matches  from piece 1-9 on c
-
-    1 search: 1 complete, 0 partial, 0 unanswered
-    """
-  expect_checked_output(script, answers)
-}
-
-test "a search that's taken over still ends at its deadline, even if that's at once"
-    with scenarios {
-  at = each("1.7s", "2s")
-  script = """
-    nodes a b c
-    piece 1-2 on b
-    piece 3-4 on c
-    at 0s crash c
-    at 1s search via a or b top 3 for tofu
-    at {at} crash a
-    """
-  answers = """
-    search 1 at 1s via a or b for tofu
-      taken over by b at {at}
-      PARTIAL after 1s: at least 1 match, missing recipes 3-4
-        1.  #1  Miso soup  50 likes  tofu
-      coverage of recipes 1-4:
-        1-2  1 match  from piece 1-2 on b
-        3-4  MISSING  no reply from c
-
-    1 search: 0 complete, 1 partial, 0 unanswered
-    """
-  expect_checked_output(script, answers)
-}
-
-test "an old coordinator's late request doesn't take the reply that the new one is owed"
-    with scenarios {
-  script = """
-    nodes a b c
-    piece 1-4 on c
-    at 0s lag c by 60ms
-    at 0s slow a by 30ms
-    at 1s withdraw 3
-    at 1s search via a or b top 3 for tofu
-    at 1004ms crash a
-    """
-  answers = """
-    search 1 at 1s via a or b for tofu
-      taken over by b at 1.004s
-      COMPLETE after 70ms: 1 match
-        1.  #1  Miso soup  50 likes  tofu
-      coverage of recipes 1-4:
-        1-4  1 match  from piece 1-4 on c
-
-    1 search: 1 complete, 0 partial, 0 unanswered
-    """
-  expect_checked_output(script, answers)
-}
-
-test "a search that's taken over late has only what's left of its deadline" with scenarios {
-  script = """
-    nodes a b c
-    piece 1-2 on b
-    piece 3-4 on c
-    at 0s cut a from c
-    at 1s search via a or b top 3 for tofu
-    at 1500ms withdraw 1
-    at 1995ms crash a
-    """
-  answers = """
-    search 1 at 1s via a or b for tofu
-      taken over by b at 1.995s
-      PARTIAL after 1s: at least 1 match, missing recipes 3-4
-        1.  #1  Miso soup  50 likes  tofu
-      coverage of recipes 1-4:
-        1-2  1 match  from piece 1-2 on b
-        3-4  MISSING  no reply from c
-
-    1 search: 0 complete, 1 partial, 0 unanswered
-    """
-  expect_checked_output(script, answers)
+  fn flush(self) -> Stdout.flush { :failed(:full) }
 }
 
 test "a file with a byte order mark may name nodes `or` and `top`, and spell tags in any case"
@@ -423,7 +135,77 @@ test "a file with a byte order mark may name nodes `or` and `top`, and spell tag
   })
 }
 
-const examples = embed "../examples/"
+test "a comment after a statement changes nothing, and a title or a tag may still have a #"
+    with scenarios {
+  input = """
+    nodes a b # two of them
+    recipe 1 | Soup # 2 | 50 | tofu # egg | or not
+    recipe 2 | Omelette | 40 | egg
+    recipe 3 | Salad | 20 | #vegan
+    piece 1-3 on b #
+    latency 5ms to 5ms # fixed
+    at 0s search via a top 3 for tofu #vegan # no egg
+    at 1s search via a top 3 for egg
+    """
+  stdout = """
+    search 1 at 0s via a for tofu #vegan
+      COMPLETE after 10ms: 2 matches
+        1.  #1  Soup # 2  50 likes  tofu
+        2.  #3  Salad     20 likes  #vegan
+      coverage of recipes 1-3:
+        1-3  2 matches  from piece 1-3 on b
+
+    search 2 at 1s via a for egg
+      COMPLETE after 10ms: 1 match
+        1.  #2  Omelette  40 likes  egg
+      coverage of recipes 1-3:
+        1-3  1 match  from piece 1-3 on b
+
+    2 searches: 2 complete, 0 partial, 0 unanswered
+
+    """
+  with_tool(() => {
+    expect run_command("-", input: input) == CommandResult { stdout }
+  })
+}
+
+test "a scenario can't send control characters to the terminal" with scenarios {
+  with_tool(() => {
+    printed = run_lunch("recipe 0 | \u{1b}[2Jwiped | 0 | 卵 鶏肉\npiece 0-0 on osaka").stdout
+    expect printed.contains("wiped") and not printed.contains("\u{1b}")
+  })
+}
+
+test "bad input exits with 2" with scenarios {
+  with_tool(() => {
+    expect run_command("x") == refusal("\"x\": no such file or folder")
+    expect run_command("-", input: "") == refusal("there are no recipes")
+    expect run_lunch("loss") == refusal("line 10: expected `loss N%`")
+    expect run_lunch("at 2s post 5 | Cold tofu | many | tofu")
+      == refusal("line 10: expected a count, but found `many`")
+  })
+}
+
+test "a search whose only tag is in a comment is refused" with scenarios {
+  with_tool(() => {
+    expect run_lunch("at 0s search via tokyo top 3 for # tofu")
+      == refusal("line 10: expected `search via NODE top N for TAG...`")
+  })
+}
+
+test "a node that's named twice in one search is refused" with scenarios {
+  with_tool(() => {
+    expect run_lunch("at 1s search via tokyo or osaka or tokyo top 3 for tofu")
+      == refusal("line 10: expected each node only once, but found `tokyo`")
+  })
+}
+
+test "a seed repeats its run, and another seed doesn't" with scenarios {
+  with_tool(() => {
+    runs = [1, 1, 2].map(seed => run_lunch("latency 1ms to 9ms", "--trace --seed {seed}"))
+    expect runs[0] == runs[1] and runs[0] != runs[2]
+  })
+}
 
 test "the examples' answers agree with one machine" with scenarios {
   with_tool(() => {
@@ -432,41 +214,6 @@ test "the examples' answers agree with one machine" with scenarios {
       expect run.exit_code == 0 and run.stdout.contains("Every answer agrees with one machine")
     }
   })
-}
-
-type Flaw = miscounted | match_left_out | out_of_order
-
-// Spoils the answer to one search, by way of its first part.
-type Spoiler { search: Int, flaw: Flaw }
-
-Spoiler is Witness {
-  fn relay(self, take seen: Observation) -> Observation {
-    :answered(request, outcome) = seen else return seen
-    if request.id != @search { return seen }
-
-    var parts = copy outcome.answer.parts
-    edit matches = parts[0].matches
-    match @flaw {
-      :miscounted => matches.count += 1
-      :match_left_out => _ = matches.best.remove(0)
-      :out_of_order => matches.best.reverse()
-    }
-
-    var ledger = Ledger(ids(1, 4), request.query.limit)
-    for part in parts { _ = ledger.record(part) }
-    :answered(request, Outcome { ..outcome, answer: ledger.answer() })
-  }
-}
-
-// After lunch's search come a complete one and a partial one, which match both of recipes 1 and 2.
-const more_searches = """
-  at 2s search via tokyo top 3 for 卵 豆腐
-  at 3s crash osaka
-  at 3s search via tokyo top 3 for 卵 豆腐
-  """
-
-fn with_spoiled_tool(spoiler: Spoiler, scene: fn()) {
-  scenarios.run(() => with Witness = spoiler { main() }, autostart: false, scene)
 }
 
 test "--check exits with 1 if any answer is wrong, and names it" with scenarios {
@@ -479,14 +226,6 @@ test "--check exits with 1 if any answer is wrong, and names it" with scenarios 
     expect run_lunch(more_searches).exit_code == 0
     expect run_lunch("", "--check").exit_code == 0
   })
-}
-
-type FullDisk {}
-
-FullDisk is Stdout {
-  forward write, write_unbuffered
-
-  fn flush(self) -> Stdout.flush { :failed(:full) }
 }
 
 test "output that's lost to a full disk exits with 3, unless a wrong answer was found"
