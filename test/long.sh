@@ -1,8 +1,11 @@
 #!/bin/sh
-# A search that waits six hours for a dead node retries 216,000 times. That takes about a second,
-# so long as a retry costs no more than the one before it.
+# Runs five long scenarios through the built program, $PROGRAM, and gives each run 30 seconds. A
+# search waits for a dead node, waits for one that's behind, and is taken over again and again. Then
+# two sites with room for posts are rebalanced, one that stays empty and one that fills.
 set -eu
 
+# A search that waits six hours for a dead node retries 216,000 times. That takes about a second,
+# so long as a retry costs no more than the one before it.
 cat > vigil <<'END'
 nodes tokyo osaka
 recipe 1 | 卵焼き | 90 | 卵
