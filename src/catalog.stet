@@ -13,22 +13,24 @@ pub table Rejection | reason: Str {
 pub type Catalog {
   pub readonly originals: List<Frozen<Recipe>>,
   pub readonly changes: List<Change> = [],
-  history: Map<Int, List<Revision>> = Map(),  // The numbers of each id's changes, in order.
+  // The numbers of each id's changes, in order. Never replace this with a node's History, which
+  // does the same job: `--check` relies on this index to catch a mistake in that one.
+  change_numbers: Map<Int, List<Revision>> = Map(),
   starting_pieces: List<Span>,
   collection: Span,  // It spans every id that has ever had a recipe.
 }
   claim is_in_id_order(@originals)
   claim every recipe in @originals { @collection.has(recipe.id) }
-  claim every _, numbers in @history {
+  claim every _, numbers in @change_numbers {
     every j in 0..numbers.size {
       every i in 0..j { numbers[i] < numbers[j] }
     }
   }
-  claim every id, numbers in @history {
+  claim every id, numbers in @change_numbers {
     every number in numbers { number < @changes.size and @changes[number].id == id }
   }
   claim every number, change in @changes {
-    @history.get(change.id) is some(numbers) and numbers.has(number)
+    @change_numbers.get(change.id) is some(numbers) and numbers.has(number)
   }
   claim every change in @changes {
     change.recipe is none or (@collection.has(change.id) and names(@starting_pieces, change.id))
@@ -59,7 +61,7 @@ pub fn Catalog.make(edit self, change: Change) {
     @collection = Span { start: min(@collection.start, id), end: max(@collection.end, id + 1) }
   }
 
-  @history.get_or_insert(id, []).push(@changes.size)
+  @change_numbers.get_or_insert(id, []).push(@changes.size)
   @changes.push(change)
 }
 
@@ -72,7 +74,7 @@ pub fn Catalog.recipe(self, id: Int, revision: Revision) -> Frozen<Recipe>? {
   }
 
   proof one_machine.last_change_decides(@originals, @changes[..revision])
-  if @history.get(id) is some(numbers) {
+  if @change_numbers.get(id) is some(numbers) {
     made = numbers.partition_point(number => number < revision)
     if made > 0 {
       proof one_machine.finds_last_change(@changes[..revision], id, numbers[made - 1])
@@ -93,8 +95,8 @@ pub fn Catalog.recipes(self, revision: Revision) -> List<Frozen<Recipe>> {
   }
 
   proof one_machine.last_change_decides(@originals, @changes[..revision])
-  var recipes = @originals.filter(recipe => not @history.has(recipe.id))
-  for id, _ in @history {
+  var recipes = @originals.filter(recipe => not @change_numbers.has(recipe.id))
+  for id, _ in @change_numbers {
     invariant every recipe: Frozen<Recipe> {
       recipes.has(recipe)
         == (not _rest.has(recipe.id) and revised(@originals, @changes[..revision]).has(recipe))

@@ -1,5 +1,8 @@
 // A node's changes in the catalog's order, indexed by id. Finding what has become of a span's
 // recipes takes one step for each that has changed, however often it had before.
+//
+// The catalog has its own index, `change_numbers`. Keep the two separate, since `--check` relies on
+// that one to catch a mistake in this one.
 import fnv
 import sorted { SortedMap }
 import ./one_machine { last_change }

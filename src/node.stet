@@ -46,10 +46,10 @@ pub fn Node.handle(edit self, take event: Event, now: Duration) -> List<Effect> 
     }
   }
 
-  // Its pieces stay true to the catalog, so long as those that it's sent are.
-  claim every catalog: [Frozen<Recipe>] {
-    if (old @shelf).is_from(catalog) and not @shelf.is_from(catalog) {
-      old event is :message(_, :transfer(_, piece)) and not piece.is_from(catalog)
+  // Its pieces stay true to the starting recipes, so long as those that it's sent are.
+  claim every originals: [Frozen<Recipe>] {
+    if (old @shelf).is_from(originals) and not @shelf.is_from(originals) {
+      old event is :message(_, :transfer(_, piece)) and not piece.is_from(originals)
     }
   }
 

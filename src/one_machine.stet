@@ -57,7 +57,8 @@ pub proof fn ids_stay_distinct(originals: [Frozen<Recipe>], changes: [Change]) {
   if changes.size > 0 { ids_stay_distinct(originals, changes[..changes.size - 1]) }
 }
 
-// Returns the recipes as they stand after the changes, in no special order.
+// Returns the recipes as they stand after the changes, in no special order. Only tests call this,
+// as their model of what the changes do. `--check` gets its recipes from the catalog.
 pub fn recipes_after(originals: [Frozen<Recipe>], changes: [Change]) -> List<Frozen<Recipe>> {
   claim every recipe: Frozen<Recipe> {
     result.has(recipe) == revised(originals, changes).has(recipe)

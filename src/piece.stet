@@ -33,19 +33,20 @@ pub spec fn is_in_id_order(recipes: [Frozen<Recipe>]) -> Bool {
   }
 }
 
-pub type Piece { pub readonly span: Span, recipes: List<Frozen<Recipe>>, postings: Postings }
+pub type Piece { pub readonly span: Span, recipes: List<Frozen<Recipe>>, by_tag: TagIndex }
   claim is_in_id_order(@recipes)
-  claim indexes(@postings, @recipes)
+  claim indexes(@by_tag, @recipes)
 
 // For each tag, the positions of the recipes that have it, in order.
-type Postings = Map<Text, List<Int>>
+type TagIndex = Map<Text, List<Int>>
 
-// Whether the piece has all of the catalog's recipes that are in its span, and nothing else.
-pub spec fn Piece.is_from(self, catalog: [Frozen<Recipe>]) -> Bool {
+// Whether the piece has all of the originals that are in its span, and nothing else. Those are the
+// recipes that the run began with.
+pub spec fn Piece.is_from(self, originals: [Frozen<Recipe>]) -> Bool {
   opaque
 
   every recipe: Frozen<Recipe> {
-    @recipes.has(recipe) == (catalog.has(recipe) and @span.has(recipe.id))
+    @recipes.has(recipe) == (originals.has(recipe) and @span.has(recipe.id))
   }
 }
 
@@ -57,44 +58,44 @@ pub fn Piece.new(span: Span, source: [Frozen<Recipe>]) -> Piece {
   first = source.partition_point(recipe => recipe.id < span.start)
   end = source.partition_point(recipe => recipe.id < span.end)
   recipes = copy source[first..end]
-  postings = postings_of(recipes)
-  Piece { span, recipes, postings }
+  by_tag = index_tags(recipes)
+  Piece { span, recipes, by_tag }
 }
 
-fn postings_of(recipes: [Frozen<Recipe>]) -> Postings {
+fn index_tags(recipes: [Frozen<Recipe>]) -> TagIndex {
   claim indexes(result, recipes)
 
-  var postings: Postings = Map()
+  var by_tag: TagIndex = Map()
   for position, recipe in recipes {
     for at, tag in recipe.tags {
       invariant every other: Text {
-        every posted: Int {
-          is_posted(postings, other, posted)
-            == (has_tag(recipes[..position], posted, other)
-              or (posted == position and recipe.tags[..at].has(other)))
+        every listed: Int {
+          is_listed(by_tag, other, listed)
+            == (has_tag(recipes[..position], listed, other)
+              or (listed == position and recipe.tags[..at].has(other)))
         }
       }
 
-      post(edit postings, tag, position)
+      add_position(edit by_tag, tag, position)
     }
   }
 
-  postings
+  by_tag
 }
 
-// A recipe may have a tag twice, but is posted once.
-fn post(edit postings: Postings, tag: Str, position: Int) {
-  proved require every _, positions in postings { is_rising(positions) }
-  proved require every posted: Int { not is_posted(postings, tag, posted) or posted <= position }
-  claim every _, positions in postings { is_rising(positions) }
+// A recipe may have a tag twice, but is listed once.
+fn add_position(edit by_tag: TagIndex, tag: Str, position: Int) {
+  proved require every _, positions in by_tag { is_rising(positions) }
+  proved require every listed: Int { not is_listed(by_tag, tag, listed) or listed <= position }
+  claim every _, positions in by_tag { is_rising(positions) }
   claim every other: Text {
-    every posted: Int {
-      is_posted(postings, other, posted)
-        == (is_posted(old postings, other, posted) or (other == tag and posted == position))
+    every listed: Int {
+      is_listed(by_tag, other, listed)
+        == (is_listed(old by_tag, other, listed) or (other == tag and listed == position))
     }
   }
 
-  edit positions = postings.get_or_insert(tag, [])
+  edit positions = by_tag.get_or_insert(tag, [])
   if positions.last() != position { positions.push(position) }
 }
 
@@ -102,8 +103,8 @@ fn post(edit postings: Postings, tag: Str, position: Int) {
 pub fn Piece.cut(self, span: Span) -> Piece {
   require @span.encloses(span)
   claim result.span == span
-  claim every catalog: [Frozen<Recipe>] {
-    if @is_from(catalog) { result.is_from(catalog) }
+  claim every originals: [Frozen<Recipe>] {
+    if @is_from(originals) { result.is_from(originals) }
   }
 
   Piece(span, @recipes)
@@ -237,7 +238,7 @@ fn Piece.positions_of_tag(self, tag: Str, span: Span) -> [Int] {
       == (is_inside(@recipes, position, span) and has_tag(@recipes, position, tag))
   }
 
-  positions = @postings.get(tag) else return []
+  positions = @by_tag.get(tag) else return []
   first = positions.partition_point(position => @recipes[position].id < span.start)
   end = positions.partition_point(position => @recipes[position].id < span.end)
   positions[first..end]

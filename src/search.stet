@@ -61,9 +61,10 @@ spec fn are_apart(portions: [Portion]) -> Bool {
   }
 }
 
-// Whether each reply that the search has kept is what one machine finds in its span.
-pub spec fn Search.has_right_parts(self, catalog: [Frozen<Recipe>]) -> Bool {
-  every part in @ledger.parts { is_right(part.matches, part.span, catalog, @query) }
+// Whether each reply that the search has kept is what one machine finds in its span, given the
+// recipes as they stood when the search began.
+pub spec fn Search.has_right_parts(self, recipes: [Frozen<Recipe>]) -> Bool {
+  every part in @ledger.parts { is_right(part.matches, part.span, recipes, @query) }
 }
 
 pub fn Search.new(scope: Scope, query: Query, now: Duration, deadline: Duration) -> Search {
@@ -199,10 +200,10 @@ pub fn Search.accept(edit self, take reply: Part) {
       == (covers(old @ledger.parts, id) or (@requests.has(span) and span.has(id)))
   }
 
-  claim every catalog: [Frozen<Recipe>] {
-    if (old self).has_right_parts(catalog)
-        and is_right((old reply).matches, span, catalog, @query) {
-      @has_right_parts(catalog)
+  claim every recipes: [Frozen<Recipe>] {
+    if (old self).has_right_parts(recipes)
+        and is_right((old reply).matches, span, recipes, @query) {
+      @has_right_parts(recipes)
     }
   }
 
@@ -229,17 +230,17 @@ pub fn Search.outcome(self) -> Outcome {
 
 // Rules 1 to 3. If each reply is right, as `Shelf.reply` proves, then the answer is one machine's
 // less the recipes that it names as missing, and a complete answer is all of one machine's.
-pub proof fn answer_is_one_machines(search: Search, catalog: [Frozen<Recipe>]) {
-  require has_distinct_ids(catalog), search.has_right_parts(catalog)
-  require every recipe in catalog { search.ledger.needs(recipe.id) }
+pub proof fn answer_is_one_machines(search: Search, recipes: [Frozen<Recipe>]) {
+  require has_distinct_ids(recipes), search.has_right_parts(recipes)
+  require every recipe in recipes { search.ledger.needs(recipe.id) }
 
-  claim if one_machine.all_matches(catalog, search.query) returns everything
+  claim if one_machine.all_matches(recipes, search.query) returns everything
       and search.outcome() returns outcome {
     is_one_machines(outcome.answer, everything, search.query.limit)
   }
 
   // One machine's list is the one that each part is right about, so the ledger's claim applies.
-  prove if one_machine.all_matches(catalog, search.query) returns everything {
-    ranks_all(everything, catalog, search.query) and has_true_parts(search.ledger, everything)
+  prove if one_machine.all_matches(recipes, search.query) returns everything {
+    ranks_all(everything, recipes, search.query) and has_true_parts(search.ledger, everything)
   }
 }

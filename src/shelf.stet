@@ -72,16 +72,16 @@ pub spec fn Shelf.is_moving_out(self, id: Int, recipe: Int) -> Bool {
     and handoff.piece.span.has(recipe)
 }
 
-// Whether each piece that's here, or is being sent from here, has the catalog's recipes in its
+// Whether each piece that's here, or is being sent from here, has just the starting recipes of its
 // span.
-pub spec fn Shelf.is_from(self, catalog: [Frozen<Recipe>]) -> Bool {
-  (every held in @held { held.piece.is_from(catalog) })
-    and every _, handoff in @handoffs { handoff.piece.is_from(catalog) }
+pub spec fn Shelf.is_from(self, originals: [Frozen<Recipe>]) -> Bool {
+  (every held in @held { held.piece.is_from(originals) })
+    and every _, handoff in @handoffs { handoff.piece.is_from(originals) }
 }
 
 pub fn Shelf.new(node: Str, pieces: [Frozen<Piece>], patience: Wait) -> Shelf {
-  claim every catalog: [Frozen<Recipe>] {
-    if every piece in pieces { piece.is_from(catalog) } { result.is_from(catalog) }
+  claim every originals: [Frozen<Recipe>] {
+    if every piece in pieces { piece.is_from(originals) } { result.is_from(originals) }
   }
 
   var shelf = Shelf { node, patience }
@@ -151,8 +151,8 @@ pub fn Shelf.obey(edit self, order: Order, now: Duration, edit effects: List<Eff
       or (order is :move(piece, to) and handoff.piece.span == piece and handoff.to == to)
   }
 
-  claim every catalog: [Frozen<Recipe>] {
-    if (old self).is_from(catalog) { @is_from(catalog) }
+  claim every originals: [Frozen<Recipe>] {
+    if (old self).is_from(originals) { @is_from(originals) }
   }
 
   match order {
@@ -186,8 +186,8 @@ pub fn Shelf.receive(edit self, from: Str, handoff: Int, piece: Frozen<Piece>) -
     @received.has(other) == ((old @received).has(other) or other == (from, handoff))
   }
 
-  claim every catalog: [Frozen<Recipe>] {
-    if (old self).is_from(catalog) and piece.is_from(catalog) { @is_from(catalog) }
+  claim every originals: [Frozen<Recipe>] {
+    if (old self).is_from(originals) and piece.is_from(originals) { @is_from(originals) }
   }
 
   if @received.add((from, handoff)) { @store(piece) }
@@ -205,8 +205,8 @@ pub fn Shelf.confirm(edit self, id: Int) {
     if (old self).holds(recipe) { @holds(recipe) or (old self).is_moving_out(id, recipe) }
   }
 
-  claim every catalog: [Frozen<Recipe>] {
-    if (old self).is_from(catalog) { @is_from(catalog) }
+  claim every originals: [Frozen<Recipe>] {
+    if (old self).is_from(originals) { @is_from(originals) }
   }
 
   handoff = @handoffs.swap_remove(id) else return  // The reply is a repeat, or came too late.
@@ -217,8 +217,8 @@ pub fn Shelf.confirm(edit self, id: Int) {
 pub fn Shelf.keep(edit self, id: Int) {
   claim identical(self, Shelf { ..old self, handoffs: @handoffs })
   claim @handoffs.get(id)?.releases is none
-  claim every catalog: [Frozen<Recipe>] {
-    if (old self).is_from(catalog) { @is_from(catalog) }
+  claim every originals: [Frozen<Recipe>] {
+    if (old self).is_from(originals) { @is_from(originals) }
   }
 
   if edit @handoffs.get(id) is some(handoff) { handoff.releases = none }
@@ -242,8 +242,8 @@ pub fn Shelf.review(edit self, id: Int, now: Duration, edit effects: List<Effect
     }
   }
 
-  claim every catalog: [Frozen<Recipe>] {
-    if (old self).is_from(catalog) { @is_from(catalog) }
+  claim every originals: [Frozen<Recipe>] {
+    if (old self).is_from(originals) { @is_from(originals) }
   }
 
   edit handoff = @handoffs.get(id) else return
@@ -269,8 +269,10 @@ pub fn Shelf.resume(self, now: Duration, edit effects: List<Effect>) {
 
 fn Shelf.begin(edit self, take handoff: Handoff, edit effects: List<Effect>) {
   proved require can_release(handoff, @held, @version)
-  claim every catalog: [Frozen<Recipe>] {
-    if (old self).is_from(catalog) and (old handoff).piece.is_from(catalog) { @is_from(catalog) }
+  claim every originals: [Frozen<Recipe>] {
+    if (old self).is_from(originals) and (old handoff).piece.is_from(originals) {
+      @is_from(originals)
+    }
   }
 
   (id, now) = (@next_handoff, handoff.due)
@@ -287,8 +289,8 @@ fn Shelf.split(edit self, whole: Held, at: Int) {
     held.piece.span == whole.piece.span or @has_piece(held.piece.span)
   }
 
-  claim every catalog: [Frozen<Recipe>] {
-    if (old self).is_from(catalog) { @is_from(catalog) }
+  claim every originals: [Frozen<Recipe>] {
+    if (old self).is_from(originals) { @is_from(originals) }
   }
 
   span = whole.piece.span
@@ -322,8 +324,8 @@ fn Shelf.store(edit self, piece: Frozen<Piece>) {
     @holds(recipe) == ((old self).holds(recipe) or piece.span.has(recipe))
   }
 
-  claim every catalog: [Frozen<Recipe>] {
-    if (old self).is_from(catalog) and piece.is_from(catalog) { @is_from(catalog) }
+  claim every originals: [Frozen<Recipe>] {
+    if (old self).is_from(originals) and piece.is_from(originals) { @is_from(originals) }
   }
 
   @held.retain(held => held.piece.span != piece.span)

@@ -1,15 +1,15 @@
 part of piece
 
-spec fn indexes(postings: Postings, recipes: [Frozen<Recipe>]) -> Bool {
-  (every _, positions in postings { is_rising(positions) }) and every tag: Text {
+spec fn indexes(by_tag: TagIndex, recipes: [Frozen<Recipe>]) -> Bool {
+  (every _, positions in by_tag { is_rising(positions) }) and every tag: Text {
     every position: Int {
-      is_posted(postings, tag, position) == has_tag(recipes, position, tag)
+      is_listed(by_tag, tag, position) == has_tag(recipes, position, tag)
     }
   }
 }
 
-spec fn is_posted(postings: Postings, tag: Str, position: Int) -> Bool {
-  postings.get(tag) is some(positions) and positions.has(position)
+spec fn is_listed(by_tag: TagIndex, tag: Str, position: Int) -> Bool {
+  by_tag.get(tag) is some(positions) and positions.has(position)
 }
 
 spec fn has_tag(recipes: [Frozen<Recipe>], position: Int, tag: Str) -> Bool {
