@@ -1,6 +1,10 @@
 // Stands in for the site's operators, and keeps the pieces moving. Unlike a node, it sees every
 // shelf as it really is.
+//
+// By rule 7 in NOTES.md, it leaves no recipe on fewer nodes than it started on. So it asks
+// `has_enough_copies` before it orders a drop or a move, and again when that move is confirmed.
 import random { Rng }
+import ./node { Node }
 import ./planner { Offer }
 import ./protocol { Cluster, Order }
 import ./span { Span }
@@ -12,12 +16,76 @@ const pieces_per_share = 4
 
 // A piece on a node. One that's being moved mustn't be listed: its node is about to let go of it,
 // so it's no reason to let go of another.
-pub data Placement { node: Text, piece: Span }
+data Placement { node: Text, piece: Span }
+
+pub type Rebalancer {
+  cluster: Cluster,
+  at_start: List<Placement>,
+  rng: Rng,
+  // Its unconfirmed moves, each as its sender and its handoff's number.
+  moves: Set<(Text, Int)> = Set(),
+}
+
+// The nodes have their starting pieces.
+pub fn Rebalancer.new(cluster: Cluster, nodes: Map<Text, Node>, take rng: Rng) -> Rebalancer {
+  Rebalancer { cluster, at_start: placements_on(nodes, _ => true), rng }
+}
+
+// Returns a node and an order that it must be given at once, or none if there's nothing to do.
+pub fn Rebalancer.next_order(edit self, nodes: Map<Text, Node>, down: Set<Text>) -> (Text, Order)? {
+  on_up = placements_on(nodes, name => not down.has(name))
+  on_down = placements_on(nodes, name => down.has(name))
+  (name, order) = try choose_order(@cluster, on_up, on_down, @at_start, edit @rng)
+  if order is :move(_, _) {
+    sender = nodes.get(name) else panic("the piece was found on one of these nodes")
+    @moves.add((name, sender.shelf.next_handoff))
+  }
+
+  (name, order)
+}
+
+// Whether a handoff may end as it was ordered to, or its sender must keep the piece after all.
+pub type Verdict = go_ahead | keep
+
+// Scripted orders may have taken copies away since the rebalancer began a move. So it counts them
+// again as the confirmation arrives, just before the sender would let go.
+pub fn Rebalancer.review_move(
+  edit self,
+  sender: Str,
+  handoff: Int,
+  piece: Span,
+  nodes: Map<Text, Node>,
+) -> Verdict {
+  if not @moves.swap_remove((sender, handoff)) { return :go_ahead }
+  node = nodes.get(sender) else panic("it gave this node the order")
+  if not node.shelf.is_sending(handoff) { return :go_ahead }
+
+  staying = placements_on(nodes, _ => true, only_overlapping: piece)
+  if has_enough_copies(piece, staying, @at_start) { :go_ahead } else { :keep }
+}
+
+// Returns the pieces on the nodes that are included, less those that are being moved.
+fn placements_on(
+  nodes: Map<Text, Node>,
+  is_included: fn(Str) -> Bool,
+  only_overlapping: Span? = none,
+) -> List<Placement> {
+  var placements = List<Placement>()
+  for name, node in nodes {
+    if not is_included(name) { continue }
+    for piece in node.shelf.settled_pieces() {
+      if only_overlapping is some(span) and not piece.overlaps(span) { continue }
+      placements.push(Placement { node: name, piece })
+    }
+  }
+
+  placements
+}
 
 // Picks a piece at random, and returns an order for its node, or none if there's nothing to do.
 // It's given the pieces on the nodes that are `up` and `down`, and where they were when the run
 // began.
-pub fn next_order(
+fn choose_order(
   cluster: Cluster,
   up: [Placement],
   down: [Placement],
@@ -102,7 +170,7 @@ fn copies(placements: [Placement], id: Int) -> Int {
 }
 
 // Whether the placements have each of the span's recipes on as many nodes as it started on.
-pub fn has_enough_copies(span: Span, placements: [Placement], at_start: [Placement]) -> Bool {
+fn has_enough_copies(span: Span, placements: [Placement], at_start: [Placement]) -> Bool {
   claim result == is_enough(span, placements, at_start)
 
   started = overlapping(at_start, span)

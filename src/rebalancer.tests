@@ -14,8 +14,8 @@ test "a piece is spare only if two other nodes have each of its recipes" {
 test "there's nothing to do without a piece, or another node" {
   var rng = random.new(1)
   alone = Cluster { nodes: ["a"], collection: ids(1, 8), timing: Timing {} }
-  expect next_order(alone, [], [], [], edit rng) is none
-  expect next_order(alone, [on("a", 1, 8)], [], [on("a", 1, 8)], edit rng) is none
+  expect choose_order(alone, [], [], [], edit rng) is none
+  expect choose_order(alone, [on("a", 1, 8)], [], [on("a", 1, 8)], edit rng) is none
 }
 
 test "a node counts once, however many of its pieces have the recipe" {
@@ -30,9 +30,9 @@ test "a node that's down counts toward the starting number, and is given no orde
   cluster = Cluster { nodes: ["a", "b", "c", "d"], collection: ids(1, 8), timing: Timing {} }
   placements = cluster.nodes.map(node => on(node, 1, 8))
   for _ in 0..20 {
-    expect next_order(cluster, placements[..3], placements[3..], placements[1..], edit rng)
+    expect choose_order(cluster, placements[..3], placements[3..], placements[1..], edit rng)
       is some(("a" | "b" | "c", :drop(_)))
-    expect next_order(cluster, placements[..3], placements[3..], placements, edit rng)
+    expect choose_order(cluster, placements[..3], placements[3..], placements, edit rng)
       is some(("a" | "b" | "c", :replicate(_, _) | :split(_, _)))
   }
 }

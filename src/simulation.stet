@@ -1,13 +1,13 @@
 // Runs a scenario's nodes on the simulated network, one event at a time. The same scenario and seed
 // always give the same run.
-import random { Rng }
+import random
 import ./catalog { Catalog, Rejection }
 import ./lineup { Lineup }
 import ./network { Network }
 import ./node { Event, Node }
 import ./piece { Change, Piece, Query }
-import ./protocol { Cluster, Effect, Mail, Message, Order, Outcome, Refusal, Scope, SearchId, Wait }
-import ./rebalancer { Placement }
+import ./protocol { Effect, Mail, Message, Order, Outcome, Refusal, Scope, SearchId, Wait }
+import ./rebalancer { Rebalancer }
 import ./scenario { Action, Scenario }
 import ./shelf { Shelf }
 import ./span { Span }
@@ -49,12 +49,8 @@ pub type Simulation {
   pub readonly nodes: Map<Text, Node>,
   pub readonly catalog: Catalog,
   down: Set<Text> = Set(),
-  cluster: Cluster,
   network: Network,
-  rebalancer_rng: Rng,
-  at_start: List<Placement>,
-  // The rebalancer's unconfirmed moves, each as its sender and its handoff's number.
-  rebalancer_moves: Set<(Text, Int)> = Set(),
+  rebalancer: Rebalancer,
   agenda: Heap<Scheduled> = Heap(),
   next_order: Int = 0,
   running: Map<SearchId, Request> = Map(),
@@ -93,17 +89,11 @@ pub fn Simulation.new(scenario: Scenario, seed: Int) -> Simulation {
     nodes[name] = node
   }
 
-  var at_start = List<Placement>()
-  for node, spans in scenario.layout {
-    for piece in spans { at_start.push(Placement { node, piece }) }
-  }
-
+  rebalancer = Rebalancer(scenario.cluster, nodes, random.stream(seed, 1))
   var simulation = Simulation {
     nodes,
     catalog: Catalog(scenario),
-    cluster: scenario.cluster,
-    rebalancer_rng: random.stream(seed, 1),
-    at_start,
+    rebalancer,
     network: Network(scenario.conditions, random.stream(seed, 0), random.stream(seed, 2)),
   }
 
@@ -119,7 +109,7 @@ pub fn Simulation.step(edit self) -> List<Observation>? {
     :action(action) => @act(action)
     :event(node, event) => @deliver(node, event)
     :mail(node, mail) => @deliver_mail(node, mail)
-    :rebalance(interval, until) => @rebalance(interval, until)
+    :rebalance(interval, until) => @wake_rebalancer(interval, until)
   }
 
   replace(edit @observations, [])
@@ -137,7 +127,7 @@ fn Simulation.act(edit self, action: Action) {
     :search(via, query) => @start_search(via, query)
     :order(node, order) if @down.has(node) => @observations.push(:refused(node, order, :down))
     :order(node, order) => @deliver(node, :order(order))
-    :rebalance(interval, until) => @rebalance(interval, until)
+    :rebalance(interval, until) => @wake_rebalancer(interval, until)
     :slow(node, delay) => @network.slow(node, delay)
     :crash(node) => @crash(node)
     :restart(node) => {
@@ -199,41 +189,11 @@ fn Simulation.hand_to_next(edit self, take request: Request) {
   @deliver(node, :search(request.id, request.query, request.scope, request.at))
 }
 
-fn Simulation.rebalance(edit self, interval: Wait, until: Duration) {
+// Gives the rebalancer a turn, and schedules its next.
+fn Simulation.wake_rebalancer(edit self, interval: Wait, until: Duration) {
   if @now >= until { return }
   @schedule(@now + interval, :rebalance(interval, until))
-
-  var up = List<Placement>(), down = List<Placement>()
-  for name, node in @nodes {
-    edit placements = if @down.has(name) { down } else { up }
-    for piece in node.shelf.settled_pieces() { placements.push(Placement { node: name, piece }) }
-  }
-
-  (name, order) =
-    rebalancer.next_order(@cluster, up, down, @at_start, edit @rebalancer_rng) else return
-  if order is :move(_, _) {
-    @rebalancer_moves.add((name, @node(name).shelf.next_handoff))
-  }
-
-  @act(:order(name, order))
-}
-
-// Scripted orders may have taken copies away since the rebalancer began a move. So it counts them
-// again, just before the sender would let go.
-fn Simulation.review_move(edit self, name: Str, handoff: Int, piece: Span) {
-  if not @rebalancer_moves.swap_remove((name, handoff)) { return }
-  if not @node(name).shelf.is_sending(handoff) { return }
-
-  var staying = List<Placement>()
-  for holder, node in @nodes {
-    for other in node.shelf.settled_pieces() {
-      if other.overlaps(piece) { staying.push(Placement { node: holder, piece: other }) }
-    }
-  }
-
-  if rebalancer.has_enough_copies(piece, staying, @at_start) { return }
-  @observations.push(:kept(name, piece))
-  @deliver(name, :keep(handoff))
+  if @rebalancer.next_order(@nodes, @down) is some((node, order)) { @act(:order(node, order)) }
 }
 
 fn Simulation.node(self, name: Str) -> edit Node {
@@ -257,7 +217,12 @@ fn Simulation.deliver(edit self, name: Str, take event: Event) {
   }
 
   if is_down { return }
-  if event is :message(_, :received(handoff, piece)) { @review_move(name, handoff, piece) }
+  if event is :message(_, :received(handoff, piece))
+      and @rebalancer.review_move(name, handoff, piece, @nodes) == :keep {
+    @observations.push(:kept(name, piece))
+    @deliver(name, :keep(handoff))
+  }
+
   effects = @node(name).handle(event, @now)
   for effect in take effects { @apply(name, effect) }
 }
