@@ -119,7 +119,7 @@ fn choose_order(
   can_move = has_enough_copies(piece, others + [moved], at_start)
   handover: Order = if can_move { :move(piece, to) } else { :replicate(piece, to) }
 
-  if width(piece) <= small_width(cluster, at_start) {
+  if not may_halve(piece, cluster, at_start) {
     return (node, if rng.below(4) == 0 { :replicate(piece, to) } else { handover })
   }
 
@@ -134,19 +134,22 @@ fn choose_order(
   (node, order)
 }
 
-// The widest piece that isn't halved. A node's share includes the room that the starting pieces
-// leave for posts, but room that's far away never keeps the widest of them from being halved.
-fn small_width(cluster: Cluster, at_start: [Placement]) -> Int {
+fn may_halve(piece: Span, cluster: Cluster, at_start: [Placement]) -> Bool {
+  // The site runs past the collection wherever the starting pieces leave room for posts.
   var site = cluster.collection, widest = 0
   for placement in at_start {
-    piece = placement.piece
-    site = Span { start: min(site.start, piece.start), end: max(site.end, piece.end) }
-    widest = max(widest, width(piece))
+    started = placement.piece
+    site = Span { start: min(site.start, started.start), end: max(site.end, started.end) }
+    widest = max(widest, width(started))
   }
 
-  parts = cluster.nodes.size * pieces_per_share
-  without_room = max(width(cluster.collection) / parts, 1)
-  max(without_room, min(width(site) / parts, widest - 1))
+  // A single id has no halves.
+  if width(piece) == 1 { return false }
+
+  // A piece is judged against the whole site. But far-off room could then stop all halving, so the
+  // widest starting pieces are judged against just the collection.
+  whole = if width(piece) >= widest { cluster.collection } else { site }
+  width(piece) > width(whole) / (cluster.nodes.size * pieces_per_share)
 }
 
 fn width(span: Span) -> Int { span.end - span.start }
