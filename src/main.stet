@@ -3,6 +3,7 @@ import cli
 import io
 import printf
 import system
+import ./checker { Checker }
 import ./report
 import ./scenario { Scenario }
 import ./simulation { Observation, Simulation }
@@ -38,12 +39,18 @@ fn read_scenario(file: cli.FileOrDash) -> Scenario {
   scenario.parse(text.trim_prefix("\u{feff}"))
 }
 
-fn run(scenario: Scenario, options: Options, edit tally: Tally, print: fn([u8]) fails io.Error) {
-  var simulation = Simulation(scenario, options.seed)
+fn run(
+  scenario: Scenario,
+  options: Options,
+  edit checker: Checker,
+  print: fn([u8]) fails io.Error,
+) {
+  var simulation = Simulation(scenario, options.seed), tally = Tally {}
   while simulation.step() is some(observations) {
     for observation in take observations {
       seen = Witness.relay(observation)
-      tally.add(seen, simulation.catalog)
+      tally.add(seen)
+      if options.check { checker.check(seen, simulation.catalog) }
       for line in report.describe(seen, simulation, options.trace) {
         print("{printf.replace_control_chars(line)}\n")
       }
@@ -51,6 +58,7 @@ fn run(scenario: Scenario, options: Options, edit tally: Tally, print: fn([u8]) 
   }
 
   print(tally.summary())
+  if options.check { print(checker.summary()) }
 }
 
 fn report_error(exit_code: u8, message: Str) -> u8 {
@@ -67,10 +75,10 @@ fn main() -> u8 {
     }
   }
 
-  var tally = Tally { is_checking: options.check }, exit_code: u8 = 0
-  io.with_stdout(print => run(loaded, options, edit tally, print)) catch e {
+  var checker = Checker(), exit_code: u8 = 0
+  io.with_stdout(print => run(loaded, options, edit checker, print)) catch e {
     exit_code = report_error(3, "the output is incomplete: {e}")
   }
 
-  if tally.wrong.is_empty() { exit_code } else { 1 }
+  if checker.has_found_wrong() { 1 } else { exit_code }
 }

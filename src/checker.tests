@@ -7,6 +7,7 @@ import ./samples { ids, query_for, twelve_recipe_lines, twelve_recipes }
 import ./scenario
 import ./simulation { Request }
 import ./span { Span }
+import ./tally { Tally }
 
 // An answer from a node that says that it searched `claimed`, but really searched `searched`.
 fn answered(id: SearchId, claimed: Span, searched: Span) -> Observation {
@@ -28,13 +29,19 @@ fn answered(id: SearchId, claimed: Span, searched: Span) -> Observation {
 
 test "the check finds an answer that covers less or more than it says" {
   catalog = Catalog(scenario.parse(twelve_recipe_lines()))
-  var tally = Tally { is_checking: true }
-  tally.add(answered(1, ids(1, 12), ids(1, 12)), catalog)
-  tally.add(answered(2, ids(1, 12), ids(1, 11)), catalog)
-  tally.add(answered(3, ids(1, 6), ids(1, 6)), catalog)
-  tally.add(answered(4, ids(1, 6), ids(1, 8)), catalog)
-  expect tally.summary().lines() == [
-    "4 searches: 2 complete, 2 partial, 0 unanswered",
-    "WRONG: these searches disagree with one machine: [2, 4]",
+  answers = [
+    answered(1, ids(1, 12), ids(1, 12)),
+    answered(2, ids(1, 12), ids(1, 11)),
+    answered(3, ids(1, 6), ids(1, 6)),
+    answered(4, ids(1, 6), ids(1, 8)),
   ]
+
+  var tally = Tally {}, checker = Checker()
+  for seen in answers {
+    tally.add(seen)
+    checker.check(seen, catalog)
+  }
+
+  expect tally.summary() == "4 searches: 2 complete, 2 partial, 0 unanswered\n"
+  expect checker.summary() == "WRONG: these searches disagree with one machine: [2, 4]\n"
 }
