@@ -1,4 +1,5 @@
-// The rules that a node follows for the searches that it coordinates.
+// The rules that a node follows for the searches that it coordinates. Each handler says what
+// has happened, and substitution.stet, lateness.stet and inquiries.stet decide what comes of it.
 import ./directory { Directory, Inventory }
 import ./inquiries { Inquiries }
 import ./lateness { Lateness }
@@ -57,7 +58,7 @@ pub fn Coordinator.start(
   @searches[id] = Search(scope, query, now, deadline)
   @inquiries.note_start(id)
   effects.push(:set_timer(deadline, :review_search(id)))
-  @find_copies(id, :due(now), now, edit effects)
+  @find_copies(id, :due, now, edit effects)
 }
 
 // Takes note of a reply of any kind, before it's handled.
@@ -110,7 +111,7 @@ pub fn Coordinator.review(edit self, id: SearchId, now: Duration, edit effects: 
   claim before Search.divide(search, at, _, _, _, _) { search.waiting[at].due <= now }
 
   search: read Search? = @searches.get(id)
-  overdue = if search is some(running) { Cause.due(now).portions(running) } else { [] }
+  overdue = if search is some(running) { Cause.due.portions(running, now) } else { [] }
   is_over = if search is some(running) { now >= running.deadline } else { true }
   @lateness.judge(id, overdue, is_over, now, edit effects)
   if search is none { return }  // It has already ended.
@@ -118,7 +119,7 @@ pub fn Coordinator.review(edit self, id: SearchId, now: Duration, edit effects: 
     return finish(edit @searches, edit @inquiries, id, edit effects)
   }
 
-  @assign_all(id, overdue, :due(now), now, edit effects)
+  @assign_all(id, overdue, :due, now, edit effects)
   if not overdue.is_empty() { @inquiries.ask_if_due(:overdue, @cluster, now, edit effects) }
 }
 
@@ -155,8 +156,8 @@ pub fn Coordinator.learn(
   }
 }
 
-// Asks the node for what its new pieces have of the portions that are held up, unless it's behind
-// too. Its `earlier` pieces wait their turn.
+// Asks the node for what its new pieces have of the portions that are waiting on a node that's
+// behind, unless it's behind too. Its `earlier` pieces wait their turn.
 fn Coordinator.use_new_copies(
   edit self,
   id: SearchId,
@@ -226,9 +227,10 @@ fn Coordinator.find_copies(
   edit effects: List<Effect>,
 ) {
   search = @searches.get(id) else panic("only a running search has portions")
-  @assign_all(id, cause.portions(search), cause, now, edit effects)
+  @assign_all(id, cause.portions(search, now), cause, now, edit effects)
 }
 
+// The same, for portions that have already been found, since that reads every waiting one.
 fn Coordinator.assign_all(
   edit self,
   id: SearchId,

@@ -8,16 +8,16 @@ import ./span { Span }
 
 // Why a search is looking for copies.
 pub type Cause =
-  | due(now: Duration)  // A new portion is due at once, and any other when its patience runs out.
+  | due  // A new portion is due at once, and any other when its patience runs out.
   | holding(node: Str, inventory: read Inventory)  // The node may have lost or gained pieces.
   | new_copies(node: Str, pieces: [Span])  // The node wasn't known to have these.
   | gone(node: Str, span: Span)  // The node has turned that request away.
   | behind(node: Str, span: Span)  // The node can't answer that request yet.
 
 // Returns the portions to ask for, each with its position.
-pub fn Cause.portions(self, search: Search) -> List<(Int, Portion)> {
+pub fn Cause.portions(self, search: Search, now: Duration) -> List<(Int, Portion)> {
   match self {
-    :due(now) => search.find_portions(portion => portion.due <= now)
+    :due => search.find_portions(portion => portion.due <= now)
     :holding(node, inventory) => search.find_portions(portion => match portion.asked() {
       some(asked) => asked == node and not inventory.can_answer(portion.span)
       none => inventory.pieces.any(piece => piece.overlaps(portion.span))
@@ -40,7 +40,7 @@ pub fn Cause.portions(self, search: Search) -> List<(Int, Portion)> {
 // Keeps the copies that may be asked now. The others wait for their turn.
 pub fn Cause.narrow(self, edit offers: List<Offer>, search: Search) {
   match self {
-    :due(_) | :holding(_, _) | :gone(_, _) => {}
+    :due | :holding(_, _) | :gone(_, _) => {}
     :new_copies(node, pieces) =>
       offers.retain(offer => offer.node == node and pieces.has(offer.piece))
     :behind(_, _) => offers.retain(offer => not search.behind.has(offer.node))
@@ -51,7 +51,7 @@ pub fn Cause.narrow(self, edit offers: List<Offer>, search: Search) {
 // narrowed, a step that has none doesn't show that.
 pub fn Cause.finds_no_copy(self, plan: [Step]) -> Bool {
   match self {
-    :due(_) | :holding(_, _) | :gone(_, _) => plan.any(step => step.offer is none)
+    :due | :holding(_, _) | :gone(_, _) => plan.any(step => step.offer is none)
     :new_copies(_, _) | :behind(_, _) => false
   }
 }
@@ -59,7 +59,7 @@ pub fn Cause.finds_no_copy(self, plan: [Step]) -> Bool {
 // Who has now had a turn at the portion. Losing a piece doesn't use up a node's turn.
 pub fn Cause.tried(self, portion: Portion) -> Tried {
   match self {
-    :due(_) | :new_copies(_, _) | :behind(_, _) => portion.tried_after_turn()
+    :due | :new_copies(_, _) | :behind(_, _) => portion.tried_after_turn()
     :holding(_, _) | :gone(_, _) => portion.tried
   }
 }
@@ -73,7 +73,7 @@ pub fn Cause.share(self, whole: Portion, step: Step, tried: Tried, due: Duration
   }
 
   match self {
-    :due(_) | :holding(_, _) | :gone(_, _) => Portion { span, status: :unasked, due, tried }
+    :due | :holding(_, _) | :gone(_, _) => Portion { span, status: :unasked, due, tried }
     :new_copies(_, _) => whole.narrowed_to(span)
     :behind(node, _) => Portion { span, status: :promised(node), due: whole.due, tried }
   }
