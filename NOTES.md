@@ -47,9 +47,9 @@ These are the ones that neither SPEC.md nor README.md gives.
   that arrives in that very instant is in time.
 - A missing range's row names only nodes that the search's last coordinator asked about some of that
   range, and each row is judged by itself. A node that said that it was behind is under `behind on`,
-  even if it has since gone down or lost the piece. Any other that left a request unanswered is under
-  `no reply from`, and to say that it lacks the range is to answer. Only a row with nobody to name
-  says `no copy was found`.
+  even if it has since gone down or lost the piece. Any other that left a request unanswered is
+  under `no reply from`. A node that said that it lacks the range has answered. Only a row with
+  nobody to name says `no copy was found`.
 
 ### Choosing a copy
 - For each recipe, a coordinator ranks the copies that it knows of by these rules, in this order.

@@ -52,6 +52,13 @@ fn refusal(message: Str) -> CommandResult {
 }
 
 const examples = embed "../examples/"
+const readme: [u8] = embed "../README.md"
+const readme_scenario: [u8] = embed "../examples/tofu.txt"
+
+fn is_shown_in_readme(text: Str) -> Bool {
+  indented = text.lines().map(line => if line.is_empty() { "" } else { "    {line}" })
+  readme.contains("\n\n{indented.join("\n")}\n\n")
+}
 
 type Flaw = miscounted | match_left_out | out_of_order
 
@@ -213,6 +220,13 @@ test "the examples' answers agree with one machine" with scenarios {
       run = run_command("- --check", input: text)
       expect run.exit_code == 0 and run.stdout.contains("Every answer agrees with one machine")
     }
+  })
+}
+
+test "README.md shows its scenario whole, and all that it prints" with scenarios {
+  expect is_shown_in_readme(readme_scenario.utf8_lossy())
+  with_tool(() => {
+    expect is_shown_in_readme(run_command("-", input: readme_scenario).stdout)
   })
 }
 
