@@ -36,18 +36,23 @@ changes() {
 
 # Prints a run's time in milliseconds. It's the processor's, since other tests run beside this one.
 cost() (
-  "$PROGRAM" "$@" > out
-  grep -q ' complete, 0 partial, 0 unanswered$' out
-  times > spent
-  awk -F '[ms]' 'NR == 2 { print int(($1 * 60 + $2) * 1000) }' spent
+  "$PROGRAM" "$@" > "$1.out"
+  grep -q ' complete, 0 partial, 0 unanswered$' "$1.out"
+  times > "$1.spent"
+  awk -F '[ms]' 'NR == 2 { print int(($1 * 60 + $2) * 1000) }' "$1.spent"
 )
 
-# Takes two scenarios and any options.
+# Takes two scenarios and any options. A machine's speed drifts from one second to the next, so they
+# run side by side. The quiet one runs twice, to last about as long, and its mean counts.
 expect_within_three_times() {
   quiet=$1 changing=$2
   shift 2
-  before=$(cost "$quiet" "$@")
-  after=$(cost "$changing" "$@")
+  cost "$changing" "$@" > changing_cost &
+  first=$(cost "$quiet" "$@")
+  second=$(cost "$quiet" "$@")
+  wait $!
+  before=$(((first + second) / 2))
+  after=$(cat changing_cost)
   echo "$changing $*: ${after}ms, against ${before}ms"
   [ "$after" -le $((3 * before)) ]
 }
