@@ -104,9 +104,9 @@ These are the main rules. NOTES.md has the finer ones.
 
 ### When recipes change
 A search is about the recipes as they stood when it began, whichever copies answer and however late.
-At equal times the file's order decides. A change is made at once in the site's catalog, which sends
-it once to every node, over the same unreliable network. A node asks the catalog for what it lacks
-when it restarts, and whenever a request finds it behind.
+That's called its moment, and at equal times the file's order decides. A change is made at once in
+the catalog, which sends it once to every node, over the same unreliable network. A node asks the
+catalog for what it lacks when it restarts, and whenever a request finds it behind.
 
 A node is behind if it lacks any change made before the search began. It says so, and sends its
 matches once it has caught up. Meanwhile the coordinator asks other copies. While a portion waits
@@ -232,7 +232,8 @@ Only tested:
 Proved:
 - The catalog refuses a post if and only if no starting piece has the id, and a withdrawal if and
   only if there's no such recipe. A refusal changes nothing.
-- The catalog gives printing and `--check` the recipes as they stood at whatever moment they ask for.
+- The catalog gives printing and `--check` the recipes as they stood at whatever moment they ask
+  for.
 - A node's journal keeps every change that it's given, in the catalog's order, even if they come
   twice or out of order. No order, transfer or restart touches them.
 - Asked about a range that one of its pieces has, a node says that it's behind if it lacks any
